@@ -1,0 +1,17 @@
+# Notes
+
+## Open questions
+- **What is a neutron's spacing?** It's taken as carbon-13's, 1.003355 Da, divided by the charge of the monoisotopic peak's adduct, or by 1 if that peak has none. So at a tight tolerance a sulfur-34 or chlorine-37 peak can't be labelled.
+- **Parts per million of what?** Of the smaller of two neutral masses, which is the stricter reading, and of the m/z at which an isotope is expected. A difference of exactly the tolerance passes.
+- **May an isotope peak have an adduct?** No. It's taken to be the same ion as the monoisotopic peak, and an adduct of its own would imply a mass that's too high by its neutrons.
+- **Which mass does a search go by?** A feature has no neutral mass until it has an adduct, so curators can search by neutral mass, by the m/z of any peak, or by both.
+- **Where do features and accounts come from?** An admin imports the features and adds the curators. Every curator may work on every batch.
+
+## What must always hold
+1. A saved feature with any assignments has exactly one monoisotopic peak.
+2. Each isotope peak sits above that peak at its neutron count's spacing, within tolerance.
+3. A feature's adducts imply neutral masses that differ pairwise by no more than the tolerance.
+4. A rejected edit leaves every peak of the feature as it was.
+5. An edit made against an older revision is refused, and never overwrites a newer one.
+6. The sheet has only approved features, with the assignments that were approved.
+7. Nobody reads or changes a feature without signing in.
