@@ -1,0 +1,58 @@
+// Published masses of the lightest isotopes, in daltons.
+const electron = 0.000_548_579_909
+const hydrogen = 1.007_825_032_23
+const carbon = 12.0
+const carbon_13 = 13.003_354_835_07
+const nitrogen = 14.003_074_004_43
+const oxygen = 15.994_914_619_57
+const sodium = 22.989_769_282
+const chlorine = 34.968_852_682
+const potassium = 38.963_706_486_4
+
+test "each constant is the nearest microdalton to what its atoms weigh" {
+  adduct = each(Adduct.all)
+  daltons = match adduct {
+    :proton_gain => hydrogen - electron
+    :sodium_gain => sodium - electron
+    :potassium_gain => potassium - electron
+    :ammonium_gain => nitrogen + 4.0 * hydrogen - electron
+    :proton_loss => electron - hydrogen
+    :chloride_gain => chlorine + electron
+    :formate_gain => hydrogen + carbon + 2.0 * oxygen + electron
+    :acetate_gain => 3.0 * hydrogen + 2.0 * carbon + 2.0 * oxygen + electron
+  }
+
+  expect F64(adduct.shift) == (daltons * 1e6).round()
+  expect F64(neutron_spacing) == ((carbon_13 - carbon) * 1e6).round()
+}
+
+test "glucose's ions all imply its mass" {
+  expect Ion { adduct: :proton_gain, charge: 1 }.neutral_mass(181_070_664) == 180_063_388
+  expect Ion { adduct: :sodium_gain, charge: 1 }.neutral_mass(203_052_609) == 180_063_388
+  expect Ion { adduct: :proton_loss, charge: 1 }.neutral_mass(179_056_112) == 180_063_388
+  expect Ion { adduct: :proton_gain, charge: 2 }.neutral_mass(91_038_970) == 180_063_388
+}
+
+test "masses may differ by exactly the tolerance of the smaller" {
+  expect masses_agree(200_000_000, 200_001_000, 5) and masses_agree(200_001_000, 200_000_000, 5)
+  expect not masses_agree(200_000_000, 200_001_001, 5)
+  expect not masses_agree(200_000_000, 199_999_000, 5)
+  expect masses_agree(7, 7, 0) and not masses_agree(7, 8, 0)
+}
+
+test "an isotope may be off by exactly the tolerance, either way" {
+  // The isotope is expected at m/z 200.
+  (monoisotopic, side) = (197_993_290, each(-1, 1))
+  expect is_at_isotope_spacing(200_000_000 + side * 1_000, monoisotopic, 2, 1, 5)
+  expect not is_at_isotope_spacing(200_000_000 + side * 1_001, monoisotopic, 2, 1, 5)
+}
+
+test "a second charge halves the spacing" {
+  expect is_at_isotope_spacing(91_540_647, 91_038_970, 1, 2, 1)
+  expect not is_at_isotope_spacing(91_540_647, 91_038_970, 1, 1, 1)
+}
+
+test "an isotope is above the monoisotopic peak, however wide the tolerance" {
+  expect is_at_isotope_spacing(5_000_000_001, 5_000_000_000, 1, 1, 1_000)
+  expect not is_at_isotope_spacing(5_000_000_000, 5_000_000_000, 1, 1, 1_000)
+}
