@@ -1,0 +1,136 @@
+// What a curator says about a feature's peaks, and the check that finds a peak that disagrees.
+import json { Json }
+import sql { Row }
+import ./chemistry { Charge, ImpliedMass, Ion, Mz, Neutrons, Ppm }
+import ./rules
+
+pub type Intensity = Int where it >= 0
+pub data Peak { mz: Mz, intensity: Intensity }
+pub Peak is Json, Row
+
+// A feature's peaks, by their numbers.
+pub type Peaks = Map<Int, Peak>
+
+pub data Monoisotopic { peak: Int }
+pub Monoisotopic is Row
+pub data Isotope { neutrons: Neutrons }
+pub Isotope is Row
+
+// The Maps' keys are peaks' numbers. A peak that isn't mentioned is unassigned.
+pub data Assignments {
+  monoisotopic: Monoisotopic? = none,
+  isotopes: Map<Int, Isotope> = Map(),
+  adducts: Map<Int, Ion> = Map(),
+}
+
+pub type Reason =
+  | unknown_peak
+  | no_monoisotopic_peak
+  | isotope_has_adduct
+  | isotope_off_spacing
+  | no_neutral_mass
+  | adducts_disagree
+
+// `other_peak` is the one that `peak` was compared with.
+pub data Disagreement { reason: Reason, peak: Int, other_peak: Int? = none }
+
+// Fails with a peak that disagrees, unless these assignments may be saved.
+pub fn Assignments.check(self, peaks: Peaks, tolerance: Ppm) fails Disagreement {
+  claim succeeds == rules.are_consistent(self, peaks, tolerance)
+  claim if fails refusal { rules.is_justified(refusal, self, peaks, tolerance) }
+
+  for number, _ in @isotopes { _ = mz_of(peaks, number) }
+  for number, _ in @adducts {
+    _ = mz_of(peaks, number)
+    if @isotopes.has(number) {
+      fail Disagreement { reason: :isotope_has_adduct, peak: number }
+    }
+  }
+
+  monoisotopic = @monoisotopic else {
+    peak = (@isotopes.keys() + @adducts.keys()).min() else return
+    fail Disagreement { reason: :no_monoisotopic_peak, peak }
+  }
+
+  // A wrong charge also moves the isotopes, so look for that first.
+  @check_adducts(peaks, monoisotopic.peak, tolerance)
+  @check_isotopes(peaks, monoisotopic.peak, tolerance)
+}
+
+fn mz_of(peaks: Peaks, number: Int) -> Mz {
+  peaks.get(number)?.mz else fail Disagreement { reason: :unknown_peak, peak: number }
+}
+
+fn Assignments.check_isotopes(self, peaks: Peaks, monoisotopic: Int, tolerance: Ppm) {
+  monoisotopic_mz = mz_of(peaks, monoisotopic)
+  charge: Charge = @adducts.get(monoisotopic)?.charge else 1
+  for peak, isotope in @isotopes {
+    mz = mz_of(peaks, peak)
+    if not chemistry.is_at_isotope_spacing(
+      mz, monoisotopic_mz, isotope.neutrons, charge, tolerance,
+    ) {
+      fail Disagreement { reason: :isotope_off_spacing, peak, other_peak: monoisotopic }
+    }
+  }
+}
+
+fn Assignments.check_adducts(self, peaks: Peaks, monoisotopic: Int, tolerance: Ppm) {
+  proved require every number, _ in @adducts { peaks.has(number) }
+  claim succeeds == rules.has_one_neutral_mass(self, peaks, tolerance)
+  claim if fails refusal { rules.is_justified(refusal, self, peaks, tolerance) }
+
+  masses = @neutral_masses(peaks)
+  for peak, mass in masses {
+    if mass <= 0 { fail Disagreement { reason: :no_neutral_mass, peak } }
+  }
+
+  if find_outlier(masses, monoisotopic, tolerance) is some((peak, other_peak)) {
+    fail Disagreement { reason: :adducts_disagree, peak, other_peak }
+  }
+}
+
+// Returns the mass that each adduct implies, by its peak's number.
+fn Assignments.neutral_masses(self, peaks: Peaks) -> Map<Int, ImpliedMass> {
+  claim every number: Int {
+    result.get(number) == rules.implied_mass(self, peaks, number)
+  }
+
+  var masses = Map<Int, ImpliedMass>()
+  for number, ion in @adducts {
+    invariant every other: Int {
+      masses.get(other)
+        == if _rest.has(other) { none } else { rules.implied_mass(self, peaks, other) }
+    }
+
+    if peaks.get(number) is some(peak) { masses[number] = ion.neutral_mass(peak.mz) }
+  }
+
+  masses
+}
+
+// Returns two peaks whose masses disagree. Either may be the wrong one, so the first is the peak
+// that disagrees with the most others. A tie spares the monoisotopic peak, and then picks the last.
+fn find_outlier(masses: Map<Int, ImpliedMass>, monoisotopic: Int, tolerance: Ppm) -> (Int, Int)? {
+  claim match result {
+    some((peak, other)) => masses.get(peak) is some(a)
+      and masses.get(other) is some(b)
+      and not chemistry.masses_agree(a, b, tolerance)
+    none => every _, a in masses {
+      every _, b in masses { chemistry.masses_agree(a, b, tolerance) }
+    }
+  }
+
+  var outlier: (Int, Int)? = none, highest_rank = (0, false, 0)
+  for peak, mass in masses {
+    others =
+      masses.keys().filter(other => not chemistry.masses_agree(mass, masses[other], tolerance))
+    other = others.min() else continue
+    rank = (others.size, peak != monoisotopic, peak)
+    if outlier is none or rank > highest_rank {
+      outlier = (peak, other)
+      highest_rank = rank
+    }
+  }
+
+  outlier
+}

@@ -1,0 +1,86 @@
+// The rules for a feature's assignments, in SPEC.md's own terms. The checks in assignments.stet and
+// chemistry.stet are proved against these, so share nothing with them but the table of masses.
+import ./assignments { Assignments, Disagreement, Peaks }
+import ./chemistry { Ion, Mz, Neutrons, Ppm }
+
+const million = 1_000_000
+
+pub fn are_consistent(assigned: Assignments, peaks: Peaks, tolerance: Ppm) -> Bool {
+  has_one_monoisotopic_peak(assigned, peaks)
+    and has_isotopes_in_place(assigned, peaks, tolerance)
+    and has_one_neutral_mass(assigned, peaks, tolerance)
+}
+
+// The type has no room for a second.
+fn has_one_monoisotopic_peak(assigned: Assignments, peaks: Peaks) -> Bool {
+  match assigned.monoisotopic {
+    some(monoisotopic) => peaks.has(monoisotopic.peak)
+    none => assigned.isotopes.is_empty() and assigned.adducts.is_empty()
+  }
+}
+
+fn has_isotopes_in_place(assigned: Assignments, peaks: Peaks, tolerance: Ppm) -> Bool {
+  every number, isotope in assigned.isotopes {
+    not assigned.adducts.has(number)
+      and is_in_place(assigned, peaks, number, isotope.neutrons, tolerance)
+  }
+}
+
+fn is_in_place(
+  assigned: Assignments,
+  peaks: Peaks,
+  number: Int,
+  neutrons: Neutrons,
+  tolerance: Ppm,
+) -> Bool {
+  monoisotopic = assigned.monoisotopic else return false
+  base = peaks.get(monoisotopic.peak) else return false
+  peak = peaks.get(number) else return false
+  charge = if assigned.adducts.get(monoisotopic.peak) is some(ion) { ion.charge } else { 1 }
+
+  // The expected m/z is base.mz + spacing / charge. Both sides are multiplied by the charge.
+  expected = base.mz * charge + neutrons * chemistry.neutron_spacing
+  peak.mz > base.mz
+    and expected * (million - tolerance) <= peak.mz * charge * million
+    and peak.mz * charge * million <= expected * (million + tolerance)
+}
+
+pub fn has_one_neutral_mass(assigned: Assignments, peaks: Peaks, tolerance: Ppm) -> Bool {
+  every first, _ in assigned.adducts {
+    every second, _ in assigned.adducts {
+      implied_mass(assigned, peaks, first) is some(a)
+        and implied_mass(assigned, peaks, second) is some(b)
+        and a > 0
+        and a * million <= b * (million + tolerance)
+    }
+  }
+}
+
+// Returns none unless the peak exists and has an adduct.
+pub fn implied_mass(assigned: Assignments, peaks: Peaks, number: Int) -> Int? {
+  (peak, ion) = (try peaks.get(number), try assigned.adducts.get(number))
+  peak.mz * ion.charge - ion.adduct.shift * ion.charge
+}
+
+// Whether the peak that a refusal names is wrong in the way that it says.
+pub spec fn is_justified(
+  refusal: Disagreement,
+  assigned: Assignments,
+  peaks: Peaks,
+  tolerance: Ppm,
+) -> Bool {
+  peak = refusal.peak
+  is_labelled = assigned.isotopes.has(peak) or assigned.adducts.has(peak)
+  match refusal.reason {
+    :unknown_peak => not peaks.has(peak) and (is_labelled or assigned.monoisotopic?.peak == peak)
+    :no_monoisotopic_peak => is_labelled and assigned.monoisotopic is none
+    :isotope_has_adduct => assigned.isotopes.has(peak) and assigned.adducts.has(peak)
+    :isotope_off_spacing => assigned.isotopes.get(peak) is some(isotope)
+      and not is_in_place(assigned, peaks, peak, isotope.neutrons, tolerance)
+    :no_neutral_mass => implied_mass(assigned, peaks, peak) is some(mass) and mass <= 0
+    :adducts_disagree => refusal.other_peak is some(other)
+      and implied_mass(assigned, peaks, peak) is some(a)
+      and implied_mass(assigned, peaks, other) is some(b)
+      and (a - b).abs() * million > min(a, b) * tolerance
+  }
+}
