@@ -23,11 +23,68 @@ fn log_in(name: Str, password: Str) -> Reply {
   anonymous().post("/login", credentials(name, password))
 }
 
+fn signed_in(name: Str) -> TestClient {
+  as_user(name).with_login(log_in(name, "the password of {name}"))
+}
+
+fn add_curator(admin: TestClient, name: Str) -> Reply {
+  admin.post("/curators", credentials(name, "the password of {name}"))
+}
+
+fn new_curator(admin: TestClient, name: Str) -> TestClient {
+  expect add_curator(admin, name).status() == 201
+  signed_in(name)
+}
+
 // ## Accounts
 
 test "the first admin logs in with the password from the settings" {
   with_server(() => {
     expect log_in("root", "a wrong password").status() == 401
     expect log_in("root", "the password of root").text_at("token") != ""
+  })
+}
+
+test "only an admin adds curators" {
+  with_server(() => {
+    admin = signed_in("root")
+    ann = new_curator(admin, "ann")
+    expect add_curator(anonymous(), "bo").status() == 401
+    expect add_curator(ann, "bo").status() == 403
+    expect add_curator(admin, "Ann").status() == 409
+    expect admin.post("/curators", credentials("bo", "short")).status() == 400
+  })
+}
+
+test "logging out ends a session" {
+  with_server(() => {
+    admin = signed_in("root")
+    expect admin.post("/logout", "").status() == 204
+    expect add_curator(admin, "ann").status() == 401
+  })
+}
+
+test "a new password ends the old one, and its sessions" {
+  with_server(() => {
+    ann = new_curator(signed_in("root"), "ann")
+    change = `{"old_password":"the password of ann","new_password":"only ann knows this"}`
+    expect ann.put("/password", change.replace("of ann", "of bo")).status() == 403
+    expect ann.put("/password", change).status() == 200
+    expect ann.post("/logout", "").status() == 401
+    expect log_in("ann", "the password of ann").status() == 401
+    expect log_in("ann", "only ann knows this").status() == 200
+  })
+}
+
+test "a curator whom an admin disables is shut out" {
+  with_server(() => {
+    admin = signed_in("root")
+    id = add_curator(admin, "ann").text_at("id")
+    ann = signed_in("ann")
+    expect new_curator(admin, "bo").post("/curators/{id}/disable", "").status() == 403
+    expect admin.post("/curators/{id}/disable", "").status() == 204
+    expect ann.post("/logout", "").status() == 401
+    expect log_in("ann", "the password of ann").status() == 403
+    expect admin.get("/curators").contains(`"name":"ann","is_disabled":true`)
   })
 }
