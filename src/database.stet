@@ -14,5 +14,15 @@ pub Migrations is db.Schema {
     idempotency_sql.create_table,
     members_sql.create_table,
     session_sql.create_table,
+    db.step(
+      "create_batch",
+      """
+        create table batch (
+          id bigserial primary key,
+          name text not null unique,
+          tolerance_ppm bigint not null,
+          unique (id, tolerance_ppm))
+        """,
+    ),
   ]
 }

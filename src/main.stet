@@ -11,10 +11,12 @@ import server/http
 import server/session
 import server/session_sql
 import ./accounts
+import ./batches
 import ./database
 
 fn add_routes(edit router: http.Router<Text>) {
   accounts.add_routes(edit router)
+  batches.add_routes(edit router)
   router.health("/healthz", () => true)
 }
 

@@ -88,3 +88,22 @@ test "a curator whom an admin disables is shut out" {
     expect admin.get("/curators").contains(`"name":"ann","is_disabled":true`)
   })
 }
+
+// ## Batches
+
+fn add_batch(client: TestClient, name: Str, tolerance_ppm: Int = 5) -> Reply {
+  body = json.object().put("name", name).put("tolerance_ppm", tolerance_ppm).finish()
+  client.post("/batches", body)
+}
+
+test "an admin adds batches, and curators list them" {
+  with_server(() => {
+    admin = signed_in("root")
+    ann = new_curator(admin, "ann")
+    expect add_batch(admin, "plasma").body == `{"id":1,"name":"plasma","tolerance_ppm":5}`
+    expect add_batch(admin, "plasma").text_at("error") == "name_taken"
+    expect add_batch(admin, "urine", -1).text_at("field") == "tolerance_ppm"
+    expect add_batch(ann, "urine").status() == 403
+    expect ann.get("/batches").json_at("items") == `[{"id":1,"name":"plasma","tolerance_ppm":5}]`
+  })
+}

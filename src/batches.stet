@@ -1,0 +1,47 @@
+// A batch is a set of runs, whose features share one mass tolerance.
+import error
+import json { Json }
+import sql { Row }
+import server/db { Page, Tx }
+import server/http { Created, SignedIn, Staff }
+import server/owned
+import server/row_ids { Id }
+import server/tables
+import server/verbs { Verbs }
+import ./chemistry { Ppm }
+
+pub fn add_routes(edit router: http.Router<Text>) {
+  router.read("GET /batches", list_batches)
+  router.change("POST /batches", add_batch)
+}
+
+pub type Batches {}
+
+// The tolerance is fixed, since saved assignments were checked against it.
+Batches is tables.Shared {
+  name = "batch"
+  fixed = ["tolerance_ppm"]
+}
+
+pub Batches is row_ids.Table {
+  Key = Int
+  fn column() -> row_ids.Column { Batches.whole().ids_in("id") }
+}
+
+pub type Name = Text where 1 <= it.char_count() <= 200
+pub data Batch is Json, Row { id: Id<Batches>, name: Text, tolerance_ppm: Ppm }
+
+fn list_batches(_: SignedIn<Text>, paging: owned.Wanted<100>) -> Page<Batch> {
+  db.page<Batch>(Batches.rows(), "id", paging.page())
+}
+
+data NewBatch is Json { name: Name, tolerance_ppm: Ppm }
+
+fn add_batch(_: Staff<Text>, edit tx: Tx, new: NewBatch) -> Created<Batch> {
+  batch = tx.execute_one<Batch>("""
+    insert into {Batches.rows()} (name, tolerance_ppm) values ({new.name}, {new.tolerance_ppm})
+    on conflict (name) do nothing returning *
+    """)
+    else fail error.conflict("another batch has that name", code: "name_taken")
+  Created(batch)
+}
