@@ -31,6 +31,11 @@ pub Batches is row_ids.Table {
 pub type Name = Text where 1 <= it.char_count() <= 200
 pub data Batch is Json, Row { id: Id<Batches>, name: Text, tolerance_ppm: Ppm }
 
+// Fails with 404 if there's no such batch.
+pub fn find(edit tx: Tx, id: Id<Batches>) -> Batch {
+  error.found(tx.find<Batch>(Batches.rows(), id))
+}
+
 fn list_batches(_: SignedIn<Text>, paging: owned.Wanted<100>) -> Page<Batch> {
   db.page<Batch>(Batches.rows(), "id", paging.page())
 }

@@ -24,5 +24,27 @@ pub Migrations is db.Schema {
           unique (id, tolerance_ppm))
         """,
     ),
+    // A feature has a copy of its batch's tolerance, so that its own rows are all that a check
+    // needs. The foreign key keeps the two equal.
+    db.step(
+      "create_feature",
+      """
+        create table feature (
+          id bigserial primary key,
+          batch_id bigint not null,
+          name text not null,
+          tolerance_ppm bigint not null,
+          status text not null default 'pending',
+          revision bigint not null default 1,
+          unique (batch_id, name),
+          foreign key (batch_id, tolerance_ppm) references batch (id, tolerance_ppm));
+        create table peak (
+          feature_id bigint not null references feature,
+          number bigint not null,
+          mz bigint not null,
+          intensity bigint not null,
+          primary key (feature_id, number))
+        """,
+    ),
   ]
 }

@@ -13,10 +13,12 @@ import server/session_sql
 import ./accounts
 import ./batches
 import ./database
+import ./review
 
 fn add_routes(edit router: http.Router<Text>) {
   accounts.add_routes(edit router)
   batches.add_routes(edit router)
+  review.add_routes(edit router)
   router.health("/healthz", () => true)
 }
 

@@ -107,3 +107,46 @@ test "an admin adds batches, and curators list them" {
     expect ann.get("/batches").json_at("items") == `[{"id":1,"name":"plasma","tolerance_ppm":5}]`
   })
 }
+
+// ## Importing
+
+// Peak 1 is [M+H]+, 2 and 3 are its isotopes, and 4 is [M+Na]+.
+const glucose: List<Int> = [181_070_664, 182_074_019, 183_077_374, 203_052_609]
+
+fn import_feature(client: TestClient, name: Str, mzs: [Int], batch_id: Int = 1) -> Reply {
+  peaks = mzs.map(mz => "\{\"mz\":{mz},\"intensity\":100}").join(",")
+  client.post("/batches/{batch_id}/features", "\{\"name\":{json.quote(name)},\"peaks\":[{peaks}]}")
+}
+
+// Adds batch 1, at 5 ppm, with glucose as feature 1. Returns the admin and a curator.
+fn set_up() -> (TestClient, TestClient) {
+  admin = signed_in("root")
+  expect add_batch(admin, "plasma").status() == 201
+  expect import_feature(admin, "glucose", glucose).status() == 201
+  (admin, new_curator(admin, "ann"))
+}
+
+test "a curator opens a feature that an admin has imported" {
+  with_server(() => {
+    (_, ann) = set_up()
+    opened = ann.get("/features/1")
+    expect opened.text_at("name") == "glucose" and opened.int_at("tolerance_ppm") == 5
+    expect opened.text_at("status") == "pending" and opened.int_at("revision") == 1
+    expect opened.json_at("peaks.3") == `{"peak":4,"mz":203052609,"intensity":100}`
+    expect ann.get("/features/2").status() == 404
+  })
+}
+
+test "an import needs an admin, a batch, a new name and peaks that are in range" {
+  with_server(() => {
+    (admin, ann) = set_up()
+    expect import_feature(ann, "other", glucose).status() == 403
+    expect import_feature(admin, "other", glucose, batch_id: 2).status() == 404
+    expect import_feature(admin, "glucose", [1]).text_at("error") == "name_taken"
+    expect import_feature(admin, "other", []).text_at("field") == "peaks"
+    expect import_feature(admin, "other", List.filled(201, 1)).text_at("field") == "peaks"
+    expect import_feature(admin, "other", [1, 0]).text_at("field") == "peaks[1].mz"
+    expect import_feature(admin, "other", [100_000_000_001]).text_at("field") == "peaks[0].mz"
+    expect test_db.rows("select id from feature").size == 1
+  })
+}
