@@ -1,13 +1,14 @@
-// A feature as a plain value.
+// A feature as a plain value, and the one way to change it.
 import json { Json }
 import sql { Row }
-import ./assignments { Peaks }
+import ./assignments { Assignments, Disagreement, Peaks }
 import ./chemistry { Ppm }
+import ./rules
 
 pub type Status = pending | approved | rejected
 pub Status is Json, Row
 
-// The feature's own row.
+// The feature's own row. `revision` goes up with each change.
 pub data Header {
   batch_id: Int = 0,
   name: Text = "",
@@ -18,4 +19,49 @@ pub data Header {
 
 pub Header is Row
 
-pub data Feature { header: Header = Header {}, peaks: Peaks = Map() }
+pub data Feature {
+  header: Header = Header {},
+  peaks: Peaks = Map(),
+  assignments: Assignments = Assignments {},
+}
+
+// What's true of every saved feature.
+pub fn Feature.is_valid(self) -> Bool {
+  rules.are_consistent(@assignments, @peaks, @header.tolerance_ppm)
+}
+
+pub type Change = assign(Assignments)
+pub type Refusal = stale(current_revision: Int) | disagrees(Disagreement)
+
+// Makes a change for a curator who was looking at `revision`.
+pub fn Feature.apply(edit self, revision: Int, change: Change) fails Refusal {
+  claim if (old self).is_valid() { @is_valid() }
+  claim if fails { identical(self, old self) }
+  claim (fails :stale(_)) == (revision != old @header.revision)
+  claim if succeeds { @header.revision == revision + 1 }
+
+  // What was measured never changes, and nor does the tolerance that it's judged by.
+  claim identical(@peaks, old @peaks) and @header.tolerance_ppm == old @header.tolerance_ppm
+
+  // Assignments are saved exactly if they keep the rules, and then they replace all the old ones.
+  claim if change is :assign(new) and revision == old @header.revision {
+    succeeds == rules.are_consistent(new, @peaks, @header.tolerance_ppm)
+      and (fails or identical(@assignments, new))
+  }
+
+  claim if change is :assign(new) and fails :disagrees(disagreement) {
+    rules.is_justified(disagreement, new, @peaks, @header.tolerance_ppm)
+  }
+
+  if revision != @header.revision { fail Refusal.stale(@header.revision) }
+  match change {
+    :assign(new) => @assign(new)
+  }
+
+  @header.revision += 1
+}
+
+fn Feature.assign(edit self, new: Assignments) {
+  new.check(@peaks, @header.tolerance_ppm) catch e { fail Refusal.disagrees(e) }
+  @assignments = new
+}
