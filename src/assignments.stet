@@ -23,13 +23,15 @@ pub data Assignments {
   adducts: Map<Int, Ion> = Map(),
 }
 
-pub type Reason =
-  | unknown_peak
-  | no_monoisotopic_peak
-  | isotope_has_adduct
-  | isotope_off_spacing
-  | no_neutral_mass
-  | adducts_disagree
+pub table Reason       | complaint: Str {
+  unknown_peak         | "isn't one of this feature's"
+  repeated_peak        | "is listed twice"
+  no_monoisotopic_peak | "is assigned, but no peak is marked as monoisotopic"
+  isotope_has_adduct   | "is an isotope, so it can't have an adduct of its own"
+  isotope_off_spacing  | "isn't above the monoisotopic peak at its neutron count's spacing"
+  no_neutral_mass      | "is too light for its adduct"
+  adducts_disagree     | "implies a neutral mass that's out of tolerance with another peak's"
+}
 
 // `other_peak` is the one that `peak` was compared with.
 pub data Disagreement { reason: Reason, peak: Int, other_peak: Int? = none }

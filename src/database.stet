@@ -1,5 +1,6 @@
 // The tables.
 import server/db
+import server/db_group
 import server/idempotency_sql
 import server/members_sql
 import server/session_sql
@@ -44,6 +45,31 @@ pub Migrations is db.Schema {
           mz bigint not null,
           intensity bigint not null,
           primary key (feature_id, number))
+        """,
+    ),
+    db_group.create_table,
+
+    // These keys allow one monoisotopic peak at most, and no other assignment without it.
+    db.step(
+      "create_assignments",
+      """
+        create table monoisotopic (
+          feature_id bigint primary key,
+          peak bigint not null,
+          foreign key (feature_id, peak) references peak);
+        create table isotope (
+          feature_id bigint not null references monoisotopic deferrable initially deferred,
+          peak bigint not null,
+          neutrons bigint not null,
+          primary key (feature_id, peak),
+          foreign key (feature_id, peak) references peak);
+        create table adduct (
+          feature_id bigint not null references monoisotopic deferrable initially deferred,
+          peak bigint not null,
+          adduct text not null,
+          charge bigint not null,
+          primary key (feature_id, peak),
+          foreign key (feature_id, peak) references peak)
         """,
     ),
   ]

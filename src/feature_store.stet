@@ -2,11 +2,13 @@
 import error
 import sql { Row }
 import server/db { Tx }
+import server/db_group
 import server/row_ids { Id }
 import server/tables
-import ./assignments { Peak }
+import ./assignments { Assignments, Isotope, Monoisotopic, Peak }
 import ./batches { Batch }
-import ./feature { Feature, Header }
+import ./chemistry { Ion }
+import ./feature { Change, Feature, Header }
 
 pub type Features {}
 Features is tables.Shared { name = "feature" }
@@ -19,7 +21,18 @@ pub Features is row_ids.Table {
 type PeakTable {}
 PeakTable is tables.Shared { name = "peak" }
 
+type MonoisotopicTable {}
+MonoisotopicTable is tables.Shared { name = "monoisotopic" }
+
+type IsotopeTable {}
+IsotopeTable is tables.Shared { name = "isotope" }
+
+type AdductTable {}
+AdductTable is tables.Shared { name = "adduct" }
+
 data PeakRow is Row { feature_id: Int, number: Int, peak: Peak }
+data IsotopeRow is Row { peak: Int, isotope: Isotope }
+data AdductRow is Row { peak: Int, ion: Ion }
 
 // Adds a feature that has no assignments, and numbers its peaks from 1.
 pub fn add(edit tx: Tx, batch: Batch, name: Str, peaks: [Peak]) -> Id<Features> {
@@ -40,10 +53,44 @@ pub fn add(edit tx: Tx, batch: Batch, name: Str, peaks: [Peak]) -> Id<Features> 
   id
 }
 
+// Locks the feature, applies the change, and returns the feature as it's now stored. Nothing is
+// saved if the change is refused. Fails with 404 if there's no such feature.
+pub fn update(edit tx: Tx, id: Id<Features>, revision: Int, change: Change) -> Feature {
+  key = db_group.key(["{id.value}"])
+  (_, saved) = db_group.update(edit tx, key, Feature {}, bind_tables, Feature.is_valid, stored => {
+    stored.apply(revision, change)
+  })
+
+  saved
+}
+
+fn bind_tables(edit stored: Feature, edit group: db_group.Tables) {
+  group.required_row("feature (id)", edit stored.header)
+  group.rows("peak (feature_id, number)", edit stored.peaks)
+  group.row("monoisotopic (feature_id)", edit stored.assignments.monoisotopic)
+  group.rows("isotope (feature_id, peak)", edit stored.assignments.isotopes)
+  group.rows("adduct (feature_id, peak)", edit stored.assignments.adducts)
+}
+
+// This takes no lock, so `tx` has to be a snapshot, or the transaction that added the feature.
 // Fails with 404 if there's no such feature.
 pub fn load(edit tx: Tx, id: Id<Features>) -> Feature {
   header = error.found(tx.one<Header>("select * from {Features.rows()} where id = {id}"))
   peaks =
     tx.all<PeakRow>("select * from {PeakTable.rows()} where feature_id = {id} order by number")
-  Feature { header, peaks: Map.of(peaks, row => (row.number, row.peak)) }
+  monoisotopic =
+    tx.one<Monoisotopic>("select * from {MonoisotopicTable.rows()} where feature_id = {id}")
+  isotopes =
+    tx.all<IsotopeRow>("select * from {IsotopeTable.rows()} where feature_id = {id} order by peak")
+  adducts =
+    tx.all<AdductRow>("select * from {AdductTable.rows()} where feature_id = {id} order by peak")
+  Feature {
+    header,
+    peaks: Map.of(peaks, row => (row.number, row.peak)),
+    assignments: Assignments {
+      monoisotopic,
+      isotopes: Map.of(isotopes, row => (row.peak, row.isotope)),
+      adducts: Map.of(adducts, row => (row.peak, row.ion)),
+    },
+  }
 }

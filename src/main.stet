@@ -34,7 +34,8 @@ fn main() {
   session.bearer_only()
   account.reserve_hash_memory()
 
-  var opened = db.open_from_settings(db.all_serializable())
+  // Every change to a feature holds that feature's lock, and no rule spans two features.
+  var opened = db.open_from_settings(db.all_read_committed())
   opened.migrate<database.Migrations>()
   with Db = opened { accounts.add_first_admin() }
 

@@ -1,6 +1,7 @@
 // These tests run the real server beside an empty database, on a simulated network and clock.
 import json
 import keys { FakeKeys }
+import tasks
 import server/db { Schema }
 import server/scenarios { Reply, TestClient, anonymous, as_user }
 import server/test_db
@@ -148,5 +149,132 @@ test "an import needs an admin, a batch, a new name and peaks that are in range"
     expect import_feature(admin, "other", [1, 0]).text_at("field") == "peaks[1].mz"
     expect import_feature(admin, "other", [100_000_000_001]).text_at("field") == "peaks[0].mz"
     expect test_db.rows("select id from feature").size == 1
+  })
+}
+
+// ## Editing
+
+const right_assignments: Str = """
+  "monoisotopic":1,"isotopes":[\{"peak":2,"neutrons":1},\{"peak":3,"neutrons":2}],"adducts":[
+  \{"peak":1,"adduct":"proton_gain","charge":1},\{"peak":4,"adduct":"sodium_gain","charge":1}]
+  """
+
+const no_assignments: Str = `"monoisotopic":null,"isotopes":[],"adducts":[]`
+
+fn only_monoisotopic(peak: Int) -> Text { no_assignments.replace("null", "{peak}") }
+
+fn assign(client: TestClient, revision: Int, fields: Str, id: Int = 1) -> Reply {
+  client.put("/features/{id}/assignments", "\{\"revision\":{revision},{fields}}")
+}
+
+test "an edit replaces all of a feature's assignments" {
+  with_server(() => {
+    (admin, ann) = set_up()
+    saved = assign(ann, 1, right_assignments)
+    expect saved.int_at("revision") == 2 and saved.int_at("monoisotopic") == 1
+    expect saved.json_at("isotopes") == `[{"peak":2,"neutrons":1},{"peak":3,"neutrons":2}]`
+    expect saved.json_at("adducts.1") == `{"peak":4,"adduct":"sodium_gain","charge":1}`
+    expect admin.get("/features/1").body == saved.body
+
+    moved = `"monoisotopic":2,"isotopes":[{"peak":3,"neutrons":1}],"adducts":[]`
+    expect assign(ann, 2, moved).status() == 200 and ann.get("/features/1").contains(moved)
+    expect assign(ann, 3, no_assignments).status() == 200
+    expect ann.get("/features/1").contains(no_assignments)
+    expect assign(ann, 1, no_assignments, id: 2).status() == 404
+  })
+}
+
+test "a rejected edit names the peak, and changes nothing" {
+  with_server(() => {
+    (_, ann) = set_up()
+    before = assign(ann, 1, right_assignments).body
+    mistakes: List<(Str, Str, Str, Int)> = [
+      (`"monoisotopic":1`, `"monoisotopic":null`, "no_monoisotopic_peak", 1),
+      (`"peak":4`, `"peak":5`, "unknown_peak", 5),
+      (`"peak":3`, `"peak":2`, "repeated_peak", 2),
+      (`"peak":4`, `"peak":1`, "repeated_peak", 1),
+      (`"peak":4`, `"peak":3`, "isotope_has_adduct", 3),
+      (`"neutrons":2`, `"neutrons":3`, "isotope_off_spacing", 3),
+      ("sodium_gain", "potassium_gain", "adducts_disagree", 4),
+    ]
+    for (right, wrong, code, peak) in mistakes {
+      refused = assign(ann, 2, right_assignments.replace(right, wrong))
+      expect refused.status() == 422
+      expect refused.text_at("error") == code and refused.int_at("peak") == peak
+      expect ann.get("/features/1").body == before
+    }
+  })
+}
+
+test "an edit that's malformed or incomplete gets 400" {
+  with_server(() => {
+    (_, ann) = set_up()
+    for fields in [
+      "\"monoisotopic\":2,{right_assignments}",
+      right_assignments.replace(`"neutrons":1`, `"neutrons":0`),
+      right_assignments.replace(`"charge":1`, `"charge":0`),
+      right_assignments.replace("sodium_gain", "gold_gain"),
+      only_monoisotopic(1).replace(`,"adducts":[]`, ""),
+    ] {
+      expect assign(ann, 1, fields).status() == 400
+    }
+  })
+}
+
+test "a feature is judged by its own batch's tolerance" {
+  with_server(() => {
+    (admin, ann) = set_up()
+    expect add_batch(admin, "urine", 10).status() == 201
+
+    // The sodium adduct implies a mass that's 7 ppm too high.
+    mzs = glucose[..3] + [glucose[3] + 1_260]
+    for batch_id in [1, 2] {
+      expect import_feature(admin, "off", mzs, batch_id).status() == 201
+    }
+
+    expect assign(ann, 1, right_assignments, id: 2).int_at("other_peak") == 1
+    expect assign(ann, 1, right_assignments, id: 3).status() == 200
+  })
+}
+
+test "an edit against another revision is refused" {
+  with_server(() => {
+    (admin, ann) = set_up()
+    newer = assign(ann, 1, right_assignments).body
+    for revision in [1, 3] {
+      refused = assign(admin, revision, no_assignments)
+      expect refused.status() == 409 and refused.text_at("error") == "stale_revision"
+      expect refused.int_at("revision") == 2 and ann.get("/features/1").body == newer
+    }
+  })
+}
+
+test "when curators edit one revision at once, only one of them saves" {
+  with_server(() => {
+    (admin, ann) = set_up()
+    curators = [admin, ann, new_curator(admin, "bo"), new_curator(admin, "cy")]
+    replies = simulate(only: [], () => {
+      tasks.map_index(4, at => assign(curators[at], 1, only_monoisotopic(at + 1)))
+    })
+
+    expect replies.map(reply => reply.status()).sorted() == [200, 409, 409, 409]
+    winner = replies.find_where(reply => reply.status() == 200) else panic("one of them saved")
+    stored = ann.get("/features/1")
+    expect stored.int_at("monoisotopic") == winner + 1 and stored.int_at("revision") == 2
+  })
+}
+
+test "whatever fails, an edit is saved whole or not at all, and a retry saves it once" {
+  set_time_limit(5m)
+  with_server(() => {
+    ann = set_up().1
+    before = assign(ann, 1, only_monoisotopic(2)).body
+    retrying = ann.with_header("idempotency-key", "k")
+    first = simulate(() => assign(retrying, 2, right_assignments))
+    between = ann.get("/features/1").body
+    retried = assign(retrying, 2, right_assignments)
+    expect retried.status() == 200 and retried.int_at("revision") == 3
+    expect ann.get("/features/1").body == retried.body
+    expect between == retried.body or (between == before and first.end is not :status(200))
   })
 }

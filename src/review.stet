@@ -1,17 +1,19 @@
-// The routes that import a feature and open it.
+// The routes that import a feature, open it and edit it.
 import json { Json }
 import server/db { Tx }
 import server/http { Created, SignedIn, Staff }
 import server/row_ids { Id }
 import server/verbs { Verbs }
-import ./assignments { Peak }
+import ./assignments { Assignments, Disagreement, Isotope, Monoisotopic, Peak }
 import ./batches { Batches, Name }
-import ./feature { Feature, Status }
+import ./chemistry { Adduct, Charge, Ion, Neutrons }
+import ./feature { Change, Feature, Refusal, Status }
 import ./feature_store { Features }
 
 pub fn add_routes(edit router: http.Router<Text>) {
   router.change("POST /batches/:batch_id/features", import_feature)
   router.query("GET /features/:id", show_feature)
+  router.change("PUT /features/:id/assignments", replace_assignments)
 }
 
 // Each edit loads all of a feature's peaks, and compares each pair of its adducts.
@@ -34,6 +36,50 @@ fn show_feature(_: SignedIn<Text>, edit tx: Tx, id: Id<Features>) -> FeatureView
   view(id, feature_store.load(edit tx, id))
 }
 
+data IsotopeEntry is Json { peak: Int, neutrons: Neutrons }
+data AdductEntry is Json { peak: Int, adduct: Adduct, charge: Charge }
+
+// The lists have no defaults, so that a client can't erase one by leaving it out.
+data AssignmentsEdit is Json {
+  revision: Int,
+  monoisotopic: Int?,
+  isotopes: List<IsotopeEntry>,
+  adducts: List<AdductEntry>,
+}
+
+fn replace_assignments(
+  _: SignedIn<Text>,
+  edit tx: Tx,
+  id: Id<Features>,
+  sent: AssignmentsEdit,
+) -> Outcome {
+  new = sent.to_assignments() catch e { return :refused(:disagrees(e)) }
+  save(edit tx, id, sent.revision, :assign(new))
+}
+
+fn AssignmentsEdit.to_assignments(self) -> Assignments fails Disagreement {
+  var new = Assignments { monoisotopic: @monoisotopic.map(peak => Monoisotopic { peak }) }
+  for IsotopeEntry { peak, neutrons } in @isotopes {
+    if new.isotopes.has(peak) { fail Disagreement { reason: :repeated_peak, peak } }
+    new.isotopes[peak] = Isotope { neutrons }
+  }
+
+  for AdductEntry { peak, adduct, charge } in @adducts {
+    if new.adducts.has(peak) { fail Disagreement { reason: :repeated_peak, peak } }
+    new.adducts[peak] = Ion { adduct, charge }
+  }
+
+  new
+}
+
+fn save(edit tx: Tx, id: Id<Features>, revision: Int, change: Change) -> Outcome {
+  saved = feature_store.update(edit tx, id, revision, change) catch Refusal(refusal) {
+    return :refused(refusal)
+  }
+
+  :saved(view(id, saved))
+}
+
 // ## Replies
 
 data PeakView { peak: Int, mz: Int, intensity: Int }
@@ -46,6 +92,9 @@ data FeatureView {
   status: Status,
   revision: Int,
   peaks: List<PeakView>,
+  monoisotopic: Int?,
+  isotopes: List<IsotopeEntry>,
+  adducts: List<AdductEntry>,
 }
 
 FeatureView is Json { writes_null = true }
@@ -63,5 +112,48 @@ fn view(id: Id<Features>, shown: Feature) -> FeatureView {
       mz: peak.mz,
       intensity: peak.intensity,
     }),
+    monoisotopic: shown.assignments.monoisotopic?.peak,
+    isotopes: shown.assignments.isotopes.map((peak, isotope) => IsotopeEntry {
+      peak,
+      neutrons: isotope.neutrons,
+    }),
+    adducts: shown.assignments.adducts.map((peak, ion) => AdductEntry {
+      peak,
+      adduct: ion.adduct,
+      charge: ion.charge,
+    }),
+  }
+}
+
+type Outcome = saved(FeatureView) | refused(Refusal)
+
+Outcome is http.Reply {
+  fn respond(take self) -> http.Response {
+    match self {
+      :saved(saved) => http.json(200, json.encode(saved))
+      :refused(refusal) => refuse(refusal)
+    }
+  }
+}
+
+// This has the fields of the library's errors, and says which peak or revision is meant.
+data RefusalView is Json {
+  error: Text,
+  message: Text,
+  peak: Int? = none,
+  other_peak: Int? = none,
+  revision: Int? = none,
+}
+
+fn refuse(refusal: Refusal) -> http.Response {
+  match refusal {
+    :stale(revision) => {
+      message = "the feature is at revision {revision}"
+      http.json(409, json.encode(RefusalView { error: "stale_revision", message, revision }))
+    }
+    :disagrees(Disagreement { reason, peak, other_peak }) => {
+      message = "peak {peak} {reason.complaint}"
+      http.json(422, json.encode(RefusalView { error: reason.name, message, peak, other_peak }))
+    }
   }
 }

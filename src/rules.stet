@@ -73,6 +73,7 @@ pub spec fn is_justified(
   is_labelled = assigned.isotopes.has(peak) or assigned.adducts.has(peak)
   match refusal.reason {
     :unknown_peak => not peaks.has(peak) and (is_labelled or assigned.monoisotopic?.peak == peak)
+    :repeated_peak => false  // Only a request's lists can repeat one.
     :no_monoisotopic_peak => is_labelled and assigned.monoisotopic is none
     :isotope_has_adduct => assigned.isotopes.has(peak) and assigned.adducts.has(peak)
     :isotope_off_spacing => assigned.isotopes.get(peak) is some(isotope)
