@@ -15,3 +15,11 @@
 5. An edit made against an older revision is refused, and never overwrites a newer one.
 6. The sheet has only approved features, with the assignments that were approved.
 7. Nobody reads or changes a feature without signing in.
+
+## Other rules
+- The curator who edited a feature may also approve it.
+- Saving assignments makes a new revision and sets the status to pending, even if they're the same as before.
+- A refusal names one peak. Of adducts that disagree, that's the one that disagrees with the most others. A tie spares the monoisotopic peak, and then picks the highest number.
+- An adduct has to imply a neutral mass above zero.
+- Two peaks may have the same neutron count or the same adduct, and a feature may mix positive and negative ions.
+- A batch's tolerance and a feature's peaks never change, and neither can be deleted. Reject a feature that's wrong.

@@ -28,10 +28,11 @@ pub data Feature {
 // What's true of every saved feature.
 pub fn Feature.is_valid(self) -> Bool {
   rules.are_consistent(@assignments, @peaks, @header.tolerance_ppm)
+    and (@header.status != :approved or @assignments.monoisotopic is not none)
 }
 
-pub type Change = assign(Assignments)
-pub type Refusal = stale(current_revision: Int) | disagrees(Disagreement)
+pub type Change = assign(Assignments) | set_status(Status)
+pub type Refusal = stale(current_revision: Int) | disagrees(Disagreement) | nothing_to_approve
 
 // Makes a change for a curator who was looking at `revision`.
 pub fn Feature.apply(edit self, revision: Int, change: Change) fails Refusal {
@@ -53,9 +54,17 @@ pub fn Feature.apply(edit self, revision: Int, change: Change) fails Refusal {
     rules.is_justified(disagreement, new, @peaks, @header.tolerance_ppm)
   }
 
+  // A feature is only ever approved with the assignments that its approver was looking at.
+  claim if succeeds and @header.status == :approved {
+    change is :set_status(:approved) and identical(@assignments, old @assignments)
+  }
+
+  claim if change is :set_status(status) and succeeds { @header.status == status }
+
   if revision != @header.revision { fail Refusal.stale(@header.revision) }
   match change {
     :assign(new) => @assign(new)
+    :set_status(status) => @set_status(status)
   }
 
   @header.revision += 1
@@ -64,4 +73,10 @@ pub fn Feature.apply(edit self, revision: Int, change: Change) fails Refusal {
 fn Feature.assign(edit self, new: Assignments) {
   new.check(@peaks, @header.tolerance_ppm) catch e { fail Refusal.disagrees(e) }
   @assignments = new
+  @header.status = :pending
+}
+
+fn Feature.set_status(edit self, status: Status) {
+  if status == :approved and @assignments.monoisotopic is none { fail Refusal.nothing_to_approve }
+  @header.status = status
 }

@@ -278,3 +278,47 @@ test "whatever fails, an edit is saved whole or not at all, and a retry saves it
     expect between == retried.body or (between == before and first.end is not :status(200))
   })
 }
+
+// ## Approving
+
+fn set_status(client: TestClient, revision: Int, status: Str, id: Int = 1) -> Reply {
+  body = json.object().put("revision", revision).put("status", status).finish()
+  client.put("/features/{id}/status", body)
+}
+
+test "a feature with no assignments can be rejected, but not approved" {
+  with_server(() => {
+    (_, ann) = set_up()
+    refused = set_status(ann, 1, "approved")
+    expect refused.status() == 422 and refused.text_at("error") == "nothing_to_approve"
+    expect set_status(ann, 1, "rejected").text_at("status") == "rejected"
+    expect set_status(ann, 2, "pending").text_at("status") == "pending"
+  })
+}
+
+test "an approval covers only the assignments that the curator saw" {
+  with_server(() => {
+    (admin, ann) = set_up()
+    _ = assign(ann, 1, right_assignments)
+    _ = assign(admin, 2, only_monoisotopic(2))
+    expect set_status(ann, 2, "approved").text_at("error") == "stale_revision"
+    expect set_status(ann, 3, "approved").text_at("status") == "approved"
+
+    expect assign(admin, 4, only_monoisotopic(9)).status() == 422
+    expect ann.get("/features/1").text_at("status") == "approved"
+    expect assign(admin, 4, right_assignments).text_at("status") == "pending"
+  })
+}
+
+test "an approval and an edit that race don't both win" {
+  with_server(() => {
+    (admin, ann) = set_up()
+    _ = assign(ann, 1, right_assignments)
+    replies = simulate(only: [], () => tasks.map_index(2, at => {
+      if at == 0 { set_status(ann, 2, "approved") } else { assign(admin, 2, only_monoisotopic(2)) }
+    }))
+
+    expect replies.map(reply => reply.status()).sorted() == [200, 409]
+    expect replies.any(reply => reply.body == ann.get("/features/1").body)
+  })
+}

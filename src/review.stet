@@ -1,4 +1,4 @@
-// The routes that import a feature, open it and edit it.
+// The routes that import a feature, open it, edit it and approve it.
 import json { Json }
 import server/db { Tx }
 import server/http { Created, SignedIn, Staff }
@@ -14,6 +14,7 @@ pub fn add_routes(edit router: http.Router<Text>) {
   router.change("POST /batches/:batch_id/features", import_feature)
   router.query("GET /features/:id", show_feature)
   router.change("PUT /features/:id/assignments", replace_assignments)
+  router.change("PUT /features/:id/status", set_status)
 }
 
 // Each edit loads all of a feature's peaks, and compares each pair of its adducts.
@@ -70,6 +71,12 @@ fn AssignmentsEdit.to_assignments(self) -> Assignments fails Disagreement {
   }
 
   new
+}
+
+data StatusEdit is Json { revision: Int, status: Status }
+
+fn set_status(_: SignedIn<Text>, edit tx: Tx, id: Id<Features>, sent: StatusEdit) -> Outcome {
+  save(edit tx, id, sent.revision, :set_status(sent.status))
 }
 
 fn save(edit tx: Tx, id: Id<Features>, revision: Int, change: Change) -> Outcome {
@@ -154,6 +161,10 @@ fn refuse(refusal: Refusal) -> http.Response {
     :disagrees(Disagreement { reason, peak, other_peak }) => {
       message = "peak {peak} {reason.complaint}"
       http.json(422, json.encode(RefusalView { error: reason.name, message, peak, other_peak }))
+    }
+    :nothing_to_approve => {
+      message = "the feature has no assignments"
+      http.json(422, json.encode(RefusalView { error: "nothing_to_approve", message }))
     }
   }
 }
