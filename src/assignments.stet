@@ -59,6 +59,19 @@ pub fn Assignments.check(self, peaks: Peaks, tolerance: Ppm) fails Disagreement 
   @check_isotopes(peaks, monoisotopic.peak, tolerance)
 }
 
+// Returns the mass that stands for the feature. That's the one that the monoisotopic peak implies,
+// or if that peak has no adduct, the smallest.
+pub fn Assignments.neutral_mass(self, peaks: Peaks) -> Int? {
+  claim rules.is_neutral_mass(result, self, peaks)
+
+  masses = @neutral_masses(peaks)
+  if @monoisotopic is some(monoisotopic) and masses.get(monoisotopic.peak) is some(mass) {
+    return mass
+  }
+
+  try masses.values().min()
+}
+
 fn mz_of(peaks: Peaks, number: Int) -> Mz {
   peaks.get(number)?.mz else fail Disagreement { reason: :unknown_peak, peak: number }
 }

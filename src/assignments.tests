@@ -105,3 +105,17 @@ test "two adducts that each agree with a third still have to agree with each oth
   expect verdict(assigned(1, [], [adducts[0], adducts[2]]), peaks) is none
   expect verdict(assigned(1, [], adducts), peaks) is some((:adducts_disagree, 5, some(4)))
 }
+
+test "the neutral mass is the monoisotopic peak's, or else the smallest" {
+  var peaks = glucose()
+  peaks[4].mz -= 100
+  peaks[5].mz -= 200
+  adducts: List<(Int, Adduct, Charge)> = [
+    (1, :proton_gain, 1),
+    (4, :sodium_gain, 1),
+    (5, :potassium_gain, 1),
+  ]
+  expect assigned(1, [], adducts).neutral_mass(peaks) == 180_063_388
+  expect assigned(1, [], adducts[1..]).neutral_mass(peaks) == 180_063_188
+  expect assigned(1, [(2, 1)], []).neutral_mass(peaks) is none
+}

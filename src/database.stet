@@ -72,5 +72,6 @@ pub Migrations is db.Schema {
           foreign key (feature_id, peak) references peak)
         """,
     ),
+    db.step("add_neutral_mass", "alter table feature add column neutral_mass bigint"),
   ]
 }

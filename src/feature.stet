@@ -15,6 +15,7 @@ pub data Header {
   tolerance_ppm: Ppm = 0,
   status: Status = :pending,
   revision: Int = 1,
+  neutral_mass: Int? = none,  // This follows from the assignments, and is stored for searches.
 }
 
 pub Header is Row
@@ -28,6 +29,7 @@ pub data Feature {
 // What's true of every saved feature.
 pub fn Feature.is_valid(self) -> Bool {
   rules.are_consistent(@assignments, @peaks, @header.tolerance_ppm)
+    and rules.is_neutral_mass(@header.neutral_mass, @assignments, @peaks)
     and (@header.status != :approved or @assignments.monoisotopic is not none)
 }
 
@@ -73,6 +75,7 @@ pub fn Feature.apply(edit self, revision: Int, change: Change) fails Refusal {
 fn Feature.assign(edit self, new: Assignments) {
   new.check(@peaks, @header.tolerance_ppm) catch e { fail Refusal.disagrees(e) }
   @assignments = new
+  @header.neutral_mass = new.neutral_mass(@peaks)
   @header.status = :pending
 }
 

@@ -174,10 +174,12 @@ test "an edit replaces all of a feature's assignments" {
     expect saved.int_at("revision") == 2 and saved.int_at("monoisotopic") == 1
     expect saved.json_at("isotopes") == `[{"peak":2,"neutrons":1},{"peak":3,"neutrons":2}]`
     expect saved.json_at("adducts.1") == `{"peak":4,"adduct":"sodium_gain","charge":1}`
+    expect saved.int_at("neutral_mass") == 180_063_388
     expect admin.get("/features/1").body == saved.body
 
     moved = `"monoisotopic":2,"isotopes":[{"peak":3,"neutrons":1}],"adducts":[]`
     expect assign(ann, 2, moved).status() == 200 and ann.get("/features/1").contains(moved)
+    expect ann.get("/features/1").contains(`"neutral_mass":null`)
     expect assign(ann, 3, no_assignments).status() == 200
     expect ann.get("/features/1").contains(no_assignments)
     expect assign(ann, 1, no_assignments, id: 2).status() == 404

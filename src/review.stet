@@ -98,6 +98,7 @@ data FeatureView {
   tolerance_ppm: Int,
   status: Status,
   revision: Int,
+  neutral_mass: Int?,
   peaks: List<PeakView>,
   monoisotopic: Int?,
   isotopes: List<IsotopeEntry>,
@@ -114,6 +115,7 @@ fn view(id: Id<Features>, shown: Feature) -> FeatureView {
     tolerance_ppm: shown.header.tolerance_ppm,
     status: shown.header.status,
     revision: shown.header.revision,
+    neutral_mass: shown.header.neutral_mass,
     peaks: shown.peaks.map((number, peak) => PeakView {
       peak: number,
       mz: peak.mz,

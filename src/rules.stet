@@ -56,6 +56,14 @@ pub fn has_one_neutral_mass(assigned: Assignments, peaks: Peaks, tolerance: Ppm)
   }
 }
 
+// A feature's neutral mass is one that an adduct implies, if any does.
+pub fn is_neutral_mass(mass: Int?, assigned: Assignments, peaks: Peaks) -> Bool {
+  match mass {
+    some(_) => any number, _ in assigned.adducts { implied_mass(assigned, peaks, number) == mass }
+    none => every number, _ in assigned.adducts { implied_mass(assigned, peaks, number) is none }
+  }
+}
+
 // Returns none unless the peak exists and has an adduct.
 pub fn implied_mass(assigned: Assignments, peaks: Peaks, number: Int) -> Int? {
   (peak, ion) = (try peaks.get(number), try assigned.adducts.get(number))
