@@ -73,5 +73,14 @@ pub Migrations is db.Schema {
         """,
     ),
     db.step("add_neutral_mass", "alter table feature add column neutral_mass bigint"),
+    db.step(
+      "index_searches",
+      """
+        create index feature_by_batch on feature (batch_id, id);
+        create index feature_by_status on feature (batch_id, status, id);
+        create index feature_by_mass on feature (batch_id, neutral_mass);
+        create index peak_by_mz on peak (mz)
+        """,
+    ),
   ]
 }

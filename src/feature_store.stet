@@ -18,7 +18,7 @@ pub Features is row_ids.Table {
   fn column() -> row_ids.Column { Features.whole().ids_in("id") }
 }
 
-type PeakTable {}
+pub type PeakTable {}
 PeakTable is tables.Shared { name = "peak" }
 
 type MonoisotopicTable {}
@@ -29,6 +29,9 @@ IsotopeTable is tables.Shared { name = "isotope" }
 
 type AdductTable {}
 AdductTable is tables.Shared { name = "adduct" }
+
+pub fn feature_rows() -> sql.Rows<Features> { Features.rows().read_only() }
+pub fn peak_rows() -> sql.Rows<PeakTable> { PeakTable.rows().read_only() }
 
 data PeakRow is Row { feature_id: Int, number: Int, peak: Peak }
 data IsotopeRow is Row { peak: Int, isotope: Isotope }

@@ -324,3 +324,60 @@ test "an approval and an edit that race don't both win" {
     expect replies.any(reply => reply.body == ann.get("/features/1").body)
   })
 }
+
+// ## Searching
+
+const protonated: Str =
+  `"monoisotopic":1,"isotopes":[],"adducts":[{"peak":1,"adduct":"proton_gain","charge":1}]`
+
+// Batch 1 has glucose, which is approved, caffeine, which is pending, a feature with no
+// assignments, and a rejected one. Batch 2 has an approved feature of its own.
+fn set_up_reviewed() -> (TestClient, TestClient) {
+  (admin, ann) = set_up()
+  _ = add_batch(admin, "urine")
+  _ = import_feature(admin, "caffeine", [195_087_652])
+  _ = import_feature(admin, "unknown", [100_000_000, 300_000_000])
+  _ = import_feature(admin, "noise", [400_000_000])
+  _ = import_feature(admin, "elsewhere", glucose, batch_id: 2)
+  expect assign(ann, 1, right_assignments).status() == 200
+  for id in [2, 4, 5] { expect assign(ann, 1, protonated, id).status() == 200 }
+  for id in [1, 5] { expect set_status(ann, 2, "approved", id).status() == 200 }
+  expect set_status(ann, 2, "rejected", id: 4).status() == 200
+  (admin, ann)
+}
+
+fn found_ids(client: TestClient, query: Str) -> List<Int> {
+  page = client.get("/batches/1/features?{query}")
+  List.filled_by(Size(page.int_at("items.size")), at => page.int_at("items.{at}.id"))
+}
+
+test "a search goes by status, neutral mass and m/z, within one batch" {
+  with_server(() => {
+    (_, ann) = set_up_reviewed()
+    expect found_ids(ann, "") == [1, 2, 3, 4]
+    expect found_ids(ann, "status=pending") == [2, 3]
+    expect found_ids(ann, "status=rejected") == [4]
+    expect found_ids(ann, "min_mass=180063388&max_mass=194080376") == [1, 2]
+    expect found_ids(ann, "min_mass=180063389") == [2, 4]
+    expect found_ids(ann, "max_mass=194080375") == [1]
+    expect found_ids(ann, "status=pending&min_mass=0") == [2]
+    expect found_ids(ann, "min_mass=190000000&max_mass=170000000") == []
+    expect found_ids(ann, "min_mz=300000000&max_mz=300000000") == [3]
+    expect found_ids(ann, "min_mz=190000000&max_mz=200000000") == [2]
+    expect ann.get("/batches/1/features?status=approved").json_at("items")
+      == `[{"id":1,"name":"glucose","status":"approved","revision":3,"neutral_mass":180063388}]`
+  })
+}
+
+test "a search comes in pages, and refuses what it can't read" {
+  with_server(() => {
+    (_, ann) = set_up_reviewed()
+    expect found_ids(ann, "limit=3") == [1, 2, 3]
+    expect found_ids(ann, "after={ann.get("/batches/1/features?limit=3").text_at("next")}") == [4]
+    for query in ["status=done", "min_mass=180.06", "after=nonsense"] {
+      expect ann.get("/batches/1/features?{query}").status() == 400
+    }
+
+    expect ann.get("/batches/3/features").status() == 404
+  })
+}
