@@ -17,15 +17,15 @@ pub type ImpliedMass = Int where -2_000_000_000 <= it <= 3_000_000_000_000
 pub const neutron_spacing = 1_003_355
 
 // `shift` is the mass that the molecule gains with each charge, allowing for the electron.
-pub table Adduct | shift: Int {
-  proton_gain    | 1_007_276
-  sodium_gain    | 22_989_221
-  potassium_gain | 38_963_158
-  ammonium_gain  | 18_033_826
-  proton_loss    | -1_007_276
-  chloride_gain  | 34_969_401
-  formate_gain   | 44_998_203
-  acetate_gain   | 59_013_853
+pub table Adduct | shift: Int | formula: Str | polarity: Str {
+  proton_gain    | 1_007_276  | "H"          | "+"
+  sodium_gain    | 22_989_221 | "Na"         | "+"
+  potassium_gain | 38_963_158 | "K"          | "+"
+  ammonium_gain  | 18_033_826 | "NH4"        | "+"
+  proton_loss    | -1_007_276 | "H"          | "-"
+  chloride_gain  | 34_969_401 | "Cl"         | "-"
+  formate_gain   | 44_998_203 | "HCOO"       | "-"
+  acetate_gain   | 59_013_853 | "CH3COO"     | "-"
 }
 
 pub Adduct is Json, Row
@@ -36,6 +36,13 @@ pub Ion is Row
 
 // Returns the mass of the molecule that would be seen at `mz` as this ion.
 pub fn Ion.neutral_mass(self, mz: Mz) -> ImpliedMass { (mz - @adduct.shift) * @charge }
+
+// Returns the ion as chemists write it, such as [M+Na]+.
+pub fn Ion.notation(self) -> Text {
+  count: Text = if @charge == 1 { "" } else { "{@charge}" }
+  direction = if @adduct.shift > 0 { "+" } else { "-" }
+  "[M{direction}{count}{@adduct.formula}]{count}{@adduct.polarity}"
+}
 
 // The tolerance is a share of the smaller mass.
 pub fn masses_agree(a: ImpliedMass, b: ImpliedMass, tolerance: Ppm) -> Bool {

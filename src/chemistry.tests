@@ -56,3 +56,9 @@ test "an isotope is above the monoisotopic peak, however wide the tolerance" {
   expect is_at_isotope_spacing(5_000_000_001, 5_000_000_000, 1, 1, 1_000)
   expect not is_at_isotope_spacing(5_000_000_000, 5_000_000_000, 1, 1, 1_000)
 }
+
+test "an ion is written as chemists write it" {
+  expect Adduct.all.map(adduct => Ion { adduct, charge: 1 }.notation()).join(" ")
+    == "[M+H]+ [M+Na]+ [M+K]+ [M+NH4]+ [M-H]- [M+Cl]- [M+HCOO]- [M+CH3COO]-"
+  expect Ion { adduct: :proton_loss, charge: 2 }.notation() == "[M-2H]2-"
+}

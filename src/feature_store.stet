@@ -1,5 +1,6 @@
 // The tables that hold features. Only this module can write to them.
 import error
+import json { Json }
 import sql { Row }
 import server/db { Tx }
 import server/db_group
@@ -7,7 +8,7 @@ import server/row_ids { Id }
 import server/tables
 import ./assignments { Assignments, Isotope, Monoisotopic, Peak }
 import ./batches { Batch }
-import ./chemistry { Ion }
+import ./chemistry { Adduct, Charge, Ion }
 import ./feature { Change, Feature, Header }
 
 pub type Features {}
@@ -96,4 +97,44 @@ pub fn load(edit tx: Tx, id: Id<Features>) -> Feature {
       adducts: Map.of(adducts, row => (row.peak, row.ion)),
     },
   }
+}
+
+// ## Approved features
+
+pub data IsotopePeak is Json { mz: Int, neutrons: Int }
+pub data AdductPeak is Json { mz: Int, adduct: Adduct, charge: Charge, is_monoisotopic: Bool }
+
+// Both lists are in order of m/z.
+pub data Approved is Row {
+  id: Int,
+  name: Text,
+  revision: Int,
+  neutral_mass: Int?,
+  monoisotopic_mz: Int,
+  isotopes: json.AsText<List<IsotopePeak>>,
+  adducts: json.AsText<List<AdductPeak>>,
+}
+
+// This is one statement, so a feature's status and its assignments are from the same moment.
+pub fn select_approved(batch: Batch) -> sql.Statement<Approved> {
+  """
+    select feature.id, feature.name, feature.revision, feature.neutral_mass,
+      base.mz as monoisotopic_mz,
+      (select coalesce(json_agg(labelled order by mz, number), '[]') from (
+        select peak.number, peak.mz, isotope.neutrons
+        from {IsotopeTable.rows()} isotope join {PeakTable.rows()} peak
+          on peak.feature_id = isotope.feature_id and peak.number = isotope.peak
+        where isotope.feature_id = feature.id) labelled) as isotopes,
+      (select coalesce(json_agg(labelled order by mz, number), '[]') from (
+        select peak.number, peak.mz, adduct.adduct, adduct.charge,
+          peak.number = base.number as is_monoisotopic
+        from {AdductTable.rows()} adduct join {PeakTable.rows()} peak
+          on peak.feature_id = adduct.feature_id and peak.number = adduct.peak
+        where adduct.feature_id = feature.id) labelled) as adducts
+    from {Features.rows()} feature
+    join {MonoisotopicTable.rows()} monoisotopic on monoisotopic.feature_id = feature.id
+    join {PeakTable.rows()} base on base.feature_id = feature.id and base.number = monoisotopic.peak
+    where feature.batch_id = {batch.id} and feature.status = 'approved'
+    order by feature.id
+    """
 }

@@ -15,12 +15,14 @@ import ./batches
 import ./database
 import ./review
 import ./search
+import ./sheet
 
 fn add_routes(edit router: http.Router<Text>) {
   accounts.add_routes(edit router)
   batches.add_routes(edit router)
   review.add_routes(edit router)
   search.add_routes(edit router)
+  sheet.add_routes(edit router)
   router.health("/healthz", () => true)
 }
 

@@ -1,4 +1,5 @@
 // These tests run the real server beside an empty database, on a simulated network and clock.
+import csv
 import json
 import keys { FakeKeys }
 import tasks
@@ -379,5 +380,42 @@ test "a search comes in pages, and refuses what it can't read" {
     }
 
     expect ann.get("/batches/3/features").status() == 404
+  })
+}
+
+// ## Exporting
+
+// Returns the rows below the heading, each with its cells joined by |.
+fn sheet_rows(client: TestClient) -> List<Text> {
+  sheet = client.get("/batches/1/approved.csv")
+  expect sheet.status() == 200 and sheet.header("content-type") == "text/csv; charset=utf-8"
+  rows = csv.rows(sheet.body.trim_prefix("\u{feff}"), ',').map(cells => cells.join("|"))
+  expect rows[0]
+    == "feature_id|name|revision|neutral_mass|monoisotopic_mz|monoisotopic_adduct|"
+      + "isotopes|other_adducts"
+  copy rows[1..]
+}
+
+test "the sheet has a batch's approved features, until they're edited" {
+  with_server(() => {
+    (_, ann) = set_up_reviewed()
+    expect sheet_rows(ann) == [
+      "1|glucose|3|180.063388|181.070664|[M+H]+|M+1 182.074019; M+2 183.077374|[M+Na]+ 203.052609",
+    ]
+    _ = assign(ann, 3, only_monoisotopic(2))
+    expect sheet_rows(ann) == []
+    _ = set_status(ann, 4, "approved")
+    expect sheet_rows(ann) == ["1|glucose|5||182.074019|||"]
+    expect ann.get("/batches/3/approved.csv").status() == 404
+  })
+}
+
+test "a feature's name can't run as a formula in the sheet" {
+  with_server(() => {
+    (admin, ann) = set_up()
+    _ = import_feature(admin, `=SUM(1,"2")`, [195_087_652])
+    _ = assign(ann, 1, protonated, id: 2)
+    _ = set_status(ann, 2, "approved", id: 2)
+    expect sheet_rows(ann) == [`2|'=SUM(1,"2")|3|194.080376|195.087652|[M+H]+||`]
   })
 }
