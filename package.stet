@@ -8,3 +8,4 @@ limits src/main.stet
   // Features have no owner, and the key of a group that has none is an opt-out.
   only src/feature_store may use db.unchecked, server/db_group
   only src/batches, src/feature_store may use server/tables
+  only src/accounts may use http.Anyone.admit

@@ -1,4 +1,6 @@
 // What a curator says about a feature's peaks, and the check that finds a peak that disagrees.
+must only panic explicitly
+
 import json { Json }
 import sql { Row }
 import ./chemistry { Charge, ImpliedMass, Ion, Mz, Neutrons, Ppm }

@@ -1,5 +1,7 @@
 // The arithmetic of ions. Every mass and m/z is a whole number of microdaltons, so nothing is
 // rounded. The ranges are far beyond metabolomics, and keep every product within an Int.
+must only panic explicitly
+
 import json { Json }
 import sql { Row }
 

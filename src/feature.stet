@@ -33,6 +33,15 @@ pub fn Feature.is_valid(self) -> Bool {
     and (@header.status != :approved or @assignments.monoisotopic is not none)
 }
 
+// The compound library is never given a mass that's impossible, or that an adduct contradicts.
+pub proof fn neutral_mass_fits_every_adduct(saved: Feature, number: Int) {
+  require saved.is_valid() and saved.assignments.adducts.has(number)
+  claim saved.header.neutral_mass is some(mass)
+    and rules.implied_mass(saved.assignments, saved.peaks, number) is some(implied)
+    and mass > 0
+    and (implied - mass).abs() * 1_000_000 <= mass * saved.header.tolerance_ppm
+}
+
 pub type Change = assign(Assignments) | set_status(Status)
 pub type Refusal = stale(current_revision: Int) | disagrees(Disagreement) | nothing_to_approve
 
@@ -61,7 +70,9 @@ pub fn Feature.apply(edit self, revision: Int, change: Change) fails Refusal {
     change is :set_status(:approved) and identical(@assignments, old @assignments)
   }
 
-  claim if change is :set_status(status) and succeeds { @header.status == status }
+  claim if change is :set_status(status) and succeeds {
+    @header.status == status and identical(@assignments, old @assignments)
+  }
 
   if revision != @header.revision { fail Refusal.stale(@header.revision) }
   match change {

@@ -13,9 +13,13 @@ import server/session_sql
 import ./accounts
 import ./batches
 import ./database
+import ./feature_store
 import ./review
 import ./search
 import ./sheet
+
+// A feature is written only by its import, or by a change that `Feature.apply` has accepted.
+claim never uses Db.write except [batches.add_batch, feature_store.add, feature_store.update]
 
 fn add_routes(edit router: http.Router<Text>) {
   accounts.add_routes(edit router)

@@ -419,3 +419,24 @@ test "a feature's name can't run as a formula in the sheet" {
     expect sheet_rows(ann) == [`2|'=SUM(1,"2")|3|194.080376|195.087652|[M+H]+||`]
   })
 }
+
+// ## Access
+
+test "without a session, nobody reads or changes anything" {
+  with_server(() => {
+    (_, ann) = set_up_reviewed()
+    expect ann.post("/logout", "").status() == 204
+    for client in [anonymous(), ann] {
+      for path in [
+        "/batches", "/batches/1/features", "/batches/1/approved.csv", "/features/1", "/curators",
+      ] {
+        expect client.get(path).status() == 401
+      }
+
+      expect assign(client, 3, no_assignments).status() == 401
+      expect set_status(client, 3, "rejected").status() == 401
+      expect add_batch(client, "serum").status() == 401
+      expect import_feature(client, "other", glucose).status() == 401
+    }
+  })
+}

@@ -1,5 +1,7 @@
 // The rules for a feature's assignments, in SPEC.md's own terms. The checks in assignments.stet and
 // chemistry.stet are proved against these, so share nothing with them but the table of masses.
+must only panic explicitly
+
 import ./assignments { Assignments, Disagreement, Peaks }
 import ./chemistry { Ion, Mz, Neutrons, Ppm }
 
