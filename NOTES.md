@@ -24,3 +24,4 @@
 - Two peaks may have the same neutron count or the same adduct, and a feature may mix positive and negative ions.
 - A batch's tolerance and a feature's peaks never change, and neither can be deleted. Reject a feature that's wrong.
 - A feature's neutral mass is the one that its monoisotopic peak implies. If that peak has no adduct it's the smallest that another implies, and with no adducts there's none.
+- Nobody can reset a forgotten password. An admin disables that account and adds another.

@@ -17,6 +17,7 @@ pub fn add_routes(edit router: http.Router<Text>) {
   router.write("POST /logout", log_out)
   router.read("GET /curators", list_curators)
   router.change("POST /curators/:id/disable", disable_curator)
+  router.change("POST /curators/:id/enable", enable_curator)
 
   // These hash a password, so they get a longer time limit.
   router.with(members.slow, group => {
@@ -79,4 +80,8 @@ fn add_curator(_: Staff<Text>, edit tx: Tx, new: HashedCurator) -> Response {
 
 fn disable_curator(admin: Staff<Text>, edit tx: Tx, id: Str) {
   members.disable(edit tx, id, members.as_staff(admin), accounts)
+}
+
+fn enable_curator(admin: Staff<Text>, edit tx: Tx, id: Str) {
+  members.enable(edit tx, id, members.as_staff(admin), accounts)
 }

@@ -78,7 +78,7 @@ test "a new password ends the old one, and its sessions" {
   })
 }
 
-test "a curator whom an admin disables is shut out" {
+test "a curator whom an admin disables is shut out, until they're enabled" {
   with_server(() => {
     admin = signed_in("root")
     id = add_curator(admin, "ann").text_at("id")
@@ -88,6 +88,8 @@ test "a curator whom an admin disables is shut out" {
     expect ann.post("/logout", "").status() == 401
     expect log_in("ann", "the password of ann").status() == 403
     expect admin.get("/curators").contains(`"name":"ann","is_disabled":true`)
+    expect admin.post("/curators/{id}/enable", "").status() == 204
+    expect log_in("ann", "the password of ann").status() == 200
   })
 }
 
