@@ -35,7 +35,11 @@ fn main() {
   system.private_file_modes()
   host = settings.host("HOST") else "127.0.0.1"
   port = settings.port("PORT") else 8080
-  http_config = http.Config { max_body: 65_536, staff_role: accounts.admin_role }
+  http_config = http.Config {
+    max_body: 65_536,
+    staff_role: accounts.admin_role,
+    logged_params: ["id", "batch_id"],  // so that the log says who changed which feature
+  }
 
   // Check the settings first, since a migration can't be undone.
   http_config.validate(host)
