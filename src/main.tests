@@ -254,6 +254,14 @@ test "an edit against another revision is refused" {
   })
 }
 
+test "a rejected edit doesn't use up its idempotency key" {
+  with_server(() => {
+    ann = set_up().1.with_header("idempotency-key", "k")
+    expect assign(ann, 1, only_monoisotopic(9)).status() == 422
+    expect assign(ann, 1, only_monoisotopic(1)).status() == 200
+  })
+}
+
 test "when curators edit one revision at once, only one of them saves" {
   with_server(() => {
     (admin, ann) = set_up()
