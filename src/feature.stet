@@ -54,6 +54,7 @@ pub fn Feature.apply(edit self, revision: Int, change: Change) fails Refusal {
 
   // What was measured never changes, and nor does the tolerance that it's judged by.
   claim identical(@peaks, old @peaks) and @header.tolerance_ppm == old @header.tolerance_ppm
+  claim @header.name == old @header.name and @header.batch_id == old @header.batch_id
 
   // Assignments are saved exactly if they keep the rules, and then they replace all the old ones.
   claim if change is :assign(new) and revision == old @header.revision {
@@ -61,17 +62,33 @@ pub fn Feature.apply(edit self, revision: Int, change: Change) fails Refusal {
       and (fails or identical(@assignments, new))
   }
 
-  claim if change is :assign(new) and fails :disagrees(disagreement) {
-    rules.is_justified(disagreement, new, @peaks, @header.tolerance_ppm)
+  // Any other set is refused by naming a peak, and that peak really is wrong.
+  claim if change is :assign(new) and revision == old @header.revision and fails refusal {
+    refusal is :disagrees(disagreement)
+      and rules.is_justified(disagreement, new, @peaks, @header.tolerance_ppm)
   }
+
+  // Saved assignments always wait for review, even if they're the same as before.
+  claim if change is :assign(_) and succeeds { @header.status == :pending }
 
   // A feature is only ever approved with the assignments that its approver was looking at.
   claim if succeeds and @header.status == :approved {
     change is :set_status(:approved) and identical(@assignments, old @assignments)
   }
 
+  // Any status can follow any other, except that an approval needs something to approve.
+  claim if change is :set_status(status) and revision == old @header.revision {
+    if status == :approved and (old @assignments).monoisotopic is none {
+      fails :nothing_to_approve
+    } else {
+      succeeds
+    }
+  }
+
   claim if change is :set_status(status) and succeeds {
-    @header.status == status and identical(@assignments, old @assignments)
+    @header.status == status
+      and identical(@assignments, old @assignments)
+      and @header.neutral_mass == old @header.neutral_mass
   }
 
   if revision != @header.revision { fail Refusal.stale(@header.revision) }

@@ -323,6 +323,21 @@ test "an approval covers only the assignments that the curator saw" {
   })
 }
 
+test "an edit sends a feature of any status back to pending, even if it alters nothing" {
+  status = each("pending", "approved", "rejected")
+  fields: Text = each(right_assignments, only_monoisotopic(2))
+  with_server(() => {
+    (_, ann) = set_up()
+    _ = assign(ann, 1, right_assignments)
+    expect set_status(ann, 2, status).text_at("status") == status
+    expect assign(ann, 3, fields).status() == 200
+
+    stored = ann.get("/features/1")
+    expect stored.text_at("status") == "pending" and stored.int_at("revision") == 4
+    expect stored.text_at("name") == "glucose" and stored.int_at("batch_id") == 1
+  })
+}
+
 test "an approval and an edit that race don't both win" {
   with_server(() => {
     (admin, ann) = set_up()
@@ -417,6 +432,19 @@ test "the sheet has a batch's approved features, until they're edited" {
     _ = set_status(ann, 4, "approved")
     expect sheet_rows(ann) == ["1|glucose|5||182.074019|||"]
     expect ann.get("/batches/3/approved.csv").status() == 404
+  })
+}
+
+test "saving the same assignments again takes a feature off the sheet, and so does rejecting it" {
+  with_server(() => {
+    (_, ann) = set_up_reviewed()
+    [approved] = sheet_rows(ann) else panic("only glucose is approved")
+    expect assign(ann, 3, right_assignments).status() == 200
+    expect sheet_rows(ann) == []
+    expect set_status(ann, 4, "approved").status() == 200
+    expect sheet_rows(ann) == [approved.replace("glucose|3", "glucose|5")]
+    expect set_status(ann, 5, "rejected").status() == 200
+    expect sheet_rows(ann) == []
   })
 }
 
