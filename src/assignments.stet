@@ -65,6 +65,7 @@ pub fn Assignments.check(self, peaks: Peaks, tolerance: Ppm) fails Disagreement 
 // or if that peak has no adduct, the smallest.
 pub fn Assignments.neutral_mass(self, peaks: Peaks) -> Int? {
   claim rules.is_neutral_mass(result, self, peaks)
+  claim if result is some(chosen) { rules.is_preferred_mass(chosen, self, peaks) }
 
   masses = @neutral_masses(peaks)
   if @monoisotopic is some(monoisotopic) and masses.get(monoisotopic.peak) is some(mass) {

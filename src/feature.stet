@@ -71,6 +71,9 @@ pub fn Feature.apply(edit self, revision: Int, change: Change) fails Refusal {
   // Saved assignments always wait for review, even if they're the same as before.
   claim if change is :assign(_) and succeeds { @header.status == :pending }
 
+  // The mass that searches and the sheet go by is worked out again from the new assignments.
+  claim if change is :assign(new) and succeeds { @header.neutral_mass == new.neutral_mass(@peaks) }
+
   // A feature is only ever approved with the assignments that its approver was looking at.
   claim if succeeds and @header.status == :approved {
     change is :set_status(:approved) and identical(@assignments, old @assignments)

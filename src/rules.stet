@@ -66,6 +66,18 @@ pub fn is_neutral_mass(mass: Int?, assigned: Assignments, peaks: Peaks) -> Bool 
   }
 }
 
+// Of those, it's the monoisotopic peak's. If that peak has no adduct, it's the smallest.
+pub spec fn is_preferred_mass(mass: Int, assigned: Assignments, peaks: Peaks) -> Bool {
+  if assigned.monoisotopic is some(monoisotopic)
+      and implied_mass(assigned, peaks, monoisotopic.peak) is some(implied) {
+    return mass == implied
+  }
+
+  every number, _ in assigned.adducts {
+    if implied_mass(assigned, peaks, number) is some(other) { mass <= other }
+  }
+}
+
 // Returns none unless the peak exists and has an adduct.
 pub fn implied_mass(assigned: Assignments, peaks: Peaks, number: Int) -> Int? {
   (peak, ion) = (try peaks.get(number), try assigned.adducts.get(number))
