@@ -2,7 +2,7 @@
 import error
 import json { Json }
 import sql { Row }
-import server/db { Tx }
+import server/db { Db, Tx }
 import server/db_group
 import server/row_ids { Id }
 import server/tables
@@ -10,6 +10,7 @@ import ./assignments { Assignments, Isotope, Monoisotopic, Peak }
 import ./batches { Batch }
 import ./chemistry { Adduct, Charge, Ion }
 import ./feature { Change, Feature, Header }
+import ./rules
 
 pub type Features {}
 Features is tables.Shared { name = "feature" }
@@ -60,8 +61,45 @@ pub fn add(edit tx: Tx, batch: Batch, name: Str, peaks: [Peak]) -> Id<Features> 
 // Locks the feature, applies the change, and returns the feature as it's now stored. Nothing is
 // saved if the change is refused. Fails with 404 if there's no such feature.
 pub fn update(edit tx: Tx, id: Id<Features>, revision: Int, change: Change) -> Feature {
+  // The only write is the one below, so the claims in its closure cover all that's saved.
+  claim never uses Db.write except [db_group.update]
+  claim db_group.update.calls.size == 1
+
+  // Once a change is refused, nothing more is sent to the database, and the caller is told.
+  claim after Feature.apply failed _ { Db.tx_queue never called and Db.tx_execute never called }
+  claim if succeeds { Feature.apply returned _ and Feature.apply never failed }
+
   key = db_group.key(["{id.value}"])
   (_, saved) = db_group.update(edit tx, key, Feature {}, bind_tables, Feature.is_valid, stored => {
+    // `old stored` has the rows as they were loaded under the lock, and `stored` is what's saved.
+    claim if (old stored).is_valid() { stored.is_valid() }
+    claim if fails { identical(stored, old stored) }
+    claim if succeeds {
+      revision == old stored.header.revision and stored.header.revision == revision + 1
+    }
+
+    claim identical(stored.peaks, old stored.peaks)
+      and stored.header.tolerance_ppm == old stored.header.tolerance_ppm
+      and stored.header.name == old stored.header.name
+      and stored.header.batch_id == old stored.header.batch_id
+
+    // What's saved is what was asked for.
+    claim if succeeds {
+      match change {
+        :assign(new) => identical(stored.assignments, new) and stored.header.status == :pending
+        :set_status(status) =>
+          identical(stored.assignments, old stored.assignments) and stored.header.status == status
+      }
+    }
+
+    // The rules above would also hold if everything were refused.
+    claim if revision == old stored.header.revision {
+      succeeds == match change {
+        :assign(new) => rules.are_consistent(new, stored.peaks, stored.header.tolerance_ppm)
+        :set_status(status) => status != :approved or stored.assignments.monoisotopic is not none
+      }
+    }
+
     stored.apply(revision, change)
   })
 

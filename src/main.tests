@@ -1,7 +1,9 @@
 // These tests run the real server beside an empty database, on a simulated network and clock.
 import csv
+import error
 import json
 import keys { FakeKeys }
+import sql
 import tasks
 import server/db { Schema }
 import server/scenarios { Reply, TestClient, anonymous, as_user }
@@ -137,6 +139,7 @@ test "a curator opens a feature that an admin has imported" {
     expect opened.text_at("name") == "glucose" and opened.int_at("tolerance_ppm") == 5
     expect opened.text_at("status") == "pending" and opened.int_at("revision") == 1
     expect opened.json_at("peaks.3") == `{"peak":4,"mz":203052609,"intensity":100}`
+    expect opened.contains(no_assignments) and opened.contains(`"neutral_mass":null`)
     expect ann.get("/features/2").status() == 404
   })
 }
@@ -348,6 +351,52 @@ test "an approval and an edit that race don't both win" {
 
     expect replies.map(reply => reply.status()).sorted() == [200, 409]
     expect replies.any(reply => reply.body == ann.get("/features/1").body)
+  })
+}
+
+// ## Rows that another program wrote
+
+fn write_directly(statement: sql.Statement) {
+  with db.Pool = db.new_pool(), db.Db = test_db.of_scene() { _ = db.execute(statement) }
+}
+
+test "the database refuses a second monoisotopic peak, and other assignments without one" {
+  with_server(() => {
+    (_, ann) = set_up()
+    expect write_directly("insert into isotope values (1, 2, 1)") fails error.Error {
+      status: 409,
+      ..,
+    }
+
+    expect write_directly("insert into adduct values (1, 1, 'proton_gain', 1)") fails error.Error {
+      status: 409,
+      ..,
+    }
+
+    expect write_directly("insert into monoisotopic values (1, 9)") fails error.Error {
+      status: 409,
+      ..,
+    }
+
+    write_directly("insert into monoisotopic values (1, 1)")
+    expect write_directly("insert into monoisotopic values (1, 2)") fails error.Error {
+      status: 409,
+      ..,
+    }
+
+    expect ann.get("/features/1").contains(only_monoisotopic(1))
+  })
+}
+
+test "stored assignments that break a rule can't be approved, and an edit repairs them" {
+  with_server(() => {
+    (_, ann) = set_up()
+    _ = assign(ann, 1, right_assignments)
+    write_directly("update isotope set neutrons = 7 where peak = 2")
+    expect set_status(ann, 2, "approved").status() == 500
+    expect ann.get("/features/1").text_at("status") == "pending"
+    expect assign(ann, 2, right_assignments).status() == 200
+    expect set_status(ann, 3, "approved").status() == 200
   })
 }
 
