@@ -20,6 +20,8 @@
 - The curator who edited a feature may also approve it.
 - Saving assignments makes a new revision and sets the status to pending, even if they're the same as before.
 - A refusal names one peak. Of adducts that disagree, that's the one that disagrees with the most others. A tie spares the monoisotopic peak, and then picks the highest number.
+- A peak that's twice in one list is refused, even if the entries agree, and before the feature or its revision is looked at.
+- An edit has to have both lists. If it leaves out `monoisotopic`, that's taken as null.
 - An adduct has to imply a neutral mass above zero.
 - Two peaks may have the same neutron count or the same adduct, and a feature may mix positive and negative ions.
 - A batch's tolerance and a feature's peaks never change, and neither can be deleted. Reject a feature that's wrong.

@@ -229,6 +229,29 @@ test "an edit that's malformed or incomplete gets 400" {
   })
 }
 
+test "a peak that's listed twice is named, even if both entries agree or the revision is stale" {
+  with_server(() => {
+    (_, ann) = set_up()
+    before = ann.get("/features/1").body
+    twice = right_assignments.replace(`"peak":3,"neutrons":2`, `"peak":2,"neutrons":1`)
+    for revision in [0, 1] {
+      refused = assign(ann, revision, twice)
+      expect refused.text_at("error") == "repeated_peak" and refused.int_at("peak") == 2
+      expect ann.get("/features/1").body == before
+    }
+  })
+}
+
+test "leaving out the monoisotopic peak is the same as sending null" {
+  with_server(() => {
+    (_, ann) = set_up()
+    _ = assign(ann, 1, right_assignments)
+    expect assign(ann, 2, right_assignments.replace(`"monoisotopic":1,`, "")).text_at("error")
+      == "no_monoisotopic_peak"
+    expect assign(ann, 2, `"isotopes":[],"adducts":[]`).contains(no_assignments)
+  })
+}
+
 test "a feature is judged by its own batch's tolerance" {
   with_server(() => {
     (admin, ann) = set_up()

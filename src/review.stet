@@ -48,24 +48,69 @@ data AssignmentsEdit is Json {
   adducts: List<AdductEntry>,
 }
 
+// Whether `assigned` has all that the request lists, and nothing else.
+spec fn AssignmentsEdit.describes(self, assigned: Assignments) -> Bool {
+  assigned.monoisotopic?.peak == @monoisotopic
+    and every entry in @isotopes {
+      assigned.isotopes.get(entry.peak) == Isotope { neutrons: entry.neutrons }
+    }
+    and every entry in @adducts {
+      assigned.adducts.get(entry.peak) == Ion { adduct: entry.adduct, charge: entry.charge }
+    }
+    and every peak, _ in assigned.isotopes { @isotopes.any(entry => entry.peak == peak) }
+    and every peak, _ in assigned.adducts { @adducts.any(entry => entry.peak == peak) }
+}
+
+// Whether one of the lists has this peak twice.
+spec fn AssignmentsEdit.repeats(self, peak: Int) -> Bool {
+  @isotopes.count(entry => entry.peak == peak) > 1
+    or @adducts.count(entry => entry.peak == peak) > 1
+}
+
 fn replace_assignments(
   _: SignedIn<Text>,
   edit tx: Tx,
   id: Id<Features>,
   sent: AssignmentsEdit,
 ) -> Outcome {
+  claim before feature_store.update(_, target, revision, change) {
+    target == id
+      and revision == sent.revision
+      and change is :assign(asked)
+      and sent.describes(asked)
+  }
+
+  claim feature_store.update called or any peak: Int { sent.repeats(peak) }
+  claim if succeeds { (result is :saved(_)) == (feature_store.update returned _) }
+
   new = sent.to_assignments() catch e { return :refused(:disagrees(e)) }
   save(edit tx, id, sent.revision, :assign(new))
 }
 
 fn AssignmentsEdit.to_assignments(self) -> Assignments fails Disagreement {
+  claim if succeeds {
+    @describes(result) and every peak: Int { not @repeats(peak) }
+  }
+
+  claim if fails refusal { refusal.reason == :repeated_peak and @repeats(refusal.peak) }
+
   var new = Assignments { monoisotopic: @monoisotopic.map(peak => Monoisotopic { peak }) }
-  for IsotopeEntry { peak, neutrons } in @isotopes {
+  for at, IsotopeEntry { peak, neutrons } in @isotopes {
+    invariant every number: Int {
+      @isotopes[..at].count(entry => entry.peak == number)
+        == if new.isotopes.has(number) { 1 } else { 0 }
+    }
+
     if new.isotopes.has(peak) { fail Disagreement { reason: :repeated_peak, peak } }
     new.isotopes[peak] = Isotope { neutrons }
   }
 
-  for AdductEntry { peak, adduct, charge } in @adducts {
+  for at, AdductEntry { peak, adduct, charge } in @adducts {
+    invariant every number: Int {
+      @adducts[..at].count(entry => entry.peak == number)
+        == if new.adducts.has(number) { 1 } else { 0 }
+    }
+
     if new.adducts.has(peak) { fail Disagreement { reason: :repeated_peak, peak } }
     new.adducts[peak] = Ion { adduct, charge }
   }
@@ -76,6 +121,16 @@ fn AssignmentsEdit.to_assignments(self) -> Assignments fails Disagreement {
 data StatusEdit is Json { revision: Int, status: Status }
 
 fn set_status(_: SignedIn<Text>, edit tx: Tx, id: Id<Features>, sent: StatusEdit) -> Outcome {
+  claim before feature_store.update(_, target, revision, change) {
+    target == id
+      and revision == sent.revision
+      and change is :set_status(asked)
+      and asked == sent.status
+  }
+
+  claim feature_store.update called
+  claim if succeeds { (result is :saved(_)) == (feature_store.update returned _) }
+
   save(edit tx, id, sent.revision, :set_status(sent.status))
 }
 
