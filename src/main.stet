@@ -21,7 +21,22 @@ import ./sheet
 // A feature is written only by its import, or by a change that `Feature.apply` has accepted.
 claim never uses Db.write except [batches.add_batch, feature_store.add, feature_store.update]
 
+// What each route asks of its caller. A new one has to be an admin's, until it's listed here.
+spec fn entry_for(route: Str) -> http.Entry {
+  match route {
+    "POST /login" | "GET /healthz" => :nothing
+    "POST /logout" | "PUT /password" => :credential
+    "GET /batches" | "GET /batches/:batch_id/features" | "GET /batches/:batch_id/approved.csv" =>
+      :credential
+    "GET /features/:id" | "PUT /features/:id/assignments" | "PUT /features/:id/status" =>
+      :credential
+    else => :staff
+  }
+}
+
 fn add_routes(edit router: http.Router<Text>) {
+  claim before http.Router.adds(_, route, _) { route.entry == entry_for(route.text) }
+
   accounts.add_routes(edit router)
   batches.add_routes(edit router)
   review.add_routes(edit router)

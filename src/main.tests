@@ -95,6 +95,21 @@ test "a curator whom an admin disables is shut out, until they're enabled" {
   })
 }
 
+test "only an admin lists the accounts, or enables one" {
+  with_server(() => {
+    admin = signed_in("root")
+    id = add_curator(admin, "ann").text_at("id")
+    expect admin.post("/curators/{id}/disable", "").status() == 204
+    for (client, status) in [(new_curator(admin, "bo"), 403), (anonymous(), 401)] {
+      listed = client.get("/curators")
+      expect listed.status() == status and not listed.contains(id)
+      expect client.post("/curators/{id}/enable", "").status() == status
+    }
+
+    expect log_in("ann", "the password of ann").status() == 403
+  })
+}
+
 // ## Batches
 
 fn add_batch(client: TestClient, name: Str, tolerance_ppm: Int = 5) -> Reply {
@@ -534,9 +549,16 @@ test "a feature's name can't run as a formula in the sheet" {
 
 test "without a session, nobody reads or changes anything" {
   with_server(() => {
-    (_, ann) = set_up_reviewed()
+    (admin, ann) = set_up_reviewed()
+    before = admin.get("/features/1").body
     expect ann.post("/logout", "").status() == 204
-    for client in [anonymous(), ann] {
+
+    id = add_curator(admin, "bo").text_at("id")
+    disabled = signed_in("bo")
+    expect admin.post("/curators/{id}/disable", "").status() == 204
+
+    forger = anonymous().with_header("authorization", "Bearer {"A".repeat(43)}")
+    for client in [anonymous(), ann, disabled, forger] {
       for path in [
         "/batches", "/batches/1/features", "/batches/1/approved.csv", "/features/1", "/curators",
       ] {
@@ -548,5 +570,7 @@ test "without a session, nobody reads or changes anything" {
       expect add_batch(client, "serum").status() == 401
       expect import_feature(client, "other", glucose).status() == 401
     }
+
+    expect admin.get("/features/1").body == before
   })
 }
