@@ -508,12 +508,13 @@ fn sheet_rows(client: TestClient) -> List<Text> {
   copy rows[1..]
 }
 
+const glucose_row: Str =
+  "1|glucose|3|180.063388|181.070664|[M+H]+|M+1 182.074019; M+2 183.077374|[M+Na]+ 203.052609"
+
 test "the sheet has a batch's approved features, until they're edited" {
   with_server(() => {
     (_, ann) = set_up_reviewed()
-    expect sheet_rows(ann) == [
-      "1|glucose|3|180.063388|181.070664|[M+H]+|M+1 182.074019; M+2 183.077374|[M+Na]+ 203.052609",
-    ]
+    expect sheet_rows(ann) == [glucose_row]
     _ = assign(ann, 3, only_monoisotopic(2))
     expect sheet_rows(ann) == []
     _ = set_status(ann, 4, "approved")
@@ -522,14 +523,49 @@ test "the sheet has a batch's approved features, until they're edited" {
   })
 }
 
+test "the sheet's rows are in order of id, and each lists its own peaks in order of m/z" {
+  with_server(() => {
+    (admin, ann) = set_up()
+
+    // Caffeine's [M+K]+, M+2, [M+H]+, [M+2H]2+, M+1 and [M+Na]+, and a peak that's left unassigned.
+    mzs = [233_043_534, 197_094_362, 195_087_652, 98_047_464, 196_091_007, 217_069_597, 150_000_000]
+    _ = import_feature(admin, "caffeine", mzs)
+    caffeine = """
+      "monoisotopic":3,"isotopes":[\{"peak":2,"neutrons":2},\{"peak":5,"neutrons":1}],"adducts":[
+      \{"peak":6,"adduct":"sodium_gain","charge":1},\{"peak":3,"adduct":"proton_gain","charge":1},
+      \{"peak":1,"adduct":"potassium_gain","charge":1},\{"peak":4,"adduct":"proton_gain","charge":2}]
+      """
+
+    // Alanine's monoisotopic peak has no adduct, and its two others imply slightly different
+    // masses.
+    _ = import_feature(admin, "alanine", [124_016_980, 90_054_955, 88_040_403])
+    alanine = """
+      "monoisotopic":2,"isotopes":[],"adducts":[
+      \{"peak":1,"adduct":"chloride_gain","charge":1},\{"peak":3,"adduct":"proton_loss","charge":1}]
+      """
+
+    approvals: List<(Int, Text)> = [(3, alanine), (1, right_assignments), (2, caffeine)]
+    for (id, fields) in approvals {
+      expect assign(ann, 1, fields, id).status() == 200
+      expect set_status(ann, 2, "approved", id).status() == 200
+    }
+
+    expect sheet_rows(ann) == [
+      glucose_row,
+      "2|caffeine|3|194.080376|195.087652|[M+H]+|M+1 196.091007; M+2 197.094362|"
+        + "[M+2H]2+ 98.047464; [M+Na]+ 217.069597; [M+K]+ 233.043534",
+      "3|alanine|3|89.047579|90.054955|||[M-H]- 88.040403; [M+Cl]- 124.016980",
+    ]
+  })
+}
+
 test "saving the same assignments again takes a feature off the sheet, and so does rejecting it" {
   with_server(() => {
     (_, ann) = set_up_reviewed()
-    [approved] = sheet_rows(ann) else panic("only glucose is approved")
     expect assign(ann, 3, right_assignments).status() == 200
     expect sheet_rows(ann) == []
     expect set_status(ann, 4, "approved").status() == 200
-    expect sheet_rows(ann) == [approved.replace("glucose|3", "glucose|5")]
+    expect sheet_rows(ann) == [glucose_row.replace("glucose|3", "glucose|5")]
     expect set_status(ann, 5, "rejected").status() == 200
     expect sheet_rows(ann) == []
   })
