@@ -318,6 +318,20 @@ test "when curators edit one revision at once, only one of them saves" {
   })
 }
 
+test "a feature that's opened during an edit is all from one revision" {
+  with_server(() => {
+    (admin, ann) = set_up()
+    before = assign(ann, 1, right_assignments).body
+    (opened, edited) = simulate(
+      only: [],
+      () => tasks.all(() => admin.get("/features/1"), () => assign(ann, 2, only_monoisotopic(2))),
+    )
+
+    expect edited.status() == 200
+    expect opened.body == before or opened.body == edited.body
+  })
+}
+
 test "whatever fails, an edit is saved whole or not at all, and a retry saves it once" {
   set_time_limit(5m)
   with_server(() => {
@@ -568,6 +582,21 @@ test "saving the same assignments again takes a feature off the sheet, and so do
     expect sheet_rows(ann) == [glucose_row.replace("glucose|3", "glucose|5")]
     expect set_status(ann, 5, "rejected").status() == 200
     expect sheet_rows(ann) == []
+  })
+}
+
+test "a sheet that's exported during an edit has the assignments that were approved, or no row" {
+  with_server(() => {
+    (admin, ann) = set_up()
+    _ = assign(ann, 1, right_assignments)
+    _ = set_status(ann, 2, "approved")
+    (sheet, edited) = simulate(
+      only: [],
+      () => tasks.all(() => sheet_rows(admin), () => assign(ann, 3, only_monoisotopic(2))),
+    )
+
+    expect edited.status() == 200
+    expect sheet == [glucose_row] or sheet == []
   })
 }
 

@@ -1,6 +1,7 @@
 #!/usr/bin/env python3
 """Runs two copies of the built server on one database. Curators race to edit a feature through
-both, and then the largest feature goes through every route."""
+both, the largest feature goes through every route, and one server is read while the other is
+edited."""
 import csv
 import io
 import json
@@ -48,9 +49,9 @@ def wait_for(port):
     raise TimeoutError(f"no server on port {port}")
 
 
-def import_feature(name, mzs, token):
-    peaks = [{"mz": mz, "intensity": 2**63 - 1} for mz in mzs]
-    return expect(201, "POST", "/batches/1/features", {"name": name, "peaks": peaks}, token)["id"]
+def import_feature(name, mzs, token, batch=1):
+    body = {"name": name, "peaks": [{"mz": mz, "intensity": 2**63 - 1} for mz in mzs]}
+    return expect(201, "POST", f"/batches/{batch}/features", body, token)["id"]
 
 
 def race(token):
@@ -96,6 +97,72 @@ def largest_feature(token):
     assert row["other_adducts"].split("; ") == ["[M-20H]20- 100000.000000"] * (MAX_PEAKS - 1)
 
 
+def read_during_edits(token):
+    """A curator approves one set of assignments for each feature, and keeps replacing it with
+    another that's never approved. No sheet may have any of that one, and no reader a mixture."""
+    batch = expect(201, "POST", "/batches", {"name": "urine", "tolerance_ppm": 5}, token)["id"]
+
+    # Long rows make a sheet that the database sends in several parts.
+    numbers = range(1, MAX_PEAKS + 1)
+    mzs = [200_000_000] * MAX_PEAKS
+    features = [import_feature(f"busy {n}", mzs, token, batch) for n in range(12)]
+
+    def assignments(monoisotopic, adduct):
+        adducts = [{"peak": peak, "adduct": adduct, "charge": 1} for peak in numbers]
+        return {"monoisotopic": monoisotopic, "isotopes": [], "adducts": adducts}
+
+    good, draft = assignments(1, "proton_gain"), assignments(2, "proton_loss")
+
+    # Each cycle makes three revisions: the draft, the good set, and its approval.
+    def cycle(feature, revision):
+        path = f"/features/{feature}"
+        for route, body in [
+            ("assignments", {"revision": revision, **draft}),
+            ("assignments", {"revision": revision + 1, **good}),
+            ("status", {"revision": revision + 2, "status": "approved"}),
+        ]:
+            status, text = send(PORTS[1], "PUT", f"{path}/{route}", body, token)
+            assert status == 200, text
+
+    def keep_editing():
+        for revision in range(4, 16, 3):
+            for feature in features:
+                cycle(feature, revision)
+
+    def check_sheet():
+        sheet = expect(200, "GET", f"/batches/{batch}/approved.csv", token=token)
+        rows = list(csv.DictReader(io.StringIO(sheet)))
+
+        # At any one moment, only one feature is being edited.
+        assert len({row["feature_id"] for row in rows}) == len(rows) >= len(features) - 1
+        for row in rows:
+            assert int(row["revision"]) % 3 == 1, row["revision"]
+            assert (row["neutral_mass"], row["monoisotopic_adduct"]) == ("198.992724", "[M+H]+")
+            assert row["other_adducts"].split("; ") == ["[M+H]+ 200.000000"] * (MAX_PEAKS - 1)
+        return len(rows)
+
+    def check_opened(feature):
+        opened = expect(200, "GET", f"/features/{feature}", token=token)
+        wanted = draft if opened["revision"] % 3 == 2 else good
+        assert {field: opened[field] for field in wanted} == wanted, opened["revision"]
+
+    def keep_reading(editor, read):
+        while not editor.done():
+            read()
+
+    for feature in features:
+        cycle(feature, 1)
+    with ThreadPoolExecutor(3) as pool:
+        editor = pool.submit(keep_editing)
+        readers = [
+            pool.submit(keep_reading, editor, check_sheet),
+            pool.submit(keep_reading, editor, lambda: [check_opened(each) for each in features]),
+        ]
+        for task in [editor, *readers]:
+            task.result()
+    assert check_sheet() == len(features)
+
+
 settings = {**os.environ, "ADMIN_NAME": ADMIN["name"], "ADMIN_PASSWORD": ADMIN["password"]}
 servers = [
     subprocess.Popen([os.environ["PROGRAM"]], env={**settings, "PORT": str(port)}) for port in PORTS
@@ -107,6 +174,7 @@ try:
     expect(201, "POST", "/batches", {"name": "plasma", "tolerance_ppm": 1000}, admin)
     race(admin)
     largest_feature(admin)
+    read_during_edits(admin)
 finally:
     for server in servers:
         server.terminate()
