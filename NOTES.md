@@ -5,6 +5,7 @@
 - **Parts per million of what?** Of the smaller of two neutral masses, which is the stricter reading, and of the m/z at which an isotope is expected. A difference of exactly the tolerance passes.
 - **May an isotope peak have an adduct?** No. It's taken to be the same ion as the monoisotopic peak, and an adduct of its own would imply a mass that's too high by its neutrons.
 - **Which mass does a search go by?** A feature has no neutral mass until it has an adduct, so curators can search by neutral mass, by the m/z of any peak, or by both.
+- **Is the sheet read by people or by a program?** By people, in a spreadsheet. So a feature's name can change there: `0012` becomes `'0012`, which stops the spreadsheet from showing it as 12. A program that matches rows by name would miss those.
 - **Where do features and accounts come from?** An admin imports the features and adds the curators. Every curator may work on every batch.
 
 ## What must always hold
@@ -24,6 +25,7 @@
 - An edit has to have both lists. If it leaves out `monoisotopic`, that's taken as null.
 - An adduct has to imply a neutral mass above zero.
 - Two peaks may have the same neutron count or the same adduct, and a feature may mix positive and negative ions.
+- A batch's or a feature's name has 1 to 200 characters, and no NUL.
 - A batch's tolerance and a feature's peaks never change, and neither can be deleted. Reject a feature that's wrong.
 - A feature's neutral mass is the one that its monoisotopic peak implies. If that peak has no adduct it's the smallest that another implies, and with no adducts there's none.
 - Nobody can reset a forgotten password. An admin disables that account and adds another.

@@ -28,7 +28,9 @@ pub Batches is row_ids.Table {
   fn column() -> row_ids.Column { Batches.whole().ids_in("id") }
 }
 
-pub type Name = Text where 1 <= it.char_count() <= 200
+// Postgres can't store a NUL.
+pub type Name = Text where 1 <= it.char_count() <= 200 and not it.contains("\u{0}")
+
 pub data Batch is Json, Row { id: Id<Batches>, name: Text, tolerance_ppm: Ppm }
 
 // Fails with 404 if there's no such batch.

@@ -173,6 +173,18 @@ test "an import needs an admin, a batch, a new name and peaks that are in range"
   })
 }
 
+test "a name that's empty, too long or has a NUL is refused, and the refusal says which field" {
+  with_server(() => {
+    (admin, _) = set_up()
+    names: List<Text> = ["", "é".repeat(201), "a\u{0}b"]
+    for name in names {
+      for refused in [add_batch(admin, name), import_feature(admin, name, glucose)] {
+        expect refused.status() == 400 and refused.text_at("field") == "name"
+      }
+    }
+  })
+}
+
 // ## Editing
 
 const right_assignments: Str = """
@@ -607,6 +619,41 @@ test "a feature's name can't run as a formula in the sheet" {
     _ = assign(ann, 1, protonated, id: 2)
     _ = set_status(ann, 2, "approved", id: 2)
     expect sheet_rows(ann) == [`2|'=SUM(1,"2")|3|194.080376|195.087652|[M+H]+||`]
+  })
+}
+
+// Imports and approves a feature with this name, and returns the name's cell in the sheet.
+fn name_in_sheet(admin: TestClient, name: Str) -> Text {
+  id = import_feature(admin, name, [195_087_652]).int_at("id")
+  _ = assign(admin, 1, protonated, id)
+  _ = set_status(admin, 2, "approved", id)
+  expect admin.get("/features/{id}").text_at("name") == name
+
+  rows = csv.rows(admin.get("/batches/1/approved.csv").body, ',')
+  row = rows.last() else panic("the sheet has a heading")
+  expect row.size == 8 and row[0] == "{id}"
+  row[1]
+}
+
+test "the sheet marks a name that a spreadsheet would change or run, and no other" {
+  with_server(() => {
+    (admin, _) = set_up()
+    for name in ["181.0706/35.2", "0012", "3-4", "1E5", "true", "-H2O", "+Na", "@x", "'0012"] {
+      expect name_in_sheet(admin, name) == "'{name}"
+    }
+
+    expect name_in_sheet(admin, "a;=b") == "a;'=b"
+    for name in ["12", "M181T35", "(+)-catechin", "2,3-butanediol", "5'-AMP", "α-KG", "a\n\"b\""] {
+      expect name_in_sheet(admin, name) == name
+    }
+  })
+}
+
+test "any name can be read back from the sheet" (name: batches.Name) {
+  with_server(() => {
+    admin = signed_in("root")
+    _ = add_batch(admin, "plasma")
+    expect csv.unescape_formula(name_in_sheet(admin, name)) == name
   })
 }
 
