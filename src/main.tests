@@ -8,6 +8,7 @@ import tasks
 import server/db { Schema }
 import server/scenarios { Reply, TestClient, anonymous, as_user }
 import server/test_db
+import ./feature
 
 with scenarios
 
@@ -723,6 +724,118 @@ test "any name can be read back from the sheet" (name: batches.Name) {
     admin = signed_in("root")
     _ = add_batch(admin, "plasma")
     expect csv.unescape_formula(name_in_sheet(admin, name)) == name
+  })
+}
+
+// ## The server against a plain list
+
+// Sets of assignments for glucose. They reuse its peaks, so saving one over another inserts,
+// updates and deletes rows. `mass` is the neutral mass, as it's written in JSON.
+table Draft   | is_right: Bool | mass: Str {
+  cleared     | true           | "null"
+  full        | true           | "180063388"
+  moved       | true           | "null"
+  potassium   | true           | "164089451"
+  two_charges | true           | "364155880"
+  off_spacing | false          | ""
+  disagreeing | false          | ""
+}
+
+// Returns the cells of the sheet's row, from the neutral mass on.
+fn Draft.cells(self) -> Str {
+  match self {
+    :full => glucose_row.trim_prefix("1|glucose|3|")
+    :moved => "|182.074019||M+1 183.077374|"
+    :potassium => "164.089451|181.070664|||[M+K]+ 203.052609"
+    :two_charges => "364.155880|181.070664|[M-2H]2-||"
+    :cleared | :off_spacing | :disagreeing => panic("these can't be approved")
+  }
+}
+
+fn Draft.fields(self) -> Text {
+  full = right_assignments.replace("\n", "")
+  match self {
+    :cleared => no_assignments
+    :full => full
+    :moved => `"monoisotopic":2,"isotopes":[{"peak":3,"neutrons":1}],"adducts":[]`
+    :potassium => protonated.replace(`"peak":1,"adduct":"proton`, `"peak":4,"adduct":"potassium`)
+    :two_charges => protonated.replace(`gain","charge":1`, `loss","charge":2`)
+    :off_spacing => full.replace(`"neutrons":2`, `"neutrons":3`)
+    :disagreeing => full.replace("sodium", "potassium")
+  }
+}
+
+type Which = first | second
+
+type Action =
+  | save(Draft)
+  | save_and_approve(Draft)
+  | mark(feature.Status)
+  | save_stale(Draft)
+  | mark_stale(feature.Status)
+
+type Steps = List<(Which, Action)> where it.size <= 12
+
+data Expected {
+  id: Int,
+  name: Text,
+  revision: Int = 1,
+  status: feature.Status = :pending,
+  draft: Draft = :cleared,
+}
+
+fn Expected.save(edit self, client: TestClient, draft: Draft) {
+  expect assign(client, @revision, draft.fields(), @id).status()
+    == if draft.is_right { 200 } else { 422 }
+  if draft.is_right {
+    self = Expected { ..self, revision: @revision + 1, status: :pending, draft }
+  }
+}
+
+fn Expected.mark(edit self, client: TestClient, status: feature.Status) {
+  is_allowed = status != :approved or @draft != :cleared
+  expect set_status(client, @revision, status.name, @id).status()
+    == if is_allowed { 200 } else { 422 }
+  if is_allowed { self = Expected { ..self, revision: @revision + 1, status } }
+}
+
+fn expect_stored(client: TestClient, features: [Expected]) {
+  for Expected { id, revision, status, draft, .. } in features {
+    body = client.get("/features/{id}").body
+    expect body.contains(
+      "\"status\":\"{status.name}\",\"revision\":{revision},\"neutral_mass\":{draft.mass},"
+    )
+    expect body.ends_with("{draft.fields()}}")
+  }
+
+  approved = features.filter(expected => expected.status == :approved)
+  expect found_ids(client, "status=approved") == approved.map(expected => expected.id)
+  expect sheet_rows(client)
+    == approved.map(row => "{row.id}|{row.name}|{row.revision}|{row.draft.cells()}")
+}
+
+test "after any edits, the stored features and the sheet agree with a plain list" (steps: Steps) {
+  set_time_limit(120s)
+  with_server(() => {
+    (admin, ann) = set_up()
+    _ = import_feature(admin, "twin", glucose)
+    var features = [Expected { id: 1, name: "glucose" }, Expected { id: 2, name: "twin" }]
+    for (which, action) in steps {
+      edit expected = features[Int(which)]
+      (id, stale) = (expected.id, expected.revision - 1)
+      match action {
+        :save(draft) => expected.save(ann, draft)
+        :save_and_approve(draft) => {
+          expected.save(ann, draft)
+          expected.mark(ann, :approved)
+        }
+        :mark(status) => expected.mark(ann, status)
+        :save_stale(draft) => expect assign(ann, stale, draft.fields(), id).status() == 409
+        :mark_stale(status) => expect set_status(ann, stale, status.name, id).status() == 409
+      }
+
+      expect_stored(ann, features)
+    }
   })
 }
 
