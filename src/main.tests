@@ -160,6 +160,25 @@ test "a curator opens a feature that an admin has imported" {
   })
 }
 
+test "a feature opens as it was imported, and a retried import adds it once" {
+  with_server(() => {
+    (admin, ann) = set_up()
+    _ = add_batch(admin, "urine", 10)
+    retrying = admin.with_header("idempotency-key", "k")
+    body = `{"name":"urea","peaks":[{"mz":83021584,"intensity":0},{"mz":61039639,"intensity":7}]}`
+    imported = retrying.post("/batches/2/features", body)
+    expect imported.status() == 201
+    expect imported.body
+      == `{"id":2,"batch_id":2,"name":"urea","tolerance_ppm":10,"status":"pending","revision":1,`
+        + `"neutral_mass":null,"peaks":[{"peak":1,"mz":83021584,"intensity":0},`
+        + `{"peak":2,"mz":61039639,"intensity":7}],"monoisotopic":null,"isotopes":[],"adducts":[]}`
+    expect ann.get("/features/2").body == imported.body
+
+    expect retrying.post("/batches/2/features", body).body == imported.body
+    expect test_db.rows("select id from feature").size == 2
+  })
+}
+
 test "an import needs an admin, a batch, a new name and peaks that are in range" {
   with_server(() => {
     (admin, ann) = set_up()
@@ -814,8 +833,7 @@ fn expect_stored(client: TestClient, features: [Expected]) {
     == approved.map(row => "{row.id}|{row.name}|{row.revision}|{row.draft.cells()}")
 }
 
-test "after any edits, the stored features and the sheet agree with a plain list" (steps: Steps) {
-  set_time_limit(120s)
+fn compare_with_list(steps: [(Which, Action)]) {
   with_server(() => {
     (admin, ann) = set_up()
     _ = import_feature(admin, "twin", glucose)
@@ -837,6 +855,20 @@ test "after any edits, the stored features and the sheet agree with a plain list
       expect_stored(ann, features)
     }
   })
+}
+
+test "after any edits, the stored features and the sheet agree with a plain list" (steps: Steps) {
+  set_time_limit(120s)
+  compare_with_list(steps)
+}
+
+test "any draft can be saved over any other, and the feature beside it is left alone" {
+  (earlier, later) = (each(Draft.all.filter(draft => draft.is_right)), each(Draft.all))
+  compare_with_list([
+    (:first, :save_and_approve(:full)),
+    (:second, :save_and_approve(earlier)),
+    (:second, :save_and_approve(later)),
+  ])
 }
 
 // ## Access
