@@ -16,6 +16,7 @@
 5. An edit made against an older revision is refused, and never overwrites a newer one.
 6. The sheet has only approved features, with the assignments that were approved.
 7. Nobody reads or changes a feature without signing in.
+8. Only an admin lists, adds, disables or enables accounts, adds a batch or imports a feature.
 
 ## Other rules
 - The curator who edited a feature may also approve it.

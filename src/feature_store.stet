@@ -65,7 +65,7 @@ pub fn update(edit tx: Tx, id: Id<Features>, revision: Int, change: Change) -> F
   claim never uses Db.write except [db_group.update]
   claim db_group.update.calls.size == 1
 
-  // Once a change is refused, nothing more is sent to the database, and the caller is told.
+  // Once a change is refused, it runs no further statement, and the caller is told.
   claim after Feature.apply failed _ { Db.tx_queue never called and Db.tx_execute never called }
   claim if succeeds { Feature.apply returned _ and Feature.apply never failed }
 
