@@ -46,7 +46,7 @@ An admin can do all that a curator can. Batches and search results come up to 10
 
 An adduct is `proton_gain`, `sodium_gain`, `potassium_gain`, `ammonium_gain`, `proton_loss`, `chloride_gain`, `formate_gain` or `acetate_gain`. Its `charge` is 1 to 20 with no sign, and the ion has the adduct that many times, so `proton_loss` with 2 is [M-2H]2-. An isotope has 1 to 100 `neutrons`. NOTES.md says how spacing and tolerance are measured.
 
-The sheet is made to be opened in a spreadsheet, so a name that one would run as a formula or turn into a number or a date gets a `'`. `0012` is written as `'0012`, `181.0706/35.2` as `'181.0706/35.2` and `a;=b` as `a;'=b`, while `12` and `M181T35` are left alone. The stored name doesn't change, so a program that reads the sheet should match rows by `feature_id`.
+The sheet is made to be opened in a spreadsheet, so a name that one would run as a formula or turn into a number or a date gets a `'`. `0012` is written as `'0012`, `SEPT2` as `'SEPT2`, `181.0706/35.2` as `'181.0706/35.2` and `a;=b` as `a;'=b`, while `12` and `M181T35` are left alone. That goes by how a spreadsheet in English reads them, and one in another language may still take `OKT3` for a date. The stored name doesn't change, so a program that reads the sheet should match rows by `feature_id`.
 
 A refusal has an `error` and a `message`:
 

@@ -748,8 +748,9 @@ test "the sheet marks a name that a spreadsheet would change or run, and no othe
 test "a name such as SEPT2 doesn't become a date in a spreadsheet" {
   with_server(() => {
     (admin, _) = set_up()
-    for name in ["SEPT2", "MAR12", "1-Mar", "Jan 7, 2027", "12:30 PM"] {
-      expect name_in_sheet(admin, name) == "'{name}"
+    for name in ["SEPT2", "MAR12", "1-Mar", "Jan 7, 2027", "12:30 PM", "1 p", "'SEPT2"] {
+      cell = name_in_sheet(admin, name)
+      expect cell == "'{name}" and csv.unescape_formula(cell) == name
     }
   })
 }

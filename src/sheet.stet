@@ -1,5 +1,6 @@
 // The sheet of a batch's approved features, for the people who build the compound library.
 import csv
+import time
 import server/db
 import server/http { SignedIn }
 import server/row_ids { Id }
@@ -18,53 +19,67 @@ pub fn add_routes(edit router: http.Router<Text>) {
 // The sheet has daltons, as a chemist expects. Six places hold a microdalton exactly.
 type Daltons = Decimal(6)
 
-data SheetRow {
-  feature_id: Int,
-  name: Text,
-  revision: Int,
-  neutral_mass: Daltons?,
-  monoisotopic_mz: Daltons,
-  monoisotopic_adduct: Text?,
-  isotopes: Text,
-  other_adducts: Text,
-}
-
-SheetRow is csv.Csv
+const headings: List<Text> = [
+  "feature_id", "name", "revision", "neutral_mass", "monoisotopic_mz", "monoisotopic_adduct",
+  "isotopes", "other_adducts",
+]
 
 fn export_approved(_: SignedIn<Text>, batch_id: Id<Batches>) -> http.Response {
   batch = db.snapshot(tx => batches.find(edit tx, batch_id))
   var sheet = csv.Writer.for_people(',')
-  sheet.write_header<SheetRow>()
+  sheet.write_row(headings)
   db.each_batch(feature_store.select_approved(batch), features => {
     for approved in features {
-      sheet.write_record(row_for(approved)) catch e { fail e.error() }
+      // This is the one way to write a row that takes formats of its own.
+      sheet.write_row_with_nulls(cells_for(approved), [], [:general, name_format(approved.name)])
     }
   })
 
   sheets.download("batch-{batch_id.value}-approved.csv", sheet)
 }
 
-fn row_for(approved: Approved) -> SheetRow {
+// Returns a cell for each of the headings.
+fn cells_for(approved: Approved) -> List<Text> {
   adducts = approved.adducts.value
-  SheetRow {
-    feature_id: approved.id,
-    name: approved.name,
-    revision: approved.revision,
-    neutral_mass: approved.neutral_mass.map(mass => Daltons.units(mass)),
-    monoisotopic_mz: Daltons.units(approved.monoisotopic_mz),
-    monoisotopic_adduct: adducts
-      .first_where(peak => peak.is_monoisotopic)
-      .map(peak => notation(peak)),
-    isotopes: approved.isotopes.value
-      .map(peak => "M+{peak.neutrons} {Daltons.units(peak.mz)}")
-      .join("; "),
-    other_adducts: adducts
+  [
+    "{approved.id}",
+    approved.name,
+    "{approved.revision}",
+    approved.neutral_mass.map(mass => "{Daltons.units(mass)}") else "",
+    "{Daltons.units(approved.monoisotopic_mz)}",
+    adducts.first_where(peak => peak.is_monoisotopic).map(peak => notation(peak)) else "",
+    approved.isotopes.value.map(peak => "M+{peak.neutrons} {Daltons.units(peak.mz)}").join("; "),
+    adducts
       .filter(peak => not peak.is_monoisotopic)
       .map(peak => "{notation(peak)} {Daltons.units(peak.mz)}")
       .join("; "),
-  }
+  ]
 }
 
 fn notation(peak: AdductPeak) -> Text {
   Ion { adduct: peak.adduct, charge: peak.charge }.notation()
+}
+
+// As :words, a name is marked only if it's a formula or is written like a number. As :codes, it's
+// marked if it has any digit, which would be too much for most names, such as M181T35.
+fn name_format(name: Str) -> csv.ColumnFormat {
+  if is_date_with_letters(name) { :codes } else { :words }
+}
+
+const digits_and_punctuation = ascii_set("0123456789 -/.,:")
+const clock_suffixes: List<Text> = ["am", "pm", " a", " p"]
+
+// Whether the name's only letters are those of an English date or time, as in SEPT2, 1 PM or
+// 2027-01-07T10:00.
+fn is_date_with_letters(name: Str) -> Bool {
+  lower = name.trim().lower_ascii()
+  if time.Date.parse(lower.cut('t').0) is not none { return true }
+
+  suffix = clock_suffixes.first_where(ending => lower.ends_with(ending)) else ""
+  words = lower.trim_suffix(suffix).split_in(digits_and_punctuation).filter(word => word != "")
+  (suffix != "" or not words.is_empty()) and words.all(word => is_month(word))
+}
+
+fn is_month(word: Str) -> Bool {
+  word.size >= 3 and time.month_names.any(month => month.lower_ascii().starts_with(word))
 }
