@@ -1,7 +1,10 @@
 # Notes
 
 ## Open questions
-- **What is a neutron's spacing?** It's taken as carbon-13's, 1.003355 Da, divided by the charge of the monoisotopic peak's adduct, or by 1 if that peak has none. So at a tight tolerance a sulfur-34 or chlorine-37 peak can't be labelled.
+REVIEWS.md has examples of several of these, and the alternatives.
+- **Must the monoisotopic peak have an adduct?** No, even for approval. If it has none, nothing compares it with the adducts, so the sheet can have a monoisotopic m/z that doesn't fit its neutral mass.
+- **Who can shut out an admin?** Nobody, short of changing the database. Starting with a new ADMIN_NAME adds another admin, but neither can disable the other.
+- **What is a neutron's spacing?** It's taken as carbon-13's, 1.003355 Da, divided by the charge of the monoisotopic peak's adduct, or by 1 if that peak has none. So at a tight tolerance a nitrogen-15, sulfur-34 or chlorine-37 peak can't be labelled.
 - **Parts per million of what?** Of the smaller of two neutral masses, which is the stricter reading, and of the m/z at which an isotope is expected. A difference of exactly the tolerance passes.
 - **May an isotope peak have an adduct?** No. It's taken to be the same ion as the monoisotopic peak, and an adduct of its own would imply a mass that's too high by its neutrons.
 - **Which mass does a search go by?** A feature has no neutral mass until it has an adduct, so curators can search by neutral mass, by the m/z of any peak, or by both.
@@ -29,4 +32,5 @@
 - A batch's or a feature's name has 1 to 200 characters, and no NUL.
 - A batch's tolerance and a feature's peaks never change, and neither can be deleted. Reject a feature that's wrong.
 - A feature's neutral mass is the one that its monoisotopic peak implies. If that peak has no adduct it's the smallest that another implies, and with no adducts there's none.
-- Nobody can reset a forgotten password. An admin disables that account and adds another.
+- A search ignores a parameter that it doesn't know.
+- Nobody can reset a forgotten password. An admin disables that curator's account and adds another.
