@@ -58,36 +58,38 @@ A refusal has an `error` and a `message`:
 | 422 | `nothing_to_approve` | |
 
 ## What's proved
-Of every feature and every change:
-- An edit at the current revision is accepted exactly if it keeps the rules: any assignments include one monoisotopic peak, each isotope is above that peak at its spacing within tolerance and has no adduct, and the adducts imply positive neutral masses that agree pairwise. That check never overflows.
-- Any other edit at that revision is refused by naming a peak, which is wrong in the way that the refusal says.
+Of every edit and every change of status:
+- An edit at the current revision is accepted exactly if it keeps these rules, whose arithmetic never overflows:
+  - It names only the feature's own peaks, and none twice in one list.
+  - If it assigns anything, one peak is monoisotopic.
+  - Each isotope is above that peak at its spacing, within tolerance, and has no adduct.
+  - The adducts imply positive neutral masses that agree pairwise, within tolerance.
+- An edit that breaks one is refused by naming a peak, and what the refusal says of that peak is true.
 - A change of status at the current revision is accepted, unless it approves a feature that has no monoisotopic peak.
 - A change against any other revision is refused, and each accepted change raises the revision by one.
-- A saved edit replaces all the assignments and leaves the feature pending. A change of status leaves the assignments alone.
-- A refused change leaves the feature as it was. No change alters its name, its batch, its tolerance, or a peak's m/z or intensity.
+- A saved edit replaces all the assignments with just those in the request, and leaves the feature pending. A change of status sets the one in the request, and leaves the assignments alone.
+- A refused change leaves the feature as it was, and isn't treated as saved.
+- No change alters a feature's name, its batch, its tolerance, or a peak's m/z or intensity.
 - A feature's neutral mass is the one that its monoisotopic peak implies, or else the smallest that another does. It's within tolerance of what each of its adducts implies.
 
-Of the stored rows:
-- Only adding a batch, importing a feature and changing one write to the database, apart from the libraries' own writes, such as accounts and sessions.
-- A change compares its revision with the rows that were loaded for it, and gives back to be saved just what was asked for. If those rows kept the rules, so do the new ones.
-- Once a change is refused, it runs no further statement.
+Those rules don't show that the right peak is monoisotopic. If that peak has no adduct, nothing compares it with the neutral mass.
 
-Of requests:
-- The feature id, revision, assignments or status that go to be checked and saved are those in the parsed request, with nothing added or left out. An edit is turned away before that only if one of its lists has a peak twice.
-- An edit or a change of status is treated as saved exactly if the update succeeded.
-- Each route asks for the caller that the table above gives. The only other is `GET /healthz`, which is open to anyone.
+Of the whole service:
+- Only adding a batch, importing a feature and changing one write to the database, apart from the libraries' own writes, such as accounts and sessions.
+- Each route in the table above asks for the caller that it gives, and `GET /healthz` is open to anyone. Any other route would need an admin.
 
 ## Where the proofs stop
 These are only tested:
-- **The database.** The proofs trust `server/db_group` to lock, load and save the right feature's rows, and don't cover the commit. That's tested with curators who race, simulated failures and two real servers, and by comparing generated edits with a plain list.
-- **Importing.** It and adding a batch are plain SQL. That a new feature has the peaks that were sent and no assignments is tested.
+- **The database.** The proofs start from a feature that has been loaded, and end with the one that's to be saved. Locking, loading and saving it are tested with curators who race, simulated failures and two real servers, and by comparing generated edits with a plain list.
+- **Importing.** That a new feature has the peaks that were sent, its batch's tolerance and no assignments.
 - **The constants.** The proofs take the adducts' masses and the neutron spacing as given. They're tested against atomic masses.
-- **HTTP.** Parsing a request, writing a reply, retrying under an idempotency key, and finding out who the caller is from a password or a token.
-- **Blame.** Which of two disagreeing peaks is named, and an isotope's `other_peak`.
-- **Reading.** Opening a feature, searching, paging and the sheet, each also while a curator edits. So that the sheet has only approved features, with the assignments that were approved, is tested and not proved.
+- **HTTP.** Parsing a request, writing a reply and its status code, and retrying under an idempotency key.
+- **Signing in.** Finding out who the caller is, and whether they're an admin.
+- **Blame.** Which of two disagreeing peaks is named, and an isotope's `other_peak`. The named peak may be the right one, and the other the mistake.
+- **Reading.** Opening a feature, searching, paging and the sheet. That includes the rule that the sheet has only approved features, with the assignments that were approved.
 
 These are checked as it runs, which matters if another program writes to the tables:
-- Each save checks the three rules about assignments again, so a feature whose rows break one can't be approved until an edit repairs it. Reads and the sheet don't check them.
+- Each save checks the rules about assignments again. A feature whose rows break one gets 500 for any change of status, until an edit repairs it. Reads and the sheet don't check them, so if it was approved it stays on the sheet.
 - The database's keys refuse a second monoisotopic peak, and any other assignment without one.
 
 The sheet is built in memory. One of 100,000 features with five adducts each was 14 MB, and took 2.5 s.
