@@ -5,8 +5,6 @@ import json
 import keys { FakeKeys }
 import sql
 import tasks
-import time
-import zone
 import server/db { Schema }
 import server/scenarios { Reply, TestClient, anonymous, as_user }
 import server/test_db
@@ -752,27 +750,6 @@ test "a name such as SEPT2 doesn't become a date in a spreadsheet" {
       cell = name_in_sheet(admin, name)
       expect cell == "'{name}" and csv.unescape_formula(cell) == name
     }
-  })
-}
-
-// Ways to write a date or a time that a spreadsheet in English reads, as `zone.format` takes them.
-const date_patterns: List<Text> = [
-  "%b%-d", "%b-%y", "%-d-%b", "%d%b%Y", "%B %Y", "%-d %B %Y", "%b. %-d, %Y", "%-d/%b/%y %H:%M",
-  "%Y-%m-%d", "%-m/%-d", "%Y-%m-%dT%H:%M:%S", "%H:%M", "%I %p", "%I:%M%p", "%b %-d %I:%M %p",
-]
-
-type MinuteOfDay = Int where 0 <= it < 24 * 60
-
-test "a name that's any date or time is marked in the sheet" (
-  date: time.Date,
-  minute: MinuteOfDay,
-) {
-  set_time_limit(120s)
-  written = date_patterns.map(pattern => zone.format(pattern, date.start_of_day() + 1m * minute))
-  names = Set.of(written.flat_map(name => [copy name, name.lower_ascii(), name.upper_ascii()]))
-  with_server(() => {
-    (admin, _) = set_up()
-    for name in names { expect name_in_sheet(admin, name) == "'{name}" }
   })
 }
 

@@ -29,13 +29,15 @@ fn export_approved(_: SignedIn<Text>, batch_id: Id<Batches>) -> http.Response {
   var sheet = csv.Writer.for_people(',')
   sheet.write_row(headings)
   db.each_batch(feature_store.select_approved(batch), features => {
-    for approved in features {
-      // This is the one way to write a row that takes formats of its own.
-      sheet.write_row_with_nulls(cells_for(approved), [], [:general, name_format(approved.name)])
-    }
+    for approved in features { write_feature(edit sheet, approved) }
   })
 
   sheets.download("batch-{batch_id.value}-approved.csv", sheet)
+}
+
+fn write_feature(edit sheet: csv.Writer, approved: Approved) {
+  // This is the one way to write a row that takes formats of its own.
+  sheet.write_row_with_nulls(cells_for(approved), [], [:general, name_format(approved.name)])
 }
 
 // Returns a cell for each of the headings.
