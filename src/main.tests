@@ -6,7 +6,7 @@ import keys { FakeKeys }
 import sql
 import tasks
 import server/db { Schema }
-import server/scenarios { Reply, TestClient, anonymous, as_user }
+import server/scenarios { Reply, TestClient, anonymous, as_user, start }
 import server/test_db
 import ./feature
 
@@ -435,6 +435,81 @@ test "an approval and an edit that race don't both win" {
 
     expect replies.map(reply => reply.status()).sorted() == [200, 409]
     expect replies.any(reply => reply.body == ann.get("/features/1").body)
+  })
+}
+
+// Peak 1 is [M+H]+, 2 is its carbon-13 peak, and 3 is [M+Na]+.
+const three_peaks: List<Int> = [181_070_664, 182_074_019, 203_052_609]
+
+const proton_on_1: Str = `{"peak":1,"adduct":"proton_gain","charge":1}`
+const sodium_on_3: Str = `{"peak":3,"adduct":"sodium_gain","charge":1}`
+
+fn with_adducts(monoisotopic: Int, adducts: [Str]) -> Text {
+  "\"monoisotopic\":{monoisotopic},\"isotopes\":[],\"adducts\":[{adducts.join(",")}]"
+}
+
+// Adds batch 1, at 5 ppm, whose feature 1 has those three peaks. Returns a curator.
+fn set_up_three_peaks() -> TestClient {
+  admin = signed_in("root")
+  expect add_batch(admin, "plasma").status() == 201
+  expect import_feature(admin, "glucose", three_peaks).status() == 201
+  new_curator(admin, "ann")
+}
+
+fn expect_needs_adduct(client: TestClient, revision: Int, peak: Int) {
+  before = client.get("/features/1").body
+  refused = set_status(client, revision, "approved")
+  expect refused.status() == 422
+  expect refused.text_at("error") == "monoisotopic_needs_adduct" and refused.int_at("peak") == peak
+  expect client.get("/features/1").body == before
+}
+
+test "a carbon-13 peak can't be approved as monoisotopic beside other peaks' adducts" {
+  with_server(() => {
+    ann = set_up_three_peaks()
+    saved = assign(ann, 1, with_adducts(2, [proton_on_1, sodium_on_3]))
+    expect saved.int_at("revision") == 2 and saved.text_at("status") == "pending"
+    expect set_status(ann, 1, "approved").status() == 409
+    expect_needs_adduct(ann, revision: 2, peak: 2)
+    expect sheet_rows(ann) == []
+    expect set_status(ann, 2, "rejected").int_at("revision") == 3
+    expect set_status(ann, 3, "pending").int_at("revision") == 4
+  })
+}
+
+test "the right monoisotopic peak needs an adduct too, and can then be approved" {
+  with_server(() => {
+    ann = set_up_three_peaks()
+    expect assign(ann, 1, with_adducts(1, [sodium_on_3])).status() == 200
+    expect_needs_adduct(ann, revision: 2, peak: 1)
+    expect assign(ann, 2, with_adducts(1, [proton_on_1, sodium_on_3])).status() == 200
+    expect set_status(ann, 3, "approved").int_at("revision") == 4
+    expect sheet_rows(ann) == ["1|glucose|4|180.063388|181.070664|[M+H]+||[M+Na]+ 203.052609"]
+  })
+}
+
+// Approves a feature as releases did before its monoisotopic peak needed an adduct.
+fn approve_as_before(id: Int) {
+  write_directly("update feature set status = 'approved', revision = revision + 1 where id = {id}")
+}
+
+test "an earlier approval with no adduct on the monoisotopic peak stands until it's changed" {
+  next = each("pending", "rejected", "edited")
+  with_server(() => {
+    ann = set_up_three_peaks()
+    fields = with_adducts(2, [proton_on_1, sodium_on_3])
+    _ = assign(ann, 1, fields)
+    approve_as_before(1)
+    start([])
+
+    expect ann.get("/features/1").text_at("status") == "approved"
+    expect_needs_adduct(ann, revision: 3, peak: 2)
+    expect sheet_rows(ann)
+      == ["1|glucose|3|180.063388|182.074019|||[M+H]+ 181.070664; [M+Na]+ 203.052609"]
+
+    changed = if next == "edited" { assign(ann, 3, fields) } else { set_status(ann, 3, next) }
+    expect changed.status() == 200 and sheet_rows(ann) == []
+    expect_needs_adduct(ann, revision: 4, peak: 2)
   })
 }
 
