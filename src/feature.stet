@@ -30,6 +30,8 @@ pub data Feature {
 pub fn Feature.is_valid(self) -> Bool {
   rules.are_consistent(@assignments, @peaks, @header.tolerance_ppm)
     and rules.is_neutral_mass(@header.neutral_mass, @assignments, @peaks)
+    and (@header.neutral_mass is not some(mass)
+      or rules.is_preferred_mass(mass, @assignments, @peaks))
     and (@header.status != :approved or @assignments.monoisotopic is not none)
 }
 
@@ -40,6 +42,15 @@ pub proof fn neutral_mass_fits_every_adduct(saved: Feature, number: Int) {
     and rules.implied_mass(saved.assignments, saved.peaks, number) is some(implied)
     and mass > 0
     and (implied - mass).abs() * 1_000_000 <= mass * saved.header.tolerance_ppm
+}
+
+// Whether the sheet's two masses belong together, as the m/z of an ion and the mass of its
+// molecule.
+pub spec fn Feature.mass_fits_monoisotopic_peak(self) -> Bool {
+  if @header.neutral_mass is some(mass) {
+    @assignments.monoisotopic is some(monoisotopic)
+      and rules.implied_mass(@assignments, @peaks, monoisotopic.peak) == mass
+  }
 }
 
 pub type Change = assign(Assignments) | set_status(Status)
@@ -77,6 +88,11 @@ pub fn Feature.apply(edit self, revision: Int, change: Change) fails Refusal {
   // A feature is only ever approved with the assignments that its approver was looking at.
   claim if succeeds and @header.status == :approved {
     change is :set_status(:approved) and identical(@assignments, old @assignments)
+  }
+
+  // No approval gives the compound library an m/z beside a neutral mass that it doesn't fit.
+  claim if (old self).is_valid() and succeeds and @header.status == :approved {
+    @mass_fits_monoisotopic_peak()
   }
 
   // Any status can follow any other, except that an approval needs something to approve.

@@ -92,6 +92,10 @@ pub fn update(edit tx: Tx, id: Id<Features>, revision: Int, change: Change) -> F
       }
     }
 
+    claim if (old stored).is_valid() and succeeds and stored.header.status == :approved {
+      stored.mass_fits_monoisotopic_peak()
+    }
+
     // The rules above would also hold if everything were refused.
     claim if revision == old stored.header.revision {
       succeeds == match change {

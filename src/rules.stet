@@ -67,14 +67,14 @@ pub fn is_neutral_mass(mass: Int?, assigned: Assignments, peaks: Peaks) -> Bool 
 }
 
 // Of those, it's the monoisotopic peak's. If that peak has no adduct, it's the smallest.
-pub spec fn is_preferred_mass(mass: Int, assigned: Assignments, peaks: Peaks) -> Bool {
+pub fn is_preferred_mass(mass: Int, assigned: Assignments, peaks: Peaks) -> Bool {
   if assigned.monoisotopic is some(monoisotopic)
       and implied_mass(assigned, peaks, monoisotopic.peak) is some(implied) {
     return mass == implied
   }
 
   every number, _ in assigned.adducts {
-    if implied_mass(assigned, peaks, number) is some(other) { mass <= other }
+    implied_mass(assigned, peaks, number) is not some(other) or mass <= other
   }
 }
 
