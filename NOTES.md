@@ -2,7 +2,6 @@
 
 ## Open questions
 REVIEWS.md has examples of several of these, and the alternatives.
-- **Must the monoisotopic peak have an adduct?** No, even for approval. If it has none, nothing compares it with the adducts, so the sheet can have a monoisotopic m/z that doesn't fit its neutral mass.
 - **Who can shut out an admin?** Nobody, short of changing the database. Starting with a new ADMIN_NAME adds another admin, but neither can disable the other.
 - **What is a neutron's spacing?** It's taken as carbon-13's, 1.003355 Da, divided by the charge of the monoisotopic peak's adduct, or by 1 if that peak has none. So at a tight tolerance a nitrogen-15, sulfur-34 or chlorine-37 peak can't be labelled.
 - **Parts per million of what?** Of the smaller of two neutral masses, which is the stricter reading, and of the m/z at which an isotope is expected. A difference of exactly the tolerance passes.
@@ -15,14 +14,17 @@ REVIEWS.md has examples of several of these, and the alternatives.
 1. A saved feature with any assignments has exactly one monoisotopic peak.
 2. Each isotope peak sits above that peak at its neutron count's spacing, within tolerance.
 3. A feature's adducts imply neutral masses that differ pairwise by no more than the tolerance.
-4. A rejected edit leaves every peak of the feature as it was.
+4. A refused edit or approval leaves the feature as it was.
 5. An edit made against an older revision is refused, and never overwrites a newer one.
 6. The sheet has only approved features, with the assignments that were approved.
 7. Nobody reads or changes a feature without signing in.
 8. Only an admin lists, adds, disables or enables accounts, adds a batch or imports a feature.
+9. No approval is accepted for a feature that has a neutral mass, unless its monoisotopic peak implies exactly that mass.
 
 ## Other rules
 - The curator who edited a feature may also approve it.
+- Assignments with adducts only on peaks other than the monoisotopic one can be saved, and set to pending or rejected, but not approved. If they're approved already, they keep that status until someone changes the feature.
+- A feature with a monoisotopic peak and no adducts is an unknown ion. It can be approved, and its row has no neutral mass.
 - Saving assignments makes a new revision and sets the status to pending, even if they're the same as before.
 - A refusal names one peak. Of adducts that disagree, that's the one that disagrees with the most others. A tie spares the monoisotopic peak, and then picks the highest number.
 - A peak that's twice in one list is refused, even if the entries agree, and before the feature or its revision is looked at.

@@ -39,7 +39,7 @@ Every mass and m/z is a whole number of microdaltons, except in the sheet, which
 | `GET /batches/:id/features` | curator | Searches by `status`, by neutral mass (`min_mass`, `max_mass`) and by any one peak's m/z (`min_mz`, `max_mz`). Bounds are inclusive |
 | `GET /features/:id` | curator | Returns the feature, with its peaks, assignments and `revision` |
 | `PUT /features/:id/assignments` | curator | Replaces the assignments, and sets the status to `pending`. To clear them, send a null and two empty lists |
-| `PUT /features/:id/status` | curator | Sets `pending`, `approved` or `rejected`. Approval needs a monoisotopic peak |
+| `PUT /features/:id/status` | curator | Sets `pending`, `approved` or `rejected`. Approval needs a monoisotopic peak, which has to have an adduct if any peak does |
 | `GET /batches/:id/approved.csv` | curator | Returns the sheet, with a row for each approved feature |
 
 An admin can do all that a curator can. Batches and search results come up to 100 at a time: pass a page's `next` as `after`. To retry an edit or an import safely, send an `Idempotency-Key` header.
@@ -56,6 +56,7 @@ A refusal has an `error` and a `message`:
 | 422 | `unknown_peak`, `repeated_peak`, `no_monoisotopic_peak`, `isotope_has_adduct`, `no_neutral_mass` | `peak` |
 | 422 | `isotope_off_spacing`, `adducts_disagree` | `peak`, and the `other_peak` that it was compared with |
 | 422 | `nothing_to_approve` | |
+| 422 | `monoisotopic_needs_adduct` | The monoisotopic `peak` |
 
 ## What's proved
 Of every edit and every change of status:
@@ -65,14 +66,15 @@ Of every edit and every change of status:
   - Each isotope is above that peak at its spacing, within tolerance, and has no adduct.
   - The adducts imply positive neutral masses that agree pairwise, within tolerance.
 - An edit that breaks one is refused by naming a peak, and what the refusal says of that peak is true.
-- A change of status at the current revision is accepted, unless it approves a feature that has no monoisotopic peak.
+- A change of status at the current revision is accepted, unless it approves a feature that has no monoisotopic peak, or has adducts only on other peaks. The refusal says which, and in the second case names the monoisotopic peak.
+- No approval is accepted for a feature that has a neutral mass, unless its monoisotopic peak implies exactly that mass.
 - A change against any other revision is refused, and each accepted change raises the revision by one.
 - A saved edit replaces all the assignments with just those in the request, and leaves the feature pending. A change of status sets the one in the request, and leaves the assignments alone.
 - A refused change leaves the feature as it was, and isn't treated as saved.
 - No change alters a feature's name, its batch, its tolerance, or a peak's m/z or intensity.
 - A feature's neutral mass is the one that its monoisotopic peak implies, or else the smallest that another does. It's within tolerance of what each of its adducts implies.
 
-Those rules don't show that the right peak is monoisotopic. If that peak has no adduct, nothing compares it with the neutral mass.
+Those rules don't show that the right peak is monoisotopic, only that the labels agree. And a feature that an earlier release approved with adducts only on other peaks stays on the sheet until it's changed. Its row has a `neutral_mass` and no `monoisotopic_adduct`.
 
 Of the whole service:
 - Only adding a batch, importing a feature and changing one write to the database, apart from the libraries' own writes, such as accounts and sessions.

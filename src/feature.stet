@@ -26,7 +26,8 @@ pub data Feature {
   assignments: Assignments = Assignments {},
 }
 
-// What's true of every saved feature.
+// What's true of every saved feature. An approved one may not be complete, if it's from a release
+// that didn't ask for that.
 pub fn Feature.is_valid(self) -> Bool {
   rules.are_consistent(@assignments, @peaks, @header.tolerance_ppm)
     and rules.is_neutral_mass(@header.neutral_mass, @assignments, @peaks)
@@ -54,7 +55,12 @@ pub spec fn Feature.mass_fits_monoisotopic_peak(self) -> Bool {
 }
 
 pub type Change = assign(Assignments) | set_status(Status)
-pub type Refusal = stale(current_revision: Int) | disagrees(Disagreement) | nothing_to_approve
+
+pub type Refusal =
+  | stale(current_revision: Int)
+  | disagrees(Disagreement)
+  | nothing_to_approve
+  | monoisotopic_needs_adduct(peak: Int)
 
 // Makes a change for a curator who was looking at `revision`.
 pub fn Feature.apply(edit self, revision: Int, change: Change) fails Refusal {
@@ -95,12 +101,17 @@ pub fn Feature.apply(edit self, revision: Int, change: Change) fails Refusal {
     @mass_fits_monoisotopic_peak()
   }
 
-  // Any status can follow any other, except that an approval needs something to approve.
+  // Any status can follow any other, except that an approval needs assignments that are complete.
   claim if change is :set_status(status) and revision == old @header.revision {
-    if status == :approved and (old @assignments).monoisotopic is none {
-      fails :nothing_to_approve
-    } else {
-      succeeds
+    succeeds == (status != :approved or rules.are_complete(old @assignments))
+  }
+
+  // The refusal says what's missing.
+  claim if change is :set_status(_) and revision == old @header.revision and fails refusal {
+    match @assignments.monoisotopic {
+      some(monoisotopic) =>
+        refusal is :monoisotopic_needs_adduct(peak) and peak == monoisotopic.peak
+      none => refusal is :nothing_to_approve
     }
   }
 
@@ -127,6 +138,12 @@ fn Feature.assign(edit self, new: Assignments) {
 }
 
 fn Feature.set_status(edit self, status: Status) {
-  if status == :approved and @assignments.monoisotopic is none { fail Refusal.nothing_to_approve }
+  if status == :approved {
+    peak = @assignments.monoisotopic?.peak else fail Refusal.nothing_to_approve
+    if not @assignments.adducts.is_empty() and not @assignments.adducts.has(peak) {
+      fail Refusal.monoisotopic_needs_adduct(peak)
+    }
+  }
+
   @header.status = status
 }

@@ -100,7 +100,7 @@ pub fn update(edit tx: Tx, id: Id<Features>, revision: Int, change: Change) -> F
     claim if revision == old stored.header.revision {
       succeeds == match change {
         :assign(new) => rules.are_consistent(new, stored.peaks, stored.header.tolerance_ppm)
-        :set_status(status) => status != :approved or stored.assignments.monoisotopic is not none
+        :set_status(status) => status != :approved or rules.are_complete(stored.assignments)
       }
     }
 

@@ -727,14 +727,17 @@ test "the sheet's rows are in order of id, and each lists its own peaks in order
       """
 
     // Alanine's monoisotopic peak has no adduct, and its two others imply slightly different
-    // masses.
+    // masses. Only an earlier release could have approved it.
     _ = import_feature(admin, "alanine", [124_016_980, 90_054_955, 88_040_403])
     alanine = """
       "monoisotopic":2,"isotopes":[],"adducts":[
       \{"peak":1,"adduct":"chloride_gain","charge":1},\{"peak":3,"adduct":"proton_loss","charge":1}]
       """
 
-    approvals: List<(Int, Text)> = [(3, alanine), (1, right_assignments), (2, caffeine)]
+    expect assign(ann, 1, alanine, id: 3).status() == 200
+    approve_as_before(3)
+
+    approvals: List<(Int, Text)> = [(1, right_assignments), (2, caffeine)]
     for (id, fields) in approvals {
       expect assign(ann, 1, fields, id).status() == 200
       expect set_status(ann, 2, "approved", id).status() == 200
@@ -840,14 +843,14 @@ test "any name can be read back from the sheet" (name: batches.Name) {
 
 // Sets of assignments for glucose. They reuse its peaks, so saving one over another inserts,
 // updates and deletes rows. `mass` is the neutral mass, as it's written in JSON.
-table Draft   | is_right: Bool | mass: Str {
-  cleared     | true           | "null"
-  full        | true           | "180063388"
-  moved       | true           | "null"
-  potassium   | true           | "164089451"
-  two_charges | true           | "364155880"
-  off_spacing | false          | ""
-  disagreeing | false          | ""
+table Draft   | is_right: Bool | may_be_approved: Bool | mass: Str {
+  cleared     | true           | false                 | "null"
+  full        | true           | true                  | "180063388"
+  moved       | true           | true                  | "null"
+  potassium   | true           | false                 | "164089451"
+  two_charges | true           | true                  | "364155880"
+  off_spacing | false          | false                 | ""
+  disagreeing | false          | false                 | ""
 }
 
 // Returns the cells of the sheet's row, from the neutral mass on.
@@ -855,9 +858,8 @@ fn Draft.cells(self) -> Str {
   match self {
     :full => glucose_row.trim_prefix("1|glucose|3|")
     :moved => "|182.074019||M+1 183.077374|"
-    :potassium => "164.089451|181.070664|||[M+K]+ 203.052609"
     :two_charges => "364.155880|181.070664|[M-2H]2-||"
-    :cleared | :off_spacing | :disagreeing => panic("these can't be approved")
+    :cleared | :potassium | :off_spacing | :disagreeing => panic("these can't be approved")
   }
 }
 
@@ -902,7 +904,7 @@ fn Expected.save(edit self, client: TestClient, draft: Draft) {
 }
 
 fn Expected.mark(edit self, client: TestClient, status: feature.Status) {
-  is_allowed = status != :approved or @draft != :cleared
+  is_allowed = status != :approved or @draft.may_be_approved
   expect set_status(client, @revision, status.name, @id).status()
     == if is_allowed { 200 } else { 422 }
   if is_allowed { self = Expected { ..self, revision: @revision + 1, status } }

@@ -223,5 +223,9 @@ fn refuse(refusal: Refusal) -> http.Response {
       message = "the feature has no assignments"
       http.json(422, json.encode(RefusalView { error: "nothing_to_approve", message }))
     }
+    :monoisotopic_needs_adduct(peak) => {
+      message = "peak {peak} is monoisotopic, so it needs an adduct if any other peak has one"
+      http.json(422, json.encode(RefusalView { error: "monoisotopic_needs_adduct", message, peak }))
+    }
   }
 }

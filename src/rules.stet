@@ -58,6 +58,12 @@ pub fn has_one_neutral_mass(assigned: Assignments, peaks: Peaks, tolerance: Ppm)
   }
 }
 
+// Whether assignments are ready for approval. With no adducts at all, they're an unknown ion's.
+pub spec fn are_complete(assigned: Assignments) -> Bool {
+  assigned.monoisotopic is some(monoisotopic)
+    and (assigned.adducts.has(monoisotopic.peak) or assigned.adducts.is_empty())
+}
+
 // A feature's neutral mass is one that an adduct implies, if any does.
 pub fn is_neutral_mass(mass: Int?, assigned: Assignments, peaks: Peaks) -> Bool {
   match mass {
