@@ -1,12 +1,12 @@
 // These tests run the real server beside an empty database, on a simulated network and clock.
 import csv
 import error
-import json
+import json { Json }
 import keys { FakeKeys }
 import sql
 import tasks
 import server/db { Schema }
-import server/scenarios { Reply, TestClient, anonymous, as_user, start }
+import server/scenarios { Reply, TestClient, anonymous, as_user, start, start_command }
 import server/test_db
 import ./feature
 
@@ -108,6 +108,80 @@ test "only an admin lists the accounts, or enables one" {
     }
 
     expect log_in("ann", "the password of ann").status() == 403
+  })
+}
+
+// ## Ranks
+
+fn restart_with_admin(name: Str, rank: Str) {
+  start(["ADMIN_NAME={name}", "ADMIN_PASSWORD=the password of {name}", "ADMIN_RANK={rank}"])
+}
+
+data Account is Json { id: Text, name: Text, is_disabled: Bool, rank: Int }
+
+fn list_accounts(admin: TestClient) -> List<Account> {
+  json.decode<List<Account>>(admin.get("/curators").body)
+}
+
+fn ranks(admin: TestClient) -> List<Text> {
+  list_accounts(admin).map(listed => "{listed.name} {listed.rank}")
+}
+
+// `action` is "disable" or "enable".
+fn switch_account(admin: TestClient, action: Str, name: Str) -> Reply {
+  id = test_db.rows("select id from st_member where name = {name}")[0][0] else panic("it has an id")
+  admin.post("/curators/{id}/{action}", "")
+}
+
+test "an admin of a higher rank shuts out one whose password is stolen" {
+  with_server(() => {
+    root = signed_in("root")
+    restart_with_admin("second", "2")
+    second = signed_in("second")
+    for admin in [root, second] {
+      refused = switch_account(admin, "disable", "second")
+      expect refused.status() == 403 and refused.text_at("error") == "outranked"
+    }
+
+    expect switch_account(second, "disable", "root").status() == 204
+    expect root.get("/batches").status() == 401
+    expect log_in("root", "the password of root").status() == 403
+
+    expect add_batch(second, "plasma").status() == 201
+    expect import_feature(second, "glucose", glucose).status() == 201
+    expect add_curator(second, "ann").status() == 201
+    expect ranks(second) == ["root 1", "second 2", "ann 0"]
+  })
+}
+
+test "a restart changes no account that exists, whatever its rank" {
+  with_server(() => {
+    root = signed_in("root")
+    _ = add_curator(root, "ann")
+    restart_with_admin("second", "2")
+    second = signed_in("second")
+    expect switch_account(second, "disable", "root").status() == 204
+
+    before = list_accounts(second)
+    for name in ["root", "ROOT", "ann", "second"] {
+      restart_with_admin(name, "3")
+      expect list_accounts(second) == before
+      expect log_in("root", "the password of root").status() == 403
+    }
+
+    expect switch_account(second, "enable", "root").status() == 204
+    expect root.get("/batches").status() == 401
+    expect ranks(signed_in("root")) == ["root 1", "ann 0", "second 2"]
+  })
+}
+
+test "a rank that isn't from 1 to 100 stops the service before it stores anything" {
+  rank = each("0", "101", "two", "-1", "1.5")
+  admin_settings: List<Str> = each([], ["ADMIN_NAME=root", "ADMIN_PASSWORD=the password of root"])
+  test_db.run(main, [], autostart: false, settings: admin_settings, () => {
+    server = start_command("ADMIN_RANK={rank}")
+    expect server.wait_for_exit(10s) == 2 and server.stderr().contains("ADMIN_RANK")
+    expect test_db.rows("select tablename from pg_tables where schemaname = 'public'") == []
   })
 }
 
