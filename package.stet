@@ -9,3 +9,6 @@ limits src/main.stet
   only src/feature_store may use db.unchecked, server/db_group
   only src/batches, src/feature_store may use server/tables
   only src/accounts may use http.Anyone.admit
+
+  // These would change a rank, or disable an account without outranking it.
+  nobody may use members.set_role, members.allowed_by_app, members.as_self

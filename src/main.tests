@@ -185,6 +185,80 @@ test "a rank that isn't from 1 to 100 stops the service before it stores anythin
   })
 }
 
+// Has each of these accounts try to disable and enable every one, including its own.
+fn compare_ranks(first: Int, second: Int) {
+  with_server(() => {
+    _ = add_curator(signed_in("root"), "ann")
+    restart_with_admin("first", "{first}")
+    restart_with_admin("second", "{second}")
+    restart_with_admin("top", "100")
+    top = signed_in("top")
+
+    everyone: List<(Str, Int)> = [("root", 1), ("ann", 0), ("first", first), ("second", second)]
+    for (name, rank) in everyone {
+      client = signed_in(name)
+      for (other, other_rank) in everyone {
+        for action in ["disable", "enable"] {
+          // Whenever someone can disable it first, an `enable` has something to undo.
+          if action == "enable" and other != name { _ = switch_account(top, "disable", other) }
+
+          var expected = list_accounts(top)
+          reply = switch_account(client, action, other)
+          if rank > other_rank {
+            expect reply.status() == 204
+            for edit listed in expected {
+              if listed.name == other { listed.is_disabled = action == "disable" }
+            }
+          } else {
+            expect reply.status() == 403 and (rank == 0 or reply.text_at("error") == "outranked")
+          }
+
+          expect list_accounts(top) == expected
+        }
+
+        _ = switch_account(top, "enable", other)
+      }
+    }
+
+    expect ranks(top) == everyone.map(((name, rank)) => "{name} {rank}") + ["top 100"]
+  })
+}
+
+test "an account is disabled or enabled by those of a higher rank, and by nobody else" {
+  set_time_limit(120s)
+  compare_ranks(each(1, 2, 99, 100), each(2, 3, 100))
+}
+
+test "an admin who's disabled in the middle of a call has all of it done, or none" {
+  with_server(() => {
+    id = add_curator(signed_in("root"), "ann").text_at("id")
+    root = signed_in("root")
+    restart_with_admin("second", "2")
+    second = signed_in("second")
+    root_id = list_accounts(second)[0].id
+    (by_root, by_second) = simulate(
+      only: [],
+      () => tasks.all(
+        () => root.post("/curators/{id}/disable", ""),
+        () => second.post("/curators/{root_id}/disable", ""),
+      ),
+    )
+
+    expect by_second.status() == 204 and root.get("/batches").status() == 401
+    expect by_root.status() == if list_accounts(second)[1].is_disabled { 204 } else { 401 }
+  })
+}
+
+test "no request sets a rank" {
+  field = each("rank", "role")
+  with_server(() => {
+    admin = signed_in("root")
+    body = json.object().put("name", "ann").put("password", "the password of ann").put(field, 1)
+    expect admin.post("/curators", body.finish()).status() == 400
+    expect ranks(admin) == ["root 1"]
+  })
+}
+
 // ## Batches
 
 fn add_batch(client: TestClient, name: Str, tolerance_ppm: Int = 5) -> Reply {
