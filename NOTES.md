@@ -2,7 +2,6 @@
 
 ## Open questions
 REVIEWS.md has examples of several of these, and the alternatives.
-- **Who can shut out an admin?** Nobody, short of changing the database. Starting with a new ADMIN_NAME adds another admin, but neither can disable the other.
 - **What is a neutron's spacing?** It's taken as carbon-13's, 1.003355 Da, divided by the charge of the monoisotopic peak's adduct, or by 1 if that peak has none. So at a tight tolerance a nitrogen-15, sulfur-34 or chlorine-37 peak can't be labelled.
 - **Parts per million of what?** Of the smaller of two neutral masses, which is the stricter reading, and of the m/z at which an isotope is expected. A difference of exactly the tolerance passes.
 - **May an isotope peak have an adduct?** No. It's taken to be the same ion as the monoisotopic peak, and an adduct of its own would imply a mass that's too high by its neutrons.
@@ -20,6 +19,7 @@ REVIEWS.md has examples of several of these, and the alternatives.
 7. Nobody reads or changes a feature without signing in.
 8. Only an admin lists, adds, disables or enables accounts, adds a batch or imports a feature.
 9. No approval is accepted for a feature that has a neutral mass, unless its monoisotopic peak implies exactly that mass.
+10. Nobody disables or enables an account whose rank is as high as their own.
 
 ## Other rules
 - The curator who edited a feature may also approve it.
@@ -35,4 +35,7 @@ REVIEWS.md has examples of several of these, and the alternatives.
 - A batch's tolerance and a feature's peaks never change, and neither can be deleted. Reject a feature that's wrong.
 - A feature's neutral mass is the one that its monoisotopic peak implies. If that peak has no adduct it's the smallest that another implies, and with no adducts there's none.
 - A search ignores a parameter that it doesn't know.
+- Rank changes nothing that an admin may do, except whom they disable or enable. No request sets one.
+- An empty ADMIN_RANK counts as unset, as any empty setting does. A wrong one stops the service even if that start would add nobody.
+- Enabling an account doesn't bring back its old tokens.
 - Nobody can reset a forgotten password. An admin disables that curator's account and adds another.

@@ -23,6 +23,15 @@ That builds it, and serves it at http://127.0.0.1:8080 on a development database
     api '/batches/1/features?status=approved&min_mass=180000000&max_mass=181000000'
     api /batches/1/approved.csv
 
+## Replacing an admin
+A start adds the admin in ADMIN_NAME, unless an account has that name already. Their rank is ADMIN_RANK, a whole number from 1 to 100, or 1 if that's unset. Any other value stops the service from starting. Curators have rank 0, and no account's rank ever changes.
+
+To shut out an admin who has left, or whose password is stolen:
+1. Restart the service with an ADMIN_NAME that no account has, a new ADMIN_PASSWORD, and an ADMIN_RANK above theirs. Go up by one, since nobody can shut out an admin of rank 100.
+2. Sign in as the new admin, and find the old one's `id` in `GET /curators`, which also gives each `rank`.
+3. Call `POST /curators/:id/disable`. Their tokens stop working, and restarting with their name doesn't let them back in.
+4. List the accounts again. Disable any that they shouldn't have added or enabled, and enable any that they shouldn't have disabled.
+
 ## The API
 Every mass and m/z is a whole number of microdaltons, except in the sheet, which has daltons to six places.
 
@@ -31,8 +40,8 @@ Every mass and m/z is a whole number of microdaltons, except in the sheet, which
 | `POST /login` | anyone | Takes `name` and `password`, and returns a bearer `token` |
 | `POST /logout` | curator | Ends the session |
 | `PUT /password` | curator | Takes `old_password` and `new_password`, and returns a new `token` |
-| `GET /curators`, `POST /curators` | admin | Lists the accounts, or adds one from `name` and `password` |
-| `POST /curators/:id/disable`, `…/enable` | admin | Shuts a curator out, or lets them back in |
+| `GET /curators`, `POST /curators` | admin | Lists the accounts, each with its `rank`, or adds a curator from `name` and `password` |
+| `POST /curators/:id/disable`, `…/enable` | admin | Shuts out an account of a lower rank, or lets it back in |
 | `POST /batches` | admin | Adds a batch, with a unique `name` and a `tolerance_ppm` from 0 to 1,000 |
 | `GET /batches` | curator | Lists the batches |
 | `POST /batches/:id/features` | admin | Imports a feature, with a `name` that's unique in the batch, and 1 to 200 `peaks` of m/z up to 100,000. They're numbered from 1 |
@@ -52,6 +61,7 @@ A refusal has an `error` and a `message`:
 
 | Status | `error` | It also has |
 |-|-|-|
+| 403 | `outranked`, for disabling or enabling an account whose rank is as high as the caller's | |
 | 409 | `stale_revision` | The current `revision` |
 | 422 | `unknown_peak`, `repeated_peak`, `no_monoisotopic_peak`, `isotope_has_adduct`, `no_neutral_mass` | `peak` |
 | 422 | `isotope_off_spacing`, `adducts_disagree` | `peak`, and the `other_peak` that it was compared with |
@@ -87,6 +97,7 @@ These are only tested:
 - **The constants.** The proofs take the adducts' masses and the neutron spacing as given. They're tested against atomic masses.
 - **HTTP.** Parsing a request, writing a reply and its status code, and retrying under an idempotency key.
 - **Signing in.** Finding out who the caller is, and whether they're an admin.
+- **Ranks.** That an admin disables or enables only accounts of a lower rank, and that a start gives its rank only to a new account.
 - **Blame.** Which of two disagreeing peaks is named, and an isotope's `other_peak`. The named peak may be the right one, and the other the mistake.
 - **Reading.** Opening a feature, searching, paging and the sheet. That includes the rule that the sheet has only approved features, with the assignments that were approved.
 

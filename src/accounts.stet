@@ -8,8 +8,10 @@ import server/members
 import server/members_sql
 import server/verbs { Verbs }
 
-// A curator has role 0.
-pub const admin_role = 1
+// An account's rank is its role in server/members, which lets staff disable or enable only those
+// whose role is lower. A curator's is 0.
+pub const min_admin_rank = 1
+pub const max_admin_rank = 100
 
 const accounts = members_sql.Accounts {}
 
@@ -27,8 +29,9 @@ pub fn add_routes(edit router: http.Router<Text>) {
   })
 }
 
-pub fn add_first_admin() {
-  members.add_admin_from_env("ADMIN_NAME", "ADMIN_PASSWORD", accounts, role: admin_role)
+// This leaves alone any account that already has the name.
+pub fn add_admin(rank: Int) {
+  members.add_admin_from_env("ADMIN_NAME", "ADMIN_PASSWORD", accounts, role: rank)
 }
 
 pub fn identify_caller(request: http.SignInRequest) -> auth.SignIn<Text> {
@@ -58,11 +61,11 @@ fn change_password(caller: SignedIn<Text>, request: Request, change: PasswordCha
   )
 }
 
-data Curator is Json { id: Text, name: Text, is_disabled: Bool }
+data Curator is Json { id: Text, name: Text, is_disabled: Bool, rank: Int }
 
 fn list_curators(_: Staff<Text>) -> List<Curator> {
   members_sql.list().items.map(member => {
-    Curator { id: member.id, name: member.name, is_disabled: member.disabled }
+    Curator { id: member.id, name: member.name, is_disabled: member.disabled, rank: member.role }
   })
 }
 

@@ -50,9 +50,11 @@ fn main() {
   system.private_file_modes()
   host = settings.host("HOST") else "127.0.0.1"
   port = settings.port("PORT") else 8080
+  admin_rank = settings.int("ADMIN_RANK", accounts.min_admin_rank, accounts.max_admin_rank)
+    else accounts.min_admin_rank
   http_config = http.Config {
     max_body: 65_536,
-    staff_role: accounts.admin_role,
+    staff_role: accounts.min_admin_rank,
     logged_params: ["id", "batch_id"],  // so that the log says who changed which feature
   }
 
@@ -64,7 +66,7 @@ fn main() {
   // Every change to a feature holds that feature's lock, and no rule spans two features.
   var opened = db.open_from_settings(db.all_read_committed())
   opened.migrate<database.Migrations>()
-  with Db = opened { accounts.add_first_admin() }
+  with Db = opened { accounts.add_admin(admin_rank) }
 
   cores.each(config.core_count(port), _ => {
     with Db = opened, session.Sessions = session_sql.in_db() {
