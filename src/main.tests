@@ -437,13 +437,22 @@ test "a peak that's listed twice is named, even if both entries agree or the rev
   })
 }
 
-test "leaving out the monoisotopic peak is the same as sending null" {
+test "an edit that leaves out the monoisotopic peak is refused, and null clears it" {
   with_server(() => {
-    (_, ann) = set_up()
-    _ = assign(ann, 1, right_assignments)
-    expect assign(ann, 2, right_assignments.replace(`"monoisotopic":1,`, "")).text_at("error")
-      == "no_monoisotopic_peak"
-    expect assign(ann, 2, `"isotopes":[],"adducts":[]`).contains(no_assignments)
+    ann = set_up_three_peaks()
+    _ = assign(ann, 1, `"monoisotopic":1,"isotopes":[{"peak":2,"neutrons":1}],"adducts":[]`)
+    approved = set_status(ann, 2, "approved")
+    expect approved.int_at("revision") == 3
+    expect sheet_rows(ann) == ["1|glucose|3||181.070664||M+1 182.074019|"]
+
+    refused = assign(ann, 3, `"isotopes":[],"adducts":[]`)
+    expect refused.status() == 400
+    expect refused.text_at("error") == "bad_request" and refused.text_at("field") == "monoisotopic"
+    expect ann.get("/features/1").body == approved.body
+
+    cleared = assign(ann, 3, no_assignments)
+    expect cleared.contains(no_assignments)
+    expect cleared.text_at("status") == "pending" and cleared.int_at("revision") == 4
   })
 }
 
