@@ -1120,6 +1120,55 @@ test "any draft can be saved over any other, and the feature beside it is left a
   ])
 }
 
+// ## Incomplete requests
+
+// Returns each field's path, with what's left of `whole` without that field.
+fn without_each_field(whole: json.Tree) -> List<(Text, json.Tree)> {
+  var found = List<(Text, json.Tree)>()
+  for json.Member { name, .. } in whole.root().entries() {
+    var rest = copy whole
+    _ = rest.remove(name)
+    found.push((name, rest))
+
+    entries = whole.list_at(name) else continue
+    for at, entry in entries {
+      for (inner, shorter) in without_each_field(entry) {
+        var changed = copy whole
+        _ = changed.put(name, :list(entries[..at] + [shorter] + entries[at + 1..]))
+        found.push(("{name}[{at}].{inner}", changed))
+      }
+    }
+  }
+
+  found
+}
+
+test "a body that lacks any one field is refused by naming it, and changes nothing" {
+  (method, path, body): (Str, Str, Text) = each(
+    ("PUT", "/features/1/assignments", "\{\"revision\":3,{right_assignments}}"),
+    ("PUT", "/features/1/assignments", "\{\"revision\":3,{no_assignments}}"),
+    ("PUT", "/features/1/status", `{"revision":3,"status":"rejected"}`),
+    ("POST", "/batches", `{"name":"serum","tolerance_ppm":5}`),
+    ("POST", "/batches/1/features", `{"name":"urea","peaks":[{"mz":61039639,"intensity":7}]}`),
+    ("POST", "/curators", credentials("bo", "the password of bo")),
+    ("PUT", "/password", `{"old_password":"the password of root","new_password":"a newer one"}`),
+  )
+
+  with_server(() => {
+    (admin, _) = set_up_reviewed()
+    reads: List<Str> = ["/features/1", "/batches", "/batches/1/features", "/curators"]
+    before = reads.map(read => admin.get(read).body)
+    for (field, rest) in without_each_field(json.decode<json.Tree>(body)) {
+      refused = admin.call(method, path, rest.json())
+      expect refused.status() == 400
+      expect refused.text_at("error") == "bad_request" and refused.text_at("field") == field
+      expect reads.map(read => admin.get(read).body) == before
+    }
+
+    expect admin.call(method, path, body).status() is 200 | 201
+  })
+}
+
 // ## Access
 
 test "without a session, nobody reads or changes anything" {
