@@ -28,7 +28,7 @@ REVIEWS.md has examples of several of these, and the alternatives.
 - Saving assignments makes a new revision and sets the status to pending, even if they're the same as before.
 - A refusal names one peak. Of adducts that disagree, that's the one that disagrees with the most others. A tie spares the monoisotopic peak, and then picks the highest number.
 - A peak that's twice in one list is refused, even if the entries agree, and before the feature or its revision is looked at.
-- An edit has to have both lists. If it leaves out `monoisotopic`, that's taken as null.
+- An edit that leaves out a field gets 400 `bad_request`, before the feature or its revision is looked at. `field` is the first that's missing of `revision`, `monoisotopic`, `isotopes` and `adducts`.
 - An adduct has to imply a neutral mass above zero.
 - Two peaks may have the same neutron count or the same adduct, and a feature may mix positive and negative ions.
 - A batch's or a feature's name has 1 to 200 characters, and no NUL.

@@ -47,7 +47,7 @@ Every mass and m/z is a whole number of microdaltons, except in the sheet, which
 | `POST /batches/:id/features` | admin | Imports a feature, with a `name` that's unique in the batch, and 1 to 200 `peaks` of m/z up to 100,000. They're numbered from 1 |
 | `GET /batches/:id/features` | curator | Searches by `status`, by neutral mass (`min_mass`, `max_mass`) and by any one peak's m/z (`min_mz`, `max_mz`). Bounds are inclusive |
 | `GET /features/:id` | curator | Returns the feature, with its peaks, assignments and `revision` |
-| `PUT /features/:id/assignments` | curator | Replaces the assignments, and sets the status to `pending`. To clear them, send a null and two empty lists |
+| `PUT /features/:id/assignments` | curator | Replaces the assignments, and sets the status to `pending`. It needs all of `revision`, `monoisotopic`, `isotopes` and `adducts`. To clear them, send a null and two empty lists |
 | `PUT /features/:id/status` | curator | Sets `pending`, `approved` or `rejected`. Approval needs a monoisotopic peak, which has to have an adduct if any peak does |
 | `GET /batches/:id/approved.csv` | curator | Returns the sheet, with a row for each approved feature |
 

@@ -449,6 +449,7 @@ test "an edit that leaves out the monoisotopic peak is refused, and null clears 
     expect refused.status() == 400
     expect refused.text_at("error") == "bad_request" and refused.text_at("field") == "monoisotopic"
     expect ann.get("/features/1").body == approved.body
+    expect assign(ann, 2, `"isotopes":[]`).body == refused.body
 
     cleared = assign(ann, 3, no_assignments)
     expect cleared.contains(no_assignments)

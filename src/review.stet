@@ -40,17 +40,25 @@ fn show_feature(_: SignedIn<Text>, edit tx: Tx, id: Id<Features>) -> FeatureView
 data IsotopeEntry is Json { peak: Int, neutrons: Neutrons }
 data AdductEntry is Json { peak: Int, adduct: Adduct, charge: Charge }
 
-// The lists have no defaults, so that a client can't erase one by leaving it out.
+// This is an Int? in JSON, except that it has to be sent, even if it's null.
+data PeakOrNull { peak: Int? }
+
+PeakOrNull is StandIn {
+  fn stand_in(self) -> Int? { @peak }
+  fn from_stand_in(take peak: Int?) -> PeakOrNull? { PeakOrNull { peak } }
+}
+
+// No field is optional or has a default, so that a client can't erase one by leaving it out.
 data AssignmentsEdit is Json {
   revision: Int,
-  monoisotopic: Int?,
+  monoisotopic: PeakOrNull,
   isotopes: List<IsotopeEntry>,
   adducts: List<AdductEntry>,
 }
 
 // Whether `assigned` has all that the request lists, and nothing else.
 spec fn AssignmentsEdit.describes(self, assigned: Assignments) -> Bool {
-  assigned.monoisotopic?.peak == @monoisotopic
+  assigned.monoisotopic?.peak == @monoisotopic.peak
     and every entry in @isotopes {
       assigned.isotopes.get(entry.peak) == Isotope { neutrons: entry.neutrons }
     }
@@ -94,7 +102,7 @@ fn AssignmentsEdit.to_assignments(self) -> Assignments fails Disagreement {
 
   claim if fails refusal { refusal.reason == :repeated_peak and @repeats(refusal.peak) }
 
-  var new = Assignments { monoisotopic: @monoisotopic.map(peak => Monoisotopic { peak }) }
+  var new = Assignments { monoisotopic: @monoisotopic.peak.map(peak => Monoisotopic { peak }) }
   for at, IsotopeEntry { peak, neutrons } in @isotopes {
     invariant every number: Int {
       @isotopes[..at].count(entry => entry.peak == number)
