@@ -843,6 +843,26 @@ test "a search comes in pages, and refuses what it can't read" {
   })
 }
 
+fn expect_unknown_name(client: TestClient, query: Str, name: Str) {
+  refused = client.get("/batches/1/features?{query}")
+  expect refused.status() == 400
+  expect refused.text_at("error") == "unknown_name" and refused.text_at("field") == name
+}
+
+test "a misspelt filter is refused, and isn't taken for no filter" {
+  with_server(() => {
+    (_, ann) = set_up_reviewed()
+    expect_unknown_name(ann, "staus=approved", "staus")
+    expect_unknown_name(ann, "status=approved&min_mas=3&foo=", "min_mas")
+    expect_unknown_name(ann, "Status=", "Status")
+    expect pages(ann, "/batches/1/features?status=&limit=1&") == [[1], [2], [3], [4]]
+    expect anonymous().get("/batches/1/features?staus=approved").status() == 401
+    for path in ["/batches", "/features/1", "/batches/1/approved.csv"] {
+      expect ann.get("{path}?staus=approved").body == ann.get(path).body
+    }
+  })
+}
+
 // ## Exporting
 
 // Returns the rows below the heading, each with its cells joined by |.
