@@ -863,6 +863,41 @@ test "a misspelt filter is refused, and isn't taken for no filter" {
   })
 }
 
+type SearchName = status | min_mass | max_mass | min_mz | max_mz | after | limit
+
+type SentName =
+  | right(SearchName)
+  | upper_case(SearchName)
+  | cut_short(SearchName)
+  | with_suffix(SearchName, Text)
+  | other(Text)
+
+fn SentName.spelling(self) -> Text {
+  match self {
+    :right(known) => known.name
+    :upper_case(known) => known.name.upper_ascii()
+    :cut_short(known) => known.name[..known.name.size - 1]
+    :with_suffix(known, suffix) => "{known.name}{suffix}"
+    :other(name) => name
+  }
+}
+
+type SentPairs = List<(SentName, Text)> where it.size <= 6
+
+test "a search names the first name that it doesn't take, whatever the values" (sent: SentPairs) {
+  set_time_limit(120s)
+  pairs = sent.map(((name, value)) => (name.spelling(), value))
+  query = pairs.map(((name, value)) => "{name.percent_encode()}={value.percent_encode()}").join("&")
+  with_server(() => {
+    admin = signed_in("root")
+    _ = add_batch(admin, "plasma")
+    match pairs.first_where(((name, _)) => SearchName.from_name(name) is none) {
+      some((name, _)) => expect_unknown_name(admin, query, name)
+      none => expect not admin.get("/batches/1/features?{query}").contains("unknown_name")
+    }
+  })
+}
+
 // ## Exporting
 
 // Returns the rows below the heading, each with its cells joined by |.
