@@ -34,7 +34,7 @@ REVIEWS.md has examples of several of these, and the alternatives.
 - A batch's or a feature's name has 1 to 200 characters, and no NUL.
 - A batch's tolerance and a feature's peaks never change, and neither can be deleted. Reject a feature that's wrong.
 - A feature's neutral mass is the one that its monoisotopic peak implies. If that peak has no adduct it's the smallest that another implies, and with no adducts there's none.
-- A search ignores a parameter that it doesn't know.
+- A search refuses a name that it doesn't know, even one that's empty or has no value, before it looks at any value or at whether the batch exists. Its names are in lower case. A stray `&` is ignored, and so are unknown names in other routes' queries.
 - Rank changes nothing that an admin may do, except whom they disable or enable. No request sets one.
 - An empty ADMIN_RANK counts as unset, as any empty setting does. A wrong one stops the service even if that start would add nobody.
 - Enabling an account doesn't bring back its old tokens.

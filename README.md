@@ -45,7 +45,7 @@ Every mass and m/z is a whole number of microdaltons, except in the sheet, which
 | `POST /batches` | admin | Adds a batch, with a unique `name` and a `tolerance_ppm` from 0 to 1,000 |
 | `GET /batches` | curator | Lists the batches |
 | `POST /batches/:id/features` | admin | Imports a feature, with a `name` that's unique in the batch, and 1 to 200 `peaks` of m/z up to 100,000. They're numbered from 1 |
-| `GET /batches/:id/features` | curator | Searches by `status`, by neutral mass (`min_mass`, `max_mass`) and by any one peak's m/z (`min_mz`, `max_mz`). Bounds are inclusive |
+| `GET /batches/:id/features` | curator | Searches by `status`, by neutral mass (`min_mass`, `max_mass`) and by any one peak's m/z (`min_mz`, `max_mz`). Bounds are inclusive. Any name but those, `after` and `limit` is refused |
 | `GET /features/:id` | curator | Returns the feature, with its peaks, assignments and `revision` |
 | `PUT /features/:id/assignments` | curator | Replaces the assignments, and sets the status to `pending`. It needs all of `revision`, `monoisotopic`, `isotopes` and `adducts`. To clear them, send a null and two empty lists |
 | `PUT /features/:id/status` | curator | Sets `pending`, `approved` or `rejected`. Approval needs a monoisotopic peak, which has to have an adduct if any peak does |
@@ -61,6 +61,8 @@ A refusal has an `error` and a `message`:
 
 | Status | `error` | It also has |
 |-|-|-|
+| 400 | `bad_request`, for a field that's missing or wrong | The `field` |
+| 400 | `unknown_name` | `field`, the first name that a search doesn't take |
 | 403 | `outranked`, for disabling or enabling an account whose rank is as high as the caller's | |
 | 409 | `stale_revision` | The current `revision` |
 | 422 | `unknown_peak`, `repeated_peak`, `no_monoisotopic_peak`, `isotope_has_adduct`, `no_neutral_mass` | `peak` |

@@ -855,6 +855,9 @@ test "a misspelt filter is refused, and isn't taken for no filter" {
     expect_unknown_name(ann, "staus=approved", "staus")
     expect_unknown_name(ann, "status=approved&min_mas=3&foo=", "min_mas")
     expect_unknown_name(ann, "Status=", "Status")
+    expect_unknown_name(ann, "status=done&limit=0&foo", "foo")
+    expect_unknown_name(ann, "=approved", "")
+    expect found_ids(ann, "&&%73tatus=approved") == [1]
     expect pages(ann, "/batches/1/features?status=&limit=1&") == [[1], [2], [3], [4]]
     expect anonymous().get("/batches/1/features?staus=approved").status() == 401
     for path in ["/batches", "/features/1", "/batches/1/approved.csv"] {

@@ -2,9 +2,10 @@
 import filters { Filter }
 import json { Json }
 import sql { Row }
-import server/db { Page, Tx }
+import url
+import server/db { Tx }
 import server/db_query
-import server/http { SignedIn }
+import server/http { Later, Request, Response, SignedIn }
 import server/owned
 import server/row_ids { Id }
 import server/verbs { Verbs }
@@ -25,6 +26,11 @@ data Search is http.Query {
   max_mz: Int? = none,
 }
 
+// The fields of Search, and the two for paging.
+const known_names: List<Text> = [
+  "status", "min_mass", "max_mass", "min_mz", "max_mz", "after", "limit",
+]
+
 data Summary { id: Int, name: Text, status: Status, revision: Int, neutral_mass: Int? }
 Summary is Row
 Summary is Json { writes_null = true }
@@ -35,12 +41,31 @@ fn search(
   _: SignedIn<Text>,
   edit tx: Tx,
   batch_id: Id<Batches>,
-  wanted: Search,
-  paging: owned.Wanted<100>,
-) -> Page<Summary> {
+  request: Request,
+  sent_search: Later<Search>,
+  sent_paging: Later<owned.Wanted<100>>,
+) -> Response {
+  // An unknown name is refused ahead of a wrong value.
+  if first_unknown_name(request) is some(name) { return refuse_name(name) }
+
+  (wanted, paging) = (sent_search.read(), sent_paging.read())
   batch = batches.find(edit tx, batch_id)
   query = db_query.build("features", wanted.to_filter(batch.id), [], name => describe_table(name))
-  query.page_in<Summary>(edit tx, paging.page())
+  http.json(200, json.encode(query.page_in<Summary>(edit tx, paging.page())))
+}
+
+// The library would ignore a misspelt filter, and the results would look like the answer.
+fn first_unknown_name(request: Request) -> Text? {
+  query = try request.target().cut('?').1
+  url.parse_query(query).first_where(param => not known_names.has(param.name))?.name
+}
+
+// This has the fields of the library's errors, which would leave out a `field` that's empty.
+data UnknownName is Json { error: Text, message: Text, field: Text }
+
+fn refuse_name(field: Str) -> Response {
+  message = "a search takes only {known_names.join(", ")}"
+  http.json(400, json.encode(UnknownName { error: "unknown_name", message, field }))
 }
 
 fn Search.to_filter(self, batch_id: Id<Batches>) -> Filter {
