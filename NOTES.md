@@ -1,13 +1,7 @@
 # Notes
 
 ## Open questions
-REVIEWS.md has examples of several of these, and the alternatives.
-- **What is a neutron's spacing?** It's taken as carbon-13's, 1.003355 Da, divided by the charge of the monoisotopic peak's adduct, or by 1 if that peak has none. So at a tight tolerance a nitrogen-15, sulfur-34 or chlorine-37 peak can't be labelled.
-- **Parts per million of what?** Of the smaller of two neutral masses, which is the stricter reading, and of the m/z at which an isotope is expected. A difference of exactly the tolerance passes.
-- **May an isotope peak have an adduct?** No. It's taken to be the same ion as the monoisotopic peak, and an adduct of its own would imply a mass that's too high by its neutrons.
-- **Which mass does a search go by?** A feature has no neutral mass until it has an adduct, so curators can search by neutral mass, by the m/z of any peak, or by both.
-- **Is the sheet read by people or by a program?** By people, in a spreadsheet. So a feature's name can change there: `0012` becomes `'0012`, which stops the spreadsheet from showing it as 12. A program that matches rows by name would miss those.
-- **Where do features and accounts come from?** An admin imports the features and adds the curators. Every curator may work on every batch.
+None.
 
 ## What must always hold
 1. A saved feature with any assignments has exactly one monoisotopic peak.
@@ -22,6 +16,13 @@ REVIEWS.md has examples of several of these, and the alternatives.
 10. Nobody disables or enables an account whose rank is as high as their own.
 
 ## Other rules
+- A neutron's spacing is carbon-13's, 1.003355 Da, divided by the charge of the monoisotopic peak's adduct, or by 1 if that peak has none. So at a tight tolerance a nitrogen-15, sulfur-34 or chlorine-37 peak can't be labelled.
+- The tolerance is in parts per million of the smaller of two neutral masses, and of the m/z at which an isotope is expected. A difference of exactly the tolerance passes.
+- An isotope peak can't have an adduct. It's the same ion as the monoisotopic peak.
+- A search goes by neutral mass, by the m/z of any peak, or by both. A feature with no adduct has no neutral mass, so no bound on that finds it.
+- The sheet is for people, in a spreadsheet. So a name that one would change or run is marked there, and `0012` becomes `'0012`.
+- An admin imports the features and adds the curators. Every curator may work on every batch.
+- Only this service writes to its tables, so rows that another program breaks need no more handling than README.md describes.
 - The curator who edited a feature may also approve it.
 - Assignments with adducts only on peaks other than the monoisotopic one can be saved, and set to pending or rejected, but not approved. If they're approved already, they keep that status until someone changes the feature.
 - A feature with a monoisotopic peak and no adducts is an unknown ion. It can be approved, and its row has no neutral mass.

@@ -103,7 +103,7 @@ These are only tested:
 - **Blame.** Which of two disagreeing peaks is named, and an isotope's `other_peak`. The named peak may be the right one, and the other the mistake.
 - **Reading.** Opening a feature, searching, paging and the sheet. That includes the rule that the sheet has only approved features, with the assignments that were approved.
 
-These are checked as it runs, which matters if another program writes to the tables:
+Only this service should write to its tables. In case another program does, these are checked as it runs:
 - Each save checks the rules about assignments again. A feature whose rows break one gets 500 for any change of status, until an edit repairs it. Reads and the sheet don't check them, so if it was approved it stays on the sheet.
 - The database's keys refuse a second monoisotopic peak, and any other assignment without one.
 

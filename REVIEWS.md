@@ -10,7 +10,7 @@ Tried on the running server:
 **The sheet doesn't mark a name that spells a date or a time with letters.** Import and approve features named `SEPT2`, `MAR12`, `1-Mar`, `Jan 7, 2027` and `12:30 PM`. README.md says that a name that a spreadsheet would turn into a date gets a `'`, so the sheet should have `'SEPT2`. It has each name bare, and the people who build the library would see a date in its place. There's no spreadsheet on the machine that was used, but `stet doc csv.Writer.for_people` says that `MAR12` is read as a date.
 
 ### For the owner to decide
-Each was tried, and none breaks SPEC.md. The most serious come first.
+Each was tried, and none breaks SPEC.md. The most serious come first. The owner has since decided them all: 1, 2, 4 and 5 were changed, and the rest stand. NOTES.md has today's rules.
 1. **The wrong peak can be approved as monoisotopic, if it's given no adduct.** Mark glucose's M+1 (182.074019) as monoisotopic, and label 181.070664 as [M+H]+ and 203.052609 as [M+Na]+. That's saved and can be approved, and the sheet then has a monoisotopic m/z of 182.074019 beside a neutral mass of 180.063388. With no adducts at all, it has no neutral mass. The alternative is that approval needs an adduct on the monoisotopic peak, which would keep features of an unknown ion off the sheet.
 2. **An admin can't be shut out.** Starting with a new ADMIN_NAME adds a second admin, but disabling the first gets 403 `outranked`, and its token keeps working. So if an admin leaves or their password is stolen, only a change in the database stops them. The alternative is to let admins disable each other, so that a stolen account could also shut out the real one.
 3. **Real isotopes other than carbon-13 are refused.** At 5 ppm, methionine's sulfur-34 peak (152.054122 over 150.058326) and its nitrogen-15 peak (151.055361) get `isotope_off_spacing`. The alternative is for an isotope to name its element.
