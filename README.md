@@ -62,7 +62,7 @@ A refusal has an `error` and a `message`:
 | Status | `error` | It also has |
 |-|-|-|
 | 400 | `bad_request`, for a field that's missing or wrong | The `field` |
-| 400 | `unknown_name` | `field`, the first name that a search doesn't take |
+| 400 | `unknown_name` | `field`, the first name that a search or a body doesn't take |
 | 403 | `outranked`, for disabling or enabling an account whose rank is as high as the caller's | |
 | 409 | `stale_revision` | The current `revision` |
 | 422 | `unknown_peak`, `repeated_peak`, `no_monoisotopic_peak`, `isotope_has_adduct`, `no_neutral_mass` | `peak` |
@@ -79,7 +79,7 @@ Of every edit and every change of status:
   - The adducts imply positive neutral masses that agree pairwise, within tolerance.
 - An edit that breaks one is refused by naming a peak, and what the refusal says of that peak is true.
 - A change of status at the current revision is accepted, unless it approves a feature that has no monoisotopic peak, or has adducts only on other peaks. The refusal says which, and in the second case names the monoisotopic peak.
-- No approval is accepted for a feature that has a neutral mass, unless its monoisotopic peak implies exactly that mass.
+- No approval is accepted for a feature that has a neutral mass, unless its monoisotopic peak implies exactly that mass. That assumes that the feature's rows are as this service saved them.
 - A change against any other revision is refused, and each accepted change raises the revision by one.
 - A saved edit replaces all the assignments with just those in the request, and leaves the feature pending. A change of status sets the one in the request, and leaves the assignments alone.
 - A refused change leaves the feature as it was, and isn't treated as saved.
