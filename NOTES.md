@@ -5,20 +5,23 @@ None.
 
 ## What must always hold
 1. A saved feature with any assignments has exactly one monoisotopic peak.
-2. Each isotope peak sits above that peak at its neutron count's spacing, within tolerance.
-3. A feature's adducts imply neutral masses that differ pairwise by no more than the tolerance.
+2. Each saved isotope sits at its spacing, within tolerance, above the monoisotopic peak or a peak with an adduct. No isotope belongs to another isotope, and the monoisotopic peak is never one.
+3. All of a feature's adducts, with dimers and water losses, imply neutral masses that differ pairwise by no more than the tolerance.
 4. A refused edit or approval leaves the feature as it was.
 5. An edit made against an older revision is refused, and never overwrites a newer one.
-6. The sheet has only approved features, with the assignments that were approved.
+6. The sheet has only approved features, with the assignments that were approved. It shows each approved isotope once, with the ion that it belongs to.
 7. Nobody reads or changes a feature without signing in.
 8. Only an admin lists, adds, disables or enables accounts, adds a batch or imports a feature.
 9. No approval is accepted for a feature that has a neutral mass, unless its monoisotopic peak implies exactly that mass.
 10. Nobody disables or enables an account whose rank is as high as their own.
 
 ## Other rules
-- A neutron's spacing is carbon-13's, 1.003355 Da, divided by the charge of the monoisotopic peak's adduct, or by 1 if that peak has none. So at a tight tolerance a nitrogen-15, sulfur-34 or chlorine-37 peak can't be labelled.
+- An isotope's spacing is the sum of what its heavy atoms add, and carbon-13 adds 1.003355 Da. It's measured from the peak that it's an isotope of, and divided by the charge of that peak's adduct, or by 1 if that peak has none.
 - The tolerance is in parts per million of the smaller of two neutral masses, and of the m/z at which an isotope is expected. A difference of exactly the tolerance passes.
-- An isotope peak can't have an adduct. It's the same ion as the monoisotopic peak.
+- An isotope peak can't have an adduct. It's the same ion as the peak that it's an isotope of.
+- Isotopes are judged after the adducts, one at a time in the order sent. Of one isotope's faults, the first of these is named: `isotope_without_ion`, `monoisotopic_is_isotope`, `too_few_neutrons`, `isotope_off_spacing`. An unknown `of`, and `isotope_has_adduct`, come before all of those and the adducts' masses.
+- The monoisotopic peak as an isotope of itself gets `isotope_off_spacing`, with or without `of`. Any other peak as an isotope of itself gets `isotope_without_ion`.
+- Nothing checks that a molecule has the atoms or the water that its labels name.
 - A search goes by neutral mass, by the m/z of any peak, or by both. A feature with no adduct has no neutral mass, so no bound on that finds it.
 - The sheet is for people, in a spreadsheet. So a name that one would change or run is marked there, and `0012` becomes `'0012`.
 - An admin imports the features and adds the curators. Every curator may work on every batch.
@@ -29,8 +32,8 @@ None.
 - Saving assignments makes a new revision and sets the status to pending, even if they're the same as before.
 - A refusal names one peak. Of adducts that disagree, that's the one that disagrees with the most others. A tie spares the monoisotopic peak, and then picks the highest number.
 - A peak that's twice in one list is refused, even if the entries agree, and before the feature or its revision is looked at.
-- An edit that leaves out a field gets 400 `bad_request`, before the feature or its revision is looked at. `field` is the first that's missing of `revision`, `monoisotopic`, `isotopes` and `adducts`.
-- An adduct has to imply a neutral mass above zero.
+- An edit that leaves out one of its own four fields gets 400 `bad_request`, before the feature or its revision is looked at. `field` is the first that's missing of `revision`, `monoisotopic`, `isotopes` and `adducts`.
+- An adduct's m/z has to be above its shift, whatever water it has lost, and its neutral mass has to be above zero once it's rounded. Every other rule goes by that rounded mass.
 - Two peaks may have the same neutron count or the same adduct, and a feature may mix positive and negative ions.
 - A batch's or a feature's name has 1 to 200 characters, and no NUL.
 - A batch's tolerance and a feature's peaks never change, and neither can be deleted. Reject a feature that's wrong.
