@@ -98,8 +98,8 @@ fn Assignments.check_adducts(self, peaks: Peaks, monoisotopic: Int, tolerance: P
   claim if fails refusal { rules.is_justified(refusal, self, peaks, tolerance) }
 
   masses = @neutral_masses(peaks)
-  for peak, mass in masses {
-    if mass <= 0 { fail Disagreement { reason: :no_neutral_mass, peak } }
+  for peak, _ in @adducts {
+    if not masses.has(peak) { fail Disagreement { reason: :no_neutral_mass, peak } }
   }
 
   if find_outlier(masses, monoisotopic, tolerance) is some((peak, other_peak)) {
@@ -107,7 +107,8 @@ fn Assignments.check_adducts(self, peaks: Peaks, monoisotopic: Int, tolerance: P
   }
 }
 
-// Returns the mass that each adduct implies, by its peak's number.
+// Returns the mass that each adduct implies, by its peak's number. Any that implies none is left
+// out.
 fn Assignments.neutral_masses(self, peaks: Peaks) -> Map<Int, ImpliedMass> {
   claim every number: Int {
     result.get(number) == rules.implied_mass(self, peaks, number)
@@ -120,7 +121,9 @@ fn Assignments.neutral_masses(self, peaks: Peaks) -> Map<Int, ImpliedMass> {
         == if _rest.has(other) { none } else { rules.implied_mass(self, peaks, other) }
     }
 
-    if peaks.get(number) is some(peak) { masses[number] = ion.neutral_mass(peak.mz) }
+    if peaks.get(number) is some(peak) and ion.neutral_mass(peak.mz) is some(mass) {
+      masses[number] = mass
+    }
   }
 
   masses

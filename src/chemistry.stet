@@ -1,5 +1,6 @@
-// The arithmetic of ions. Every mass and m/z is a whole number of microdaltons, so nothing is
-// rounded. The ranges are far beyond metabolomics, and keep every product within an Int.
+// The arithmetic of ions. Every mass and m/z is a whole number of microdaltons, and only one
+// molecule's share of an ion is rounded. The ranges are far beyond metabolomics, and keep every
+// product within an Int.
 must only panic explicitly
 
 import json { Json }
@@ -12,11 +13,14 @@ pub type Neutrons = Int where 1 <= it <= 100
 // How many charges an ion has. Their sign follows from its adduct.
 pub type Charge = Int where 1 <= it <= 20
 
-// An implied mass is zero or less if the adduct weighs as much as the whole ion.
-pub type ImpliedMass = Int where -2_000_000_000 <= it <= 3_000_000_000_000
+pub type Molecules = Int where 1 <= it <= 3
+pub type WaterLosses = Int where 0 <= it <= 3
+pub type ImpliedMass = Int where 1 <= it <= 3_000_000_000_000
 
 // Carbon-13 less carbon-12.
 pub const neutron_spacing = 1_003_355
+
+pub const water_mass = 18_010_565
 
 // `shift` is the mass that the molecule gains with each charge, allowing for the electron.
 pub table Adduct | shift: Int | formula: Str | polarity: Str {
@@ -32,18 +36,46 @@ pub table Adduct | shift: Int | formula: Str | polarity: Str {
 
 pub Adduct is Json, Row
 
-// An ion has its adduct once for each charge, so two proton gains make [M+2H]2+.
-pub data Ion { adduct: Adduct, charge: Charge }
+// An ion has its adduct once for each charge, so two proton gains make [M+2H]2+. The water
+// losses are the whole ion's, and not each molecule's.
+pub data Ion {
+  adduct: Adduct,
+  charge: Charge,
+  molecules: Molecules = 1,
+  water_losses: WaterLosses = 0,
+}
+
 pub Ion is Row
 
-// Returns the mass of the molecule that would be seen at `mz` as this ion.
-pub fn Ion.neutral_mass(self, mz: Mz) -> ImpliedMass { (mz - @adduct.shift) * @charge }
+// Returns the mass of the molecule that would be seen at `mz` as this ion, or none if the peak is
+// too light for that. It's rounded to the nearest microdalton, and a half goes up.
+pub fn Ion.neutral_mass(self, mz: Mz) -> ImpliedMass? {
+  // An ion that's made from molecules of this mass weighs what was measured, to within half a
+  // microdalton for each molecule.
+  claim if result is some(mass) {
+    2 * (@molecules * mass - @water_losses * water_mass + @charge * (@adduct.shift - mz)).abs()
+      <= @molecules
+  }
 
-// Returns the ion as chemists write it, such as [M+Na]+.
+  if mz <= @adduct.shift { return none }
+
+  total = (mz - @adduct.shift) * @charge + water_mass * @water_losses
+  rounded = (2 * total + @molecules) / (2 * @molecules)
+  if rounded == 0 { none } else { rounded }
+}
+
+// Returns the ion as chemists write it, such as [M+Na]+ or [2M+2H-2H2O]2+.
 pub fn Ion.notation(self) -> Text {
-  count: Text = if @charge == 1 { "" } else { "{@charge}" }
+  count = written_count(@charge)
   direction = if @adduct.shift > 0 { "+" } else { "-" }
-  "[M{direction}{count}{@adduct.formula}]{count}{@adduct.polarity}"
+  water: Text = if @water_losses == 0 { "" } else { "-{written_count(@water_losses)}H2O" }
+  changes = "{direction}{count}{@adduct.formula}{water}"
+  "[{written_count(@molecules)}M{changes}]{count}{@adduct.polarity}"
+}
+
+// A formula leaves out a count of one.
+fn written_count(count: Int) -> Text {
+  if count == 1 { "" } else { "{count}" }
 }
 
 // The tolerance is a share of the smaller mass.

@@ -24,6 +24,7 @@ test "each constant is the nearest microdalton to what its atoms weigh" {
 
   expect F64(adduct.shift) == (daltons * 1e6).round()
   expect F64(neutron_spacing) == ((carbon_13 - carbon) * 1e6).round()
+  expect F64(water_mass) == ((2.0 * hydrogen + oxygen) * 1e6).round()
 }
 
 test "glucose's ions all imply its mass" {
@@ -31,6 +32,39 @@ test "glucose's ions all imply its mass" {
   expect Ion { adduct: :sodium_gain, charge: 1 }.neutral_mass(203_052_609) == 180_063_388
   expect Ion { adduct: :proton_loss, charge: 1 }.neutral_mass(179_056_112) == 180_063_388
   expect Ion { adduct: :proton_gain, charge: 2 }.neutral_mass(91_038_970) == 180_063_388
+}
+
+test "a dimer, a trimer and an ion that has lost water imply glucose's mass too" {
+  protonated = Ion { adduct: :proton_gain, charge: 1 }
+  expect Ion { ..protonated, molecules: 2 }.neutral_mass(361_134_052) == 180_063_388
+  expect Ion { ..protonated, molecules: 3 }.neutral_mass(541_197_440) == 180_063_388
+  expect Ion { ..protonated, water_losses: 1 }.neutral_mass(163_060_099) == 180_063_388
+
+  // The water is lost once, and not for each charge or each molecule.
+  expect Ion { ..protonated, charge: 2, molecules: 2, water_losses: 2 }.neutral_mass(163_060_099)
+    == 180_063_388
+}
+
+test "a molecule's share is rounded to the nearest microdalton, and has to be above zero" {
+  shares: List<(Molecules, Int, Int?)> = [
+    (1, 0, none),
+    (1, 1, 1),
+    (2, 1, 1),
+    (2, 4, 2),
+    (2, 5, 3),
+    (3, 1, none),
+    (3, 2, 1),
+    (3, 4, 1),
+  ]
+  for (molecules, total, mass) in shares {
+    expect Ion { adduct: :proton_gain, charge: 1, molecules }.neutral_mass(1_007_276 + total)
+      == mass
+  }
+}
+
+test "lost water doesn't make up for an m/z that isn't above the shift" {
+  ion = Ion { adduct: :sodium_gain, charge: 1, water_losses: 1 }
+  expect ion.neutral_mass(22_989_221) is none and ion.neutral_mass(22_989_222) == 18_010_566
 }
 
 test "masses may differ by exactly the tolerance of the smaller" {
@@ -61,4 +95,8 @@ test "an ion is written as chemists write it" {
   expect Adduct.all.map(adduct => Ion { adduct, charge: 1 }.notation()).join(" ")
     == "[M+H]+ [M+Na]+ [M+K]+ [M+NH4]+ [M-H]- [M+Cl]- [M+HCOO]- [M+CH3COO]-"
   expect Ion { adduct: :proton_loss, charge: 2 }.notation() == "[M-2H]2-"
+  expect Ion { adduct: :sodium_gain, charge: 1, molecules: 2 }.notation() == "[2M+Na]+"
+  expect Ion { adduct: :proton_loss, charge: 1, water_losses: 1 }.notation() == "[M-H-H2O]-"
+  expect Ion { adduct: :proton_gain, charge: 2, molecules: 2, water_losses: 2 }.notation()
+    == "[2M+2H-2H2O]2+"
 }

@@ -82,5 +82,14 @@ pub Migrations is db.Schema {
         create index peak_by_mz on peak (mz)
         """,
     ),
+    // An older build would put a dimer on the sheet as one molecule, so it must not start.
+    db.step(
+      "add_molecules_and_water_losses",
+      """
+        alter table adduct
+          add column molecules bigint not null default 1,
+          add column water_losses bigint not null default 0
+        """,
+    ).block_rollback(),
   ]
 }

@@ -8,7 +8,7 @@ import server/row_ids { Id }
 import server/tables
 import ./assignments { Assignments, Isotope, Monoisotopic, Peak }
 import ./batches { Batch }
-import ./chemistry { Adduct, Charge, Ion }
+import ./chemistry { Adduct, Charge, Ion, Molecules, WaterLosses }
 import ./feature { Change, Feature, Header }
 import ./rules
 
@@ -144,7 +144,15 @@ pub fn load(edit tx: Tx, id: Id<Features>) -> Feature {
 // ## Approved features
 
 pub data IsotopePeak is Json { mz: Int, neutrons: Int }
-pub data AdductPeak is Json { mz: Int, adduct: Adduct, charge: Charge, is_monoisotopic: Bool }
+
+pub data AdductPeak is Json {
+  mz: Int,
+  adduct: Adduct,
+  charge: Charge,
+  molecules: Molecules = 1,
+  water_losses: WaterLosses = 0,
+  is_monoisotopic: Bool,
+}
 
 // Both lists are in order of m/z.
 pub data Approved is Row {
@@ -168,8 +176,8 @@ pub fn select_approved(batch: Batch) -> sql.Statement<Approved> {
           on peak.feature_id = isotope.feature_id and peak.number = isotope.peak
         where isotope.feature_id = feature.id) labelled) as isotopes,
       (select coalesce(json_agg(labelled order by mz, number), '[]') from (
-        select peak.number, peak.mz, adduct.adduct, adduct.charge,
-          peak.number = base.number as is_monoisotopic
+        select peak.number, peak.mz, adduct.adduct, adduct.charge, adduct.molecules,
+          adduct.water_losses, peak.number = base.number as is_monoisotopic
         from {AdductTable.rows()} adduct join {PeakTable.rows()} peak
           on peak.feature_id = adduct.feature_id and peak.number = adduct.peak
         where adduct.feature_id = feature.id) labelled) as adducts

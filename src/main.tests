@@ -607,12 +607,7 @@ fn with_adducts(monoisotopic: Int, adducts: [Str]) -> Text {
 }
 
 // Adds batch 1, at 5 ppm, whose feature 1 has those three peaks. Returns a curator.
-fn set_up_three_peaks() -> TestClient {
-  admin = signed_in("root")
-  expect add_batch(admin, "plasma").status() == 201
-  expect import_feature(admin, "glucose", three_peaks).status() == 201
-  new_curator(admin, "ann")
-}
+fn set_up_three_peaks() -> TestClient { set_up_cluster("glucose", three_peaks) }
 
 fn expect_needs_adduct(client: TestClient, revision: Int, peak: Int) {
   before = client.get("/features/1").body
@@ -1052,6 +1047,96 @@ test "any name can be read back from the sheet" (name: batches.Name) {
     admin = signed_in("root")
     _ = add_batch(admin, "plasma")
     expect csv.unescape_formula(name_in_sheet(admin, name)) == name
+  })
+}
+
+// ## Whole clusters
+
+// Adds batch 1, whose feature 1 has these peaks. Returns a curator.
+fn set_up_cluster(name: Str, mzs: [Int], tolerance_ppm: Int = 5) -> TestClient {
+  admin = signed_in("root")
+  expect add_batch(admin, "plasma", tolerance_ppm).status() == 201
+  expect import_feature(admin, name, mzs).status() == 201
+  new_curator(admin, "ann")
+}
+
+// Returns an edit's fields, with peak 1 as monoisotopic.
+fn labels(isotopes: [Str], adducts: [Str]) -> Text {
+  "\"monoisotopic\":1,\"isotopes\":[{isotopes.join(",")}],\"adducts\":[{adducts.join(",")}]"
+}
+
+// Sends the edit at feature 1's current revision, and checks that it changes nothing.
+fn refused_edit(client: TestClient, fields: Str) -> Reply {
+  (before, sheet) = (client.get("/features/1"), sheet_rows(client))
+  refused = assign(client, before.int_at("revision"), fields)
+  expect client.get("/features/1").body == before.body and sheet_rows(client) == sheet
+  refused
+}
+
+// Returns the error, the peak and any other peak of an edit that gets 422.
+fn refusal_of(client: TestClient, fields: Str) -> (Text, Int, Int?) {
+  refused = refused_edit(client, fields)
+  expect refused.status() == 422
+  other_peak = json.parse(refused.body).at("other_peak").opt_int()
+  (refused.text_at("error"), refused.int_at("peak"), other_peak)
+}
+
+// Saves the first edit of feature 1, which has to come back as it was sent, and approves it.
+fn save_and_approve(client: TestClient, fields: Str) {
+  saved = assign(client, 1, fields)
+  expect saved.body.ends_with("{fields}}") and client.get("/features/1").body == saved.body
+  expect set_status(client, 2, "approved").status() == 200
+}
+
+test "a dimer's rounded mass is the one that's compared, searched and exported" {
+  with_server(() => {
+    mzs = [361_134_053, 181_070_665, 181_070_664, 145_049_535]
+    ann = set_up_cluster("glucose", mzs, tolerance_ppm: 0)
+    dimer = `{"peak":1,"adduct":"proton_gain","charge":1,"molecules":2}`
+    expect refusal_of(ann, labels([], [dimer, `{"peak":3,"adduct":"proton_gain","charge":1}`]))
+      is ("adducts_disagree", 3, some(1))
+
+    save_and_approve(
+      ann,
+      labels(
+        [],
+        [
+          dimer,
+          `{"peak":2,"adduct":"proton_gain","charge":1}`,
+          `{"peak":4,"adduct":"proton_gain","charge":1,"water_losses":2}`,
+        ],
+      ),
+    )
+    expect found_ids(ann, "min_mass=180063389&max_mass=180063389") == [1]
+    expect sheet_rows(ann)
+      == ["1|glucose|3|180.063389|361.134053|[2M+H]+||[M+H-2H2O]+ 145.049535; [M+H]+ 181.070665"]
+  })
+}
+
+test "a peak that's lighter than its adduct has no neutral mass, even if it has lost water" {
+  with_server(() => {
+    ann = set_up_cluster("noise", [10_000_000])
+    fields = labels([], [`{"peak":1,"adduct":"sodium_gain","charge":1,"water_losses":1}`])
+    expect refusal_of(ann, fields) is ("no_neutral_mass", 1, none)
+  })
+}
+
+fn proton_on_1_with(fields: Str) -> Text { proton_on_1.replace("}", ",{fields}}") }
+
+test "molecules and water losses are refused out of range, and left out at their defaults" {
+  with_server(() => {
+    ann = set_up_three_peaks()
+    for name in ["molecules", "water_losses"] {
+      for count in [if name == "molecules" { "0" } else { "-1" }, "4", "1.5", "null"] {
+        refused = refused_edit(ann, labels([], [proton_on_1_with("\"{name}\":{count}")]))
+        expect refused.status() == 400 and refused.text_at("field") == "adducts[0].{name}"
+      }
+    }
+
+    save_and_approve(ann, labels([], [proton_on_1_with(`"molecules":3,"water_losses":3`)]))
+    expect assign(ann, 3, protonated).body.ends_with("{protonated}}")
+    defaults = labels([], [proton_on_1_with(`"molecules":1,"water_losses":0`)])
+    expect assign(ann, 4, defaults).body.ends_with("{protonated}}")
   })
 }
 

@@ -6,7 +6,7 @@ import server/row_ids { Id }
 import server/verbs { Verbs }
 import ./assignments { Assignments, Disagreement, Isotope, Monoisotopic, Peak }
 import ./batches { Batches, Name }
-import ./chemistry { Adduct, Charge, Ion, Neutrons }
+import ./chemistry { Adduct, Charge, Ion, Molecules, Neutrons, WaterLosses }
 import ./feature { Change, Feature, Refusal, Status }
 import ./feature_store { Features }
 
@@ -38,7 +38,16 @@ fn show_feature(_: SignedIn<Text>, edit tx: Tx, id: Id<Features>) -> FeatureView
 }
 
 data IsotopeEntry is Json { peak: Int, neutrons: Neutrons }
-data AdductEntry is Json { peak: Int, adduct: Adduct, charge: Charge }
+
+data AdductEntry {
+  peak: Int,
+  adduct: Adduct,
+  charge: Charge,
+  molecules: Molecules = 1,
+  water_losses: WaterLosses = 0,
+}
+
+AdductEntry is Json { omits_defaults = true }
 
 // This is an Int? in JSON, except that it has to be sent, even if it's null.
 data PeakOrNull { peak: Int? }
@@ -63,7 +72,12 @@ spec fn AssignmentsEdit.describes(self, assigned: Assignments) -> Bool {
       assigned.isotopes.get(entry.peak) == Isotope { neutrons: entry.neutrons }
     }
     and every entry in @adducts {
-      assigned.adducts.get(entry.peak) == Ion { adduct: entry.adduct, charge: entry.charge }
+      assigned.adducts.get(entry.peak) == Ion {
+        adduct: entry.adduct,
+        charge: entry.charge,
+        molecules: entry.molecules,
+        water_losses: entry.water_losses,
+      }
     }
     and every peak, _ in assigned.isotopes { @isotopes.any(entry => entry.peak == peak) }
     and every peak, _ in assigned.adducts { @adducts.any(entry => entry.peak == peak) }
@@ -113,14 +127,14 @@ fn AssignmentsEdit.to_assignments(self) -> Assignments fails Disagreement {
     new.isotopes[peak] = Isotope { neutrons }
   }
 
-  for at, AdductEntry { peak, adduct, charge } in @adducts {
+  for at, AdductEntry { peak, adduct, charge, molecules, water_losses } in @adducts {
     invariant every number: Int {
       @adducts[..at].count(entry => entry.peak == number)
         == if new.adducts.has(number) { 1 } else { 0 }
     }
 
     if new.adducts.has(peak) { fail Disagreement { reason: :repeated_peak, peak } }
-    new.adducts[peak] = Ion { adduct, charge }
+    new.adducts[peak] = Ion { adduct, charge, molecules, water_losses }
   }
 
   new
@@ -193,6 +207,8 @@ fn view(id: Id<Features>, shown: Feature) -> FeatureView {
       peak,
       adduct: ion.adduct,
       charge: ion.charge,
+      molecules: ion.molecules,
+      water_losses: ion.water_losses,
     }),
   }
 }

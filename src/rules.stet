@@ -84,10 +84,16 @@ pub fn is_preferred_mass(mass: Int, assigned: Assignments, peaks: Peaks) -> Bool
   }
 }
 
-// Returns none unless the peak exists and has an adduct.
+// Returns none unless the peak exists, has an adduct, and is heavy enough for it.
 pub fn implied_mass(assigned: Assignments, peaks: Peaks, number: Int) -> Int? {
   (peak, ion) = (try peaks.get(number), try assigned.adducts.get(number))
-  peak.mz * ion.charge - ion.adduct.shift * ion.charge
+  without_adduct = peak.mz * ion.charge - ion.adduct.shift * ion.charge
+  if without_adduct <= 0 { return none }
+
+  // This is what all of the ion's molecules weigh together.
+  total = without_adduct + ion.water_losses * chemistry.water_mass
+  (whole, remainder) = (total / ion.molecules, total % ion.molecules)
+  if 2 * remainder >= ion.molecules { whole + 1 } else if whole > 0 { whole } else { none }
 }
 
 // Whether the peak that a refusal names is wrong in the way that it says.
@@ -106,7 +112,8 @@ pub spec fn is_justified(
     :isotope_has_adduct => assigned.isotopes.has(peak) and assigned.adducts.has(peak)
     :isotope_off_spacing => assigned.isotopes.get(peak) is some(isotope)
       and not is_in_place(assigned, peaks, peak, isotope.neutrons, tolerance)
-    :no_neutral_mass => implied_mass(assigned, peaks, peak) is some(mass) and mass <= 0
+    :no_neutral_mass =>
+      peaks.has(peak) and assigned.adducts.has(peak) and implied_mass(assigned, peaks, peak) is none
     :adducts_disagree => refusal.other_peak is some(other)
       and implied_mass(assigned, peaks, peak) is some(a)
       and implied_mass(assigned, peaks, other) is some(b)

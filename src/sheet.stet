@@ -59,7 +59,8 @@ fn cells_for(approved: Approved) -> List<Text> {
 }
 
 fn notation(peak: AdductPeak) -> Text {
-  Ion { adduct: peak.adduct, charge: peak.charge }.notation()
+  AdductPeak { adduct, charge, molecules, water_losses, .. } = peak
+  Ion { adduct, charge, molecules, water_losses }.notation()
 }
 
 // As :words, a name is marked only if it's a formula or is written like a number. As :codes, it's
