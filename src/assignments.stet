@@ -15,8 +15,10 @@ pub type Peaks = Map<Int, Peak>
 
 pub data Monoisotopic { peak: Int }
 pub Monoisotopic is Row
-pub data Isotope { neutrons: Neutrons }
-pub Isotope is Row
+
+// `of` is the peak that this is an isotope of, and none stands for the monoisotopic peak.
+pub data Isotope { neutrons: Neutrons, of: Int? = none }
+pub Isotope is Row { of as "of_peak" }
 
 // The Maps' keys are peaks' numbers. A peak that isn't mentioned is unassigned.
 pub data Assignments {
@@ -25,14 +27,22 @@ pub data Assignments {
   adducts: Map<Int, Ion> = Map(),
 }
 
-pub table Reason       | complaint: Str {
-  unknown_peak         | "isn't one of this feature's"
-  repeated_peak        | "is listed twice"
-  no_monoisotopic_peak | "is assigned, but no peak is marked as monoisotopic"
-  isotope_has_adduct   | "is an isotope, so it can't have an adduct of its own"
-  isotope_off_spacing  | "isn't above the monoisotopic peak at its neutron count's spacing"
-  no_neutral_mass      | "is too light for its adduct"
-  adducts_disagree     | "implies a neutral mass that's out of tolerance with another peak's"
+pub table Reason          | complaint: Str {
+  unknown_peak            | "isn't one of this feature's"
+  repeated_peak           | "is listed twice"
+  no_monoisotopic_peak    | "is assigned, but no peak is marked as monoisotopic"
+  isotope_has_adduct      | "is an isotope, so it can't have an adduct of its own"
+  isotope_without_ion     | "is an isotope of a peak that isn't monoisotopic and has no adduct"
+  monoisotopic_is_isotope | "is monoisotopic, so it can't be an isotope of another peak"
+  isotope_off_spacing     | "isn't above the monoisotopic peak at its neutron count's spacing"
+  isotope_off_ion_spacing | "isn't at its spacing above the peak that it's an isotope of"
+  no_neutral_mass         | "is too light for its adduct"
+  adducts_disagree        | "implies a neutral mass that's out of tolerance with another peak's"
+}
+
+// To a client, the two reasons about spacing differ only in their messages.
+pub fn Reason.code(self) -> Str {
+  if self == :isotope_off_ion_spacing { Reason.isotope_off_spacing.name } else { @name }
 }
 
 // `other_peak` is the one that `peak` was compared with.
@@ -43,7 +53,11 @@ pub fn Assignments.check(self, peaks: Peaks, tolerance: Ppm) fails Disagreement 
   claim succeeds == rules.are_consistent(self, peaks, tolerance)
   claim if fails refusal { rules.is_justified(refusal, self, peaks, tolerance) }
 
-  for number, _ in @isotopes { _ = mz_of(peaks, number) }
+  for number, isotope in @isotopes {
+    _ = mz_of(peaks, number)
+    if isotope.of is some(parent) { _ = mz_of(peaks, parent) }
+  }
+
   for number, _ in @adducts {
     _ = mz_of(peaks, number)
     if @isotopes.has(number) {
@@ -80,14 +94,27 @@ fn mz_of(peaks: Peaks, number: Int) -> Mz {
 }
 
 fn Assignments.check_isotopes(self, peaks: Peaks, monoisotopic: Int, tolerance: Ppm) {
-  monoisotopic_mz = mz_of(peaks, monoisotopic)
-  charge: Charge = @adducts.get(monoisotopic)?.charge else 1
+  _ = mz_of(peaks, monoisotopic)
   for peak, isotope in @isotopes {
-    mz = mz_of(peaks, peak)
-    if not chemistry.is_at_isotope_spacing(
-      mz, monoisotopic_mz, isotope.neutrons, charge, tolerance,
-    ) {
-      fail Disagreement { reason: :isotope_off_spacing, peak, other_peak: monoisotopic }
+    parent = isotope.of else monoisotopic
+    if parent != monoisotopic and not @adducts.has(parent) {
+      fail Disagreement { reason: :isotope_without_ion, peak, other_peak: parent }
+    }
+
+    if parent != monoisotopic and peak == monoisotopic {
+      fail Disagreement { reason: :monoisotopic_is_isotope, peak, other_peak: parent }
+    }
+
+    (mz, parent_mz) = (mz_of(peaks, peak), mz_of(peaks, parent))
+    charge: Charge = @adducts.get(parent)?.charge else 1
+    if not chemistry.is_at_isotope_spacing(mz, parent_mz, isotope.neutrons, charge, tolerance) {
+      reason: Reason = if parent == monoisotopic {
+        :isotope_off_spacing
+      } else {
+        :isotope_off_ion_spacing
+      }
+
+      fail Disagreement { reason, peak, other_peak: parent }
     }
   }
 }

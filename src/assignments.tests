@@ -63,6 +63,34 @@ test "isotopes are spaced by the monoisotopic peak's charge" {
   expect verdict(assigned(6, [(7, 1)], [])) is some((:isotope_off_spacing, 7, some(6)))
 }
 
+fn Assignments.with_parent(take self, peak: Int, parent: Int) -> Assignments {
+  var changed = self
+  changed.isotopes[peak].of = parent
+  changed
+}
+
+test "another ion's isotope isn't spaced by the monoisotopic peak's charge" {
+  adducts: List<(Int, Adduct, Charge)> = [(1, :proton_gain, 1), (6, :proton_gain, 2)]
+  expect verdict(assigned(1, [(7, 1)], adducts).with_parent(7, 6)) is none
+  expect verdict(assigned(6, [(2, 1)], adducts).with_parent(2, 1)) is none
+  expect verdict(assigned(6, [(2, 2)], adducts).with_parent(2, 1))
+    is some((:isotope_off_ion_spacing, 2, some(1)))
+}
+
+test "an isotope of an isotope is refused, even at the right spacing" {
+  expect verdict(assigned(1, [(2, 1), (3, 1)], []).with_parent(3, 2))
+    is some((:isotope_without_ion, 3, some(2)))
+}
+
+test "the monoisotopic peak is never an isotope, and the refusal goes by what it's one of" {
+  expect verdict(assigned(2, [(2, 1)], [(1, :proton_gain, 1)]).with_parent(2, 1))
+    is some((:monoisotopic_is_isotope, 2, some(1)))
+  expect verdict(assigned(2, [(2, 1)], []).with_parent(2, 1))
+    is some((:isotope_without_ion, 2, some(1)))
+  expect verdict(assigned(2, [(2, 1)], []).with_parent(2, 2))
+    is some((:isotope_off_spacing, 2, some(2)))
+}
+
 test "an isotope can't have an adduct" {
   expect verdict(assigned(1, [(2, 1)], [(2, :proton_gain, 1)]))
     is some((:isotope_has_adduct, 2, none))

@@ -85,16 +85,16 @@ pub fn masses_agree(a: ImpliedMass, b: ImpliedMass, tolerance: Ppm) -> Bool {
 
 pub fn is_at_isotope_spacing(
   mz: Mz,
-  monoisotopic_mz: Mz,
+  parent_mz: Mz,
   neutrons: Neutrons,
   charge: Charge,
   tolerance: Ppm,
 ) -> Bool {
   // This compares the ions' masses, since their spacing in m/z may not be a whole number.
-  expected = monoisotopic_mz * charge + neutrons * neutron_spacing
+  expected = parent_mz * charge + neutrons * neutron_spacing
 
-  // At a high m/z, a wide tolerance would reach below the monoisotopic peak.
-  mz > monoisotopic_mz and is_within(mz * charge, expected, tolerance)
+  // At a high m/z, a wide tolerance would reach below the peak that it's an isotope of.
+  mz > parent_mz and is_within(mz * charge, expected, tolerance)
 }
 
 fn is_within(mass: ImpliedMass, expected: ImpliedMass, tolerance: Ppm) -> Bool {

@@ -91,5 +91,14 @@ pub Migrations is db.Schema {
           add column water_losses bigint not null default 0
         """,
     ).block_rollback(),
+    // `of_peak` is null for an isotope of the monoisotopic peak. The key ties any other to an ion.
+    db.step(
+      "add_isotope_of_peak",
+      """
+        alter table isotope
+          add column of_peak bigint,
+          add foreign key (feature_id, of_peak) references adduct deferrable initially deferred
+        """,
+    ).block_rollback(),
   ]
 }

@@ -45,6 +45,18 @@ pub proof fn neutral_mass_fits_every_adduct(saved: Feature, number: Int) {
     and (implied - mass).abs() * 1_000_000 <= mass * saved.header.tolerance_ppm
 }
 
+// It's never given an isotope of an isotope, of a peak that nobody has identified, or of one that
+// isn't lighter.
+pub proof fn isotope_belongs_to_an_ion(saved: Feature, number: Int) {
+  require saved.is_valid() and saved.assignments.isotopes.has(number)
+  claim saved.assignments.monoisotopic is some(monoisotopic)
+    and number != monoisotopic.peak
+    and rules.parent_of(saved.assignments, saved.assignments.isotopes[number]) is some(parent)
+    and (parent == monoisotopic.peak or saved.assignments.adducts.has(parent))
+    and not saved.assignments.isotopes.has(parent)
+    and saved.peaks[parent].mz < saved.peaks[number].mz
+}
+
 // Whether the sheet's two masses belong together, as the m/z of an ion and the mass of its
 // molecule.
 pub spec fn Feature.mass_fits_monoisotopic_peak(self) -> Bool {

@@ -143,9 +143,10 @@ pub fn load(edit tx: Tx, id: Id<Features>) -> Feature {
 
 // ## Approved features
 
-pub data IsotopePeak is Json { mz: Int, neutrons: Int }
+pub data IsotopePeak is Json { mz: Int, neutrons: Int, of: Int? = none }
 
 pub data AdductPeak is Json {
+  number: Int,
   mz: Int,
   adduct: Adduct,
   charge: Charge,
@@ -154,7 +155,7 @@ pub data AdductPeak is Json {
   is_monoisotopic: Bool,
 }
 
-// Both lists are in order of m/z.
+// Both lists are in order of m/z, and then of the peaks' numbers.
 pub data Approved is Row {
   id: Int,
   name: Text,
@@ -171,7 +172,7 @@ pub fn select_approved(batch: Batch) -> sql.Statement<Approved> {
     select feature.id, feature.name, feature.revision, feature.neutral_mass,
       base.mz as monoisotopic_mz,
       (select coalesce(json_agg(labelled order by mz, number), '[]') from (
-        select peak.number, peak.mz, isotope.neutrons
+        select peak.number, peak.mz, isotope.neutrons, isotope.of_peak as "of"
         from {IsotopeTable.rows()} isotope join {PeakTable.rows()} peak
           on peak.feature_id = isotope.feature_id and peak.number = isotope.peak
         where isotope.feature_id = feature.id) labelled) as isotopes,

@@ -15,9 +15,10 @@ with scenarios
 // The test database accepts any client, so its password is empty.
 with Keys, KeyChecks = FakeKeys.with_keys([("DATABASE_URL", "".bytes)])
 
+const root_settings: List<Str> = ["ADMIN_NAME=root", "ADMIN_PASSWORD=the password of root"]
+
 fn with_server(scene: fn()) {
-  admin_settings = ["ADMIN_NAME=root", "ADMIN_PASSWORD=the password of root"]
-  test_db.run(main, database.Migrations.steps, settings: admin_settings, scene)
+  test_db.run(main, database.Migrations.steps, settings: root_settings, scene)
 }
 
 fn credentials(name: Str, password: Str) -> Text {
@@ -443,7 +444,7 @@ test "an edit that leaves out the monoisotopic peak is refused, and null clears 
     _ = assign(ann, 1, `"monoisotopic":1,"isotopes":[{"peak":2,"neutrons":1}],"adducts":[]`)
     approved = set_status(ann, 2, "approved")
     expect approved.int_at("revision") == 3
-    expect sheet_rows(ann) == ["1|glucose|3||181.070664||M+1 182.074019|"]
+    expect sheet_rows(ann) == ["1|glucose|3||181.070664||M+1 182.074019||"]
 
     refused = assign(ann, 3, `"isotopes":[],"adducts":[]`)
     expect refused.status() == 400
@@ -637,7 +638,7 @@ test "the right monoisotopic peak needs an adduct too, and can then be approved"
     expect_needs_adduct(ann, revision: 2, peak: 1)
     expect assign(ann, 2, with_adducts(1, [proton_on_1, sodium_on_3])).status() == 200
     expect set_status(ann, 3, "approved").int_at("revision") == 4
-    expect sheet_rows(ann) == ["1|glucose|4|180.063388|181.070664|[M+H]+||[M+Na]+ 203.052609"]
+    expect sheet_rows(ann) == ["1|glucose|4|180.063388|181.070664|[M+H]+||[M+Na]+ 203.052609|"]
   })
 }
 
@@ -658,7 +659,7 @@ test "an earlier approval with no adduct on the monoisotopic peak stands until i
     expect ann.get("/features/1").text_at("status") == "approved"
     expect_needs_adduct(ann, revision: 3, peak: 2)
     expect sheet_rows(ann)
-      == ["1|glucose|3|180.063388|182.074019|||[M+H]+ 181.070664; [M+Na]+ 203.052609"]
+      == ["1|glucose|3|180.063388|182.074019|||[M+H]+ 181.070664; [M+Na]+ 203.052609|"]
 
     changed = if next == "edited" { assign(ann, 3, fields) } else { set_status(ann, 3, next) }
     expect changed.status() == 200 and sheet_rows(ann) == []
@@ -697,6 +698,17 @@ test "the database refuses a second monoisotopic peak, and other assignments wit
     }
 
     expect ann.get("/features/1").contains(only_monoisotopic(1))
+  })
+}
+
+test "the database refuses an isotope of another peak that has no adduct" {
+  statement: sql.Statement =
+    each("update isotope set of_peak = 2 where peak = 3", "delete from adduct where peak = 4")
+  with_server(() => {
+    (_, ann) = set_up()
+    _ = assign(ann, 1, right_assignments)
+    write_directly("update isotope set of_peak = 4 where peak = 2")
+    expect write_directly(statement) fails error.Error { status: 409, .. }
   })
 }
 
@@ -905,12 +917,12 @@ fn sheet_rows(client: TestClient) -> List<Text> {
   rows = csv.rows(sheet.body.trim_prefix("\u{feff}"), ',').map(cells => cells.join("|"))
   expect rows[0]
     == "feature_id|name|revision|neutral_mass|monoisotopic_mz|monoisotopic_adduct|"
-      + "isotopes|other_adducts"
+      + "isotopes|other_adducts|other_isotopes"
   copy rows[1..]
 }
 
 const glucose_row: Str =
-  "1|glucose|3|180.063388|181.070664|[M+H]+|M+1 182.074019; M+2 183.077374|[M+Na]+ 203.052609"
+  "1|glucose|3|180.063388|181.070664|[M+H]+|M+1 182.074019; M+2 183.077374|[M+Na]+ 203.052609|"
 
 test "the sheet has a batch's approved features, until they're edited" {
   with_server(() => {
@@ -919,7 +931,7 @@ test "the sheet has a batch's approved features, until they're edited" {
     _ = assign(ann, 3, only_monoisotopic(2))
     expect sheet_rows(ann) == []
     _ = set_status(ann, 4, "approved")
-    expect sheet_rows(ann) == ["1|glucose|5||182.074019|||"]
+    expect sheet_rows(ann) == ["1|glucose|5||182.074019||||"]
     expect ann.get("/batches/3/approved.csv").status() == 404
   })
 }
@@ -957,8 +969,8 @@ test "the sheet's rows are in order of id, and each lists its own peaks in order
     expect sheet_rows(ann) == [
       glucose_row,
       "2|caffeine|3|194.080376|195.087652|[M+H]+|M+1 196.091007; M+2 197.094362|"
-        + "[M+2H]2+ 98.047464; [M+Na]+ 217.069597; [M+K]+ 233.043534",
-      "3|alanine|3|89.047579|90.054955|||[M-H]- 88.040403; [M+Cl]- 124.016980",
+        + "[M+2H]2+ 98.047464; [M+Na]+ 217.069597; [M+K]+ 233.043534|",
+      "3|alanine|3|89.047579|90.054955|||[M-H]- 88.040403; [M+Cl]- 124.016980|",
     ]
   })
 }
@@ -996,7 +1008,7 @@ test "a feature's name can't run as a formula in the sheet" {
     _ = import_feature(admin, `=SUM(1,"2")`, [195_087_652])
     _ = assign(ann, 1, protonated, id: 2)
     _ = set_status(ann, 2, "approved", id: 2)
-    expect sheet_rows(ann) == [`2|'=SUM(1,"2")|3|194.080376|195.087652|[M+H]+||`]
+    expect sheet_rows(ann) == [`2|'=SUM(1,"2")|3|194.080376|195.087652|[M+H]+|||`]
   })
 }
 
@@ -1009,7 +1021,7 @@ fn name_in_sheet(admin: TestClient, name: Str) -> Text {
 
   rows = csv.rows(admin.get("/batches/1/approved.csv").body, ',')
   row = rows.last() else panic("the sheet has a heading")
-  expect row.size == 8 and row[0] == "{id}"
+  expect row.size == 9 and row[0] == "{id}"
   row[1]
 }
 
@@ -1109,7 +1121,7 @@ test "a dimer's rounded mass is the one that's compared, searched and exported" 
     )
     expect found_ids(ann, "min_mass=180063389&max_mass=180063389") == [1]
     expect sheet_rows(ann)
-      == ["1|glucose|3|180.063389|361.134053|[2M+H]+||[M+H-2H2O]+ 145.049535; [M+H]+ 181.070665"]
+      == ["1|glucose|3|180.063389|361.134053|[2M+H]+||[M+H-2H2O]+ 145.049535; [M+H]+ 181.070665|"]
   })
 }
 
@@ -1140,6 +1152,134 @@ test "molecules and water losses are refused out of range, and left out at their
   })
 }
 
+// Glucose's [M+H]+ and its M+1, [M+Na]+ and its M+1, [2M+H]+ and [M+H-H2O]+.
+const glucose_cluster: List<Int> = [
+  181_070_664, 182_074_019, 203_052_609, 204_055_964, 361_134_052, 163_060_099,
+]
+
+fn glucose_cluster_labels() -> Text {
+  labels(
+    [`{"peak":2,"neutrons":1,"of":1}`, `{"peak":4,"neutrons":1,"of":3}`],
+    [
+      proton_on_1,
+      sodium_on_3,
+      `{"peak":5,"adduct":"proton_gain","charge":1,"molecules":2}`,
+      `{"peak":6,"adduct":"proton_gain","charge":1,"water_losses":1}`,
+    ],
+  )
+}
+
+test "glucose's whole cluster is saved, and the sheet gives each isotope's ion" {
+  with_server(() => {
+    ann = set_up_cluster("glucose", glucose_cluster)
+    saved = assign(ann, 1, glucose_cluster_labels())
+    expect saved.status() == 200 and saved.int_at("neutral_mass") == 180_063_388
+    expect saved.json_at("isotopes") == `[{"peak":2,"neutrons":1},{"peak":4,"neutrons":1,"of":3}]`
+    expect ann.get("/features/1").body == saved.body
+    expect set_status(ann, 2, "approved").status() == 200
+    expect sheet_rows(ann) == [
+      "1|glucose|3|180.063388|181.070664|[M+H]+|M+1 182.074019|"
+        + "[M+H-H2O]+ 163.060099; [M+Na]+ 203.052609; [2M+H]+ 361.134052|"
+        + "M+1 204.055964 of [M+Na]+ 203.052609",
+    ]
+  })
+}
+
+test "each mistake in a cluster is named, and leaves its approval alone" {
+  with_server(() => {
+    ann = set_up_cluster("glucose", glucose_cluster)
+    fields = glucose_cluster_labels()
+    _ = assign(ann, 1, fields)
+    expect set_status(ann, 2, "approved").int_at("revision") == 3
+
+    mistakes: List<(Text, Str, (Text, Int, Int?))> = [
+      ("{sodium_on_3},", "", ("isotope_without_ion", 4, 3)),
+      (`"of":3`, `"of":2`, ("isotope_without_ion", 4, 2)),
+      (`"of":3`, `"of":4`, ("isotope_without_ion", 4, 4)),
+      (`"of":3`, `"of":9`, ("unknown_peak", 9, none)),
+      (`1,"of":3`, `2,"of":3`, ("isotope_off_spacing", 4, 3)),
+      (`,"of":3`, "", ("isotope_off_spacing", 4, 1)),
+      (`"molecules":2`, `"molecules":3`, ("adducts_disagree", 5, 1)),
+    ]
+    for (right, wrong, refusal) in mistakes {
+      expect refusal_of(ann, fields.replace(right, wrong)) == refusal
+    }
+
+    expect refused_edit(ann, fields.replace(`"molecules":2`, `"molecules":4`)).status() == 400
+    moved = labels([`{"peak":2,"neutrons":1,"of":1}`], [proton_on_1])
+      .replace(`"monoisotopic":1`, `"monoisotopic":2`)
+    expect refusal_of(ann, moved) is ("monoisotopic_is_isotope", 2, some(1))
+  })
+}
+
+test "a refusal's message speaks of the monoisotopic peak only if the isotope is that peak's" {
+  with_server(() => {
+    ann = set_up_cluster("glucose", glucose_cluster)
+    fields = glucose_cluster_labels()
+    expect refused_edit(ann, fields.replace(`1,"of":1`, "2")).text_at("message")
+      == "peak 2 isn't above the monoisotopic peak at its neutron count's spacing"
+    expect refused_edit(ann, fields.replace(`1,"of":3`, `2,"of":3`)).text_at("message")
+      == "peak 4 isn't at its spacing above the peak that it's an isotope of"
+  })
+}
+
+test "an isotope is spaced by the charge of its own ion" {
+  with_server(() => {
+    ann = set_up_cluster("lipid", [801_007_276, 401_007_276, 401_508_954, 402_010_631])
+    fields = labels(
+      [`{"peak":3,"neutrons":1,"of":2}`, `{"peak":4,"neutrons":2,"of":2}`],
+      [proton_on_1, `{"peak":2,"adduct":"proton_gain","charge":2}`],
+    )
+    expect refusal_of(ann, fields.replace(`"neutrons":2`, `"neutrons":1`))
+      is ("isotope_off_spacing", 4, some(2))
+
+    save_and_approve(ann, fields)
+    expect sheet_rows(ann) == [
+      "1|lipid|3|800.000000|801.007276|[M+H]+||[M+2H]2+ 401.007276|"
+        + "M+1 401.508954 of [M+2H]2+ 401.007276; M+2 402.010631 of [M+2H]2+ 401.007276",
+    ]
+  })
+}
+
+test "an unknown ion's isotope may name the monoisotopic peak, or give a null" {
+  of = each("1", "null")
+  with_server(() => {
+    ann = set_up_three_peaks()
+    saved = assign(ann, 1, labels(["\{\"peak\":2,\"neutrons\":1,\"of\":{of}}"], []))
+    expect saved.json_at("isotopes") == `[{"peak":2,"neutrons":1}]`
+    expect set_status(ann, 2, "approved").status() == 200
+    expect sheet_rows(ann) == ["1|glucose|3||181.070664||M+1 182.074019||"]
+  })
+}
+
+test "a feature from before clusters opens as it did, and its row only gains an empty cell" {
+  old_steps = database.Migrations.steps[..10]
+  old_rows: List<Sql> = [
+    "insert into batch (name, tolerance_ppm) values ('plasma', 5)",
+    """
+      insert into feature (batch_id, name, tolerance_ppm, status, revision, neutral_mass)
+      values (1, 'glucose', 5, 'approved', 3, 180063388)
+      """,
+    "insert into peak values (1, 1, 181070664, 9), (1, 2, 182074019, 6), (1, 3, 203052609, 4)",
+    "insert into monoisotopic values (1, 1)",
+    "insert into isotope values (1, 2, 1)",
+    "insert into adduct values (1, 1, 'proton_gain', 1), (1, 3, 'sodium_gain', 1)",
+  ]
+
+  test_db.run(main, old_steps, settings: root_settings, inserts: old_rows, () => {
+    admin = signed_in("root")
+    expect admin.get("/features/1").body
+      == `{"id":1,"batch_id":1,"name":"glucose","tolerance_ppm":5,"status":"approved",`
+        + `"revision":3,"neutral_mass":180063388,"peaks":[{"peak":1,"mz":181070664,"intensity":9},`
+        + `{"peak":2,"mz":182074019,"intensity":6},{"peak":3,"mz":203052609,"intensity":4}],`
+        + `"monoisotopic":1,"isotopes":[{"peak":2,"neutrons":1}],`
+        + "\"adducts\":[{proton_on_1},{sodium_on_3}]}"
+    expect sheet_rows(admin)
+      == ["1|glucose|3|180.063388|181.070664|[M+H]+|M+1 182.074019|[M+Na]+ 203.052609|"]
+    expect set_status(admin, 3, "approved").int_at("revision") == 4
+  })
+}
+
 // ## The server against a plain list
 
 // Sets of assignments for glucose. They reuse its peaks, so saving one over another inserts,
@@ -1158,8 +1298,8 @@ table Draft   | is_right: Bool | may_be_approved: Bool | mass: Str {
 fn Draft.cells(self) -> Str {
   match self {
     :full => glucose_row.trim_prefix("1|glucose|3|")
-    :moved => "|182.074019||M+1 183.077374|"
-    :two_charges => "364.155880|181.070664|[M-2H]2-||"
+    :moved => "|182.074019||M+1 183.077374||"
+    :two_charges => "364.155880|181.070664|[M-2H]2-|||"
     :cleared | :potassium | :off_spacing | :disagreeing => panic("these can't be approved")
   }
 }

@@ -37,7 +37,7 @@ fn show_feature(_: SignedIn<Text>, edit tx: Tx, id: Id<Features>) -> FeatureView
   view(id, feature_store.load(edit tx, id))
 }
 
-data IsotopeEntry is Json { peak: Int, neutrons: Neutrons }
+data IsotopeEntry is Json { peak: Int, neutrons: Neutrons, of: Int? = none }
 
 data AdductEntry {
   peak: Int,
@@ -69,7 +69,10 @@ data AssignmentsEdit is Json {
 spec fn AssignmentsEdit.describes(self, assigned: Assignments) -> Bool {
   assigned.monoisotopic?.peak == @monoisotopic.peak
     and every entry in @isotopes {
-      assigned.isotopes.get(entry.peak) == Isotope { neutrons: entry.neutrons }
+      assigned.isotopes.get(entry.peak) == Isotope {
+        neutrons: entry.neutrons,
+        of: if entry.of == @monoisotopic.peak { none } else { entry.of },
+      }
     }
     and every entry in @adducts {
       assigned.adducts.get(entry.peak) == Ion {
@@ -117,14 +120,16 @@ fn AssignmentsEdit.to_assignments(self) -> Assignments fails Disagreement {
   claim if fails refusal { refusal.reason == :repeated_peak and @repeats(refusal.peak) }
 
   var new = Assignments { monoisotopic: @monoisotopic.peak.map(peak => Monoisotopic { peak }) }
-  for at, IsotopeEntry { peak, neutrons } in @isotopes {
+  for at, IsotopeEntry { peak, neutrons, of } in @isotopes {
     invariant every number: Int {
       @isotopes[..at].count(entry => entry.peak == number)
         == if new.isotopes.has(number) { 1 } else { 0 }
     }
 
     if new.isotopes.has(peak) { fail Disagreement { reason: :repeated_peak, peak } }
-    new.isotopes[peak] = Isotope { neutrons }
+
+    // Replies, the sheet and the table's key all count on none for the monoisotopic peak.
+    new.isotopes[peak] = Isotope { neutrons, of: if of == @monoisotopic.peak { none } else { of } }
   }
 
   for at, AdductEntry { peak, adduct, charge, molecules, water_losses } in @adducts {
@@ -202,6 +207,7 @@ fn view(id: Id<Features>, shown: Feature) -> FeatureView {
     isotopes: shown.assignments.isotopes.map((peak, isotope) => IsotopeEntry {
       peak,
       neutrons: isotope.neutrons,
+      of: isotope.of,
     }),
     adducts: shown.assignments.adducts.map((peak, ion) => AdductEntry {
       peak,
@@ -241,7 +247,7 @@ fn refuse(refusal: Refusal) -> http.Response {
     }
     :disagrees(Disagreement { reason, peak, other_peak }) => {
       message = "peak {peak} {reason.complaint}"
-      http.json(422, json.encode(RefusalView { error: reason.name, message, peak, other_peak }))
+      http.json(422, json.encode(RefusalView { error: reason.code(), message, peak, other_peak }))
     }
     :nothing_to_approve => {
       message = "the feature has no assignments"

@@ -2,7 +2,7 @@
 // chemistry.stet are proved against these, so share nothing with them but the table of masses.
 must only panic explicitly
 
-import ./assignments { Assignments, Disagreement, Peaks }
+import ./assignments { Assignments, Disagreement, Isotope, Peaks }
 import ./chemistry { Ion, Mz, Neutrons, Ppm }
 
 const million = 1_000_000
@@ -24,24 +24,36 @@ fn has_one_monoisotopic_peak(assigned: Assignments, peaks: Peaks) -> Bool {
 fn has_isotopes_in_place(assigned: Assignments, peaks: Peaks, tolerance: Ppm) -> Bool {
   every number, isotope in assigned.isotopes {
     not assigned.adducts.has(number)
-      and is_in_place(assigned, peaks, number, isotope.neutrons, tolerance)
+      and assigned.monoisotopic?.peak != number
+      and has_ion(assigned, isotope)
+      and is_in_place(assigned, peaks, number, isotope, tolerance)
   }
+}
+
+// Returns the peak that this is an isotope of.
+pub fn parent_of(assigned: Assignments, isotope: Isotope) -> Int? {
+  isotope.of else assigned.monoisotopic?.peak
+}
+
+fn has_ion(assigned: Assignments, isotope: Isotope) -> Bool {
+  parent_of(assigned, isotope) is some(parent)
+    and (assigned.monoisotopic?.peak == parent or assigned.adducts.has(parent))
 }
 
 fn is_in_place(
   assigned: Assignments,
   peaks: Peaks,
   number: Int,
-  neutrons: Neutrons,
+  isotope: Isotope,
   tolerance: Ppm,
 ) -> Bool {
-  monoisotopic = assigned.monoisotopic else return false
-  base = peaks.get(monoisotopic.peak) else return false
+  parent = parent_of(assigned, isotope) else return false
+  base = peaks.get(parent) else return false
   peak = peaks.get(number) else return false
-  charge = if assigned.adducts.get(monoisotopic.peak) is some(ion) { ion.charge } else { 1 }
+  charge = if assigned.adducts.get(parent) is some(ion) { ion.charge } else { 1 }
 
   // The expected m/z is base.mz + spacing / charge. Both sides are multiplied by the charge.
-  expected = base.mz * charge + neutrons * chemistry.neutron_spacing
+  expected = base.mz * charge + isotope.neutrons * chemistry.neutron_spacing
   peak.mz > base.mz
     and expected * (million - tolerance) <= peak.mz * charge * million
     and peak.mz * charge * million <= expected * (million + tolerance)
@@ -106,12 +118,25 @@ pub spec fn is_justified(
   peak = refusal.peak
   is_labelled = assigned.isotopes.has(peak) or assigned.adducts.has(peak)
   match refusal.reason {
-    :unknown_peak => not peaks.has(peak) and (is_labelled or assigned.monoisotopic?.peak == peak)
+    :unknown_peak => not peaks.has(peak)
+      and (is_labelled
+        or assigned.monoisotopic?.peak == peak
+        or any _, isotope in assigned.isotopes { isotope.of == peak })
     :repeated_peak => false  // Only a request's lists can repeat one.
     :no_monoisotopic_peak => is_labelled and assigned.monoisotopic is none
     :isotope_has_adduct => assigned.isotopes.has(peak) and assigned.adducts.has(peak)
-    :isotope_off_spacing => assigned.isotopes.get(peak) is some(isotope)
-      and not is_in_place(assigned, peaks, peak, isotope.neutrons, tolerance)
+    :isotope_without_ion => assigned.isotopes.get(peak) is some(isotope)
+      and refusal.other_peak == parent_of(assigned, isotope)
+      and not has_ion(assigned, isotope)
+    :monoisotopic_is_isotope => assigned.isotopes.get(peak) is some(isotope)
+      and refusal.other_peak == parent_of(assigned, isotope)
+      and assigned.monoisotopic?.peak == peak
+      and refusal.other_peak != peak
+    :isotope_off_spacing | :isotope_off_ion_spacing => assigned.isotopes.get(peak) is some(isotope)
+      and refusal.other_peak == parent_of(assigned, isotope)
+      and (refusal.reason == :isotope_off_spacing)
+        == (refusal.other_peak == assigned.monoisotopic?.peak)
+      and not is_in_place(assigned, peaks, peak, isotope, tolerance)
     :no_neutral_mass =>
       peaks.has(peak) and assigned.adducts.has(peak) and implied_mass(assigned, peaks, peak) is none
     :adducts_disagree => refusal.other_peak is some(other)

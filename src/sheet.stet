@@ -8,7 +8,7 @@ import server/sheets
 import server/verbs { Verbs }
 import ./batches { Batches }
 import ./chemistry { Ion }
-import ./feature_store { AdductPeak, Approved }
+import ./feature_store { AdductPeak, Approved, IsotopePeak }
 
 pub fn add_routes(edit router: http.Router<Text>) {
   router.with(http.Options { time_limit: 2m, priority: :low }, group => {
@@ -21,7 +21,7 @@ type Daltons = Decimal(6)
 
 const headings: List<Text> = [
   "feature_id", "name", "revision", "neutral_mass", "monoisotopic_mz", "monoisotopic_adduct",
-  "isotopes", "other_adducts",
+  "isotopes", "other_adducts", "other_isotopes",
 ]
 
 fn export_approved(_: SignedIn<Text>, batch_id: Id<Batches>) -> http.Response {
@@ -42,7 +42,7 @@ fn write_feature(edit sheet: csv.Writer, approved: Approved) {
 
 // Returns a cell for each of the headings.
 fn cells_for(approved: Approved) -> List<Text> {
-  adducts = approved.adducts.value
+  (isotopes, adducts) = (approved.isotopes.value, approved.adducts.value)
   [
     "{approved.id}",
     approved.name,
@@ -50,12 +50,22 @@ fn cells_for(approved: Approved) -> List<Text> {
     approved.neutral_mass.map(mass => "{Daltons.units(mass)}") else "",
     "{Daltons.units(approved.monoisotopic_mz)}",
     adducts.first_where(peak => peak.is_monoisotopic).map(peak => notation(peak)) else "",
-    approved.isotopes.value.map(peak => "M+{peak.neutrons} {Daltons.units(peak.mz)}").join("; "),
-    adducts
-      .filter(peak => not peak.is_monoisotopic)
-      .map(peak => "{notation(peak)} {Daltons.units(peak.mz)}")
-      .join("; "),
+    isotopes.filter(peak => peak.of is none).map(peak => describe_isotope(peak)).join("; "),
+    adducts.filter(peak => not peak.is_monoisotopic).map(peak => describe_adduct(peak)).join("; "),
+    isotopes.filter_map(peak => describe_other_isotope(peak, adducts)).join("; "),
   ]
+}
+
+fn describe_adduct(peak: AdductPeak) -> Text { "{notation(peak)} {Daltons.units(peak.mz)}" }
+
+fn describe_isotope(peak: IsotopePeak) -> Text { "M+{peak.neutrons} {Daltons.units(peak.mz)}" }
+
+// Returns none for an isotope of the monoisotopic peak.
+fn describe_other_isotope(peak: IsotopePeak, adducts: [AdductPeak]) -> Text? {
+  parent = try peak.of
+  ion = adducts.first_where(adduct => adduct.number == parent)
+    else panic("a foreign key gives that peak an adduct")
+  "{describe_isotope(peak)} of {describe_adduct(ion)}"
 }
 
 fn notation(peak: AdductPeak) -> Text {
