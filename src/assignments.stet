@@ -3,7 +3,7 @@ must only panic explicitly
 
 import json { Json }
 import sql { Row }
-import ./chemistry { Charge, ImpliedMass, Ion, Mz, Neutrons, Ppm }
+import ./chemistry { Charge, Heavy, ImpliedMass, Ion, Mz, Neutrons, Ppm }
 import ./rules
 
 pub type Intensity = Int where it >= 0
@@ -16,8 +16,14 @@ pub type Peaks = Map<Int, Peak>
 pub data Monoisotopic { peak: Int }
 pub Monoisotopic is Row
 
-// `of` is the peak that this is an isotope of, and none stands for the monoisotopic peak.
-pub data Isotope { neutrons: Neutrons, of: Int? = none }
+// `of` is the peak that this is an isotope of, and none stands for the monoisotopic peak. Any of
+// the neutrons that `heavy` doesn't account for are carbon-13's.
+pub data Isotope {
+  neutrons: Neutrons,
+  of: Int? = none,
+  heavy: json.AsText<Heavy> = json.AsText(Heavy()),
+}
+
 pub Isotope is Row { of as "of_peak" }
 
 // The Maps' keys are peaks' numbers. A peak that isn't mentioned is unassigned.
@@ -34,6 +40,7 @@ pub table Reason          | complaint: Str {
   isotope_has_adduct      | "is an isotope, so it can't have an adduct of its own"
   isotope_without_ion     | "is an isotope of a peak that isn't monoisotopic and has no adduct"
   monoisotopic_is_isotope | "is monoisotopic, so it can't be an isotope of another peak"
+  too_few_neutrons        | "has fewer neutrons than its heavy atoms account for"
   isotope_off_spacing     | "isn't above the monoisotopic peak at its neutron count's spacing"
   isotope_off_ion_spacing | "isn't at its spacing above the peak that it's an isotope of"
   no_neutral_mass         | "is too light for its adduct"
@@ -105,9 +112,11 @@ fn Assignments.check_isotopes(self, peaks: Peaks, monoisotopic: Int, tolerance: 
       fail Disagreement { reason: :monoisotopic_is_isotope, peak, other_peak: parent }
     }
 
+    spacing = chemistry.isotope_spacing(isotope.neutrons, isotope.heavy.value)
+      else fail Disagreement { reason: :too_few_neutrons, peak }
     (mz, parent_mz) = (mz_of(peaks, peak), mz_of(peaks, parent))
     charge: Charge = @adducts.get(parent)?.charge else 1
-    if not chemistry.is_at_isotope_spacing(mz, parent_mz, isotope.neutrons, charge, tolerance) {
+    if not chemistry.is_at_isotope_spacing(mz, parent_mz, spacing, charge, tolerance) {
       reason: Reason = if parent == monoisotopic {
         :isotope_off_spacing
       } else {

@@ -83,15 +83,68 @@ pub fn masses_agree(a: ImpliedMass, b: ImpliedMass, tolerance: Ppm) -> Bool {
   is_within(max(a, b), min(a, b), tolerance)
 }
 
+// The heavy atoms other than carbon-13, in the order that a label lists them. `adds` is how much
+// more one weighs than its element's lightest isotope.
+pub table Atom | symbol: Str | neutrons: Int | adds: Int {
+  nitrogen_15  | "15N"       | 1             | 997_035
+  oxygen_18    | "18O"       | 2             | 2_004_245
+  sulfur_34    | "34S"       | 2             | 1_995_796
+  chlorine_37  | "37Cl"      | 2             | 1_997_050
+  potassium_41 | "41K"       | 2             | 1_998_119
+  bromine_81   | "81Br"      | 2             | 1_997_952
+}
+
+pub Atom is Shown {
+  fn text(self) -> Text { @symbol }
+}
+
+pub Atom is FromText {
+  fn read(text: Str) -> Atom? { Atom.all.first_where(atom => atom.symbol == text) }
+}
+
+pub type AtomCount = Int where 1 <= it <= 100
+pub type Heavy = Map<Atom, AtomCount>
+
+// How much more an isotope's ion weighs than the one that it's an isotope of.
+pub type Spacing = Int where 1 <= it <= 100 * neutron_spacing
+
+// Returns none if the heavy atoms have more neutrons than the total.
+pub fn isotope_spacing(neutrons: Neutrons, heavy: Heavy) -> Spacing? {
+  carbons = carbon_13_count(neutrons, heavy)
+  if carbons < 0 { return none }
+
+  carbons * neutron_spacing + Atom.all.sum(atom => count_of(atom, heavy) * atom.adds)
+}
+
+// Returns a label such as M+1 or M+5 (13C 37Cl2).
+pub fn isotope_notation(neutrons: Int, heavy: Heavy) -> Text {
+  if heavy.is_empty() { return "M+{neutrons}" }
+
+  var atoms = List<Text>()
+  carbons = carbon_13_count(neutrons, heavy)
+  if carbons > 0 { atoms.push("13C{written_count(carbons)}") }
+  for atom in Atom.all {
+    if heavy.get(atom) is some(count) { atoms.push("{atom}{written_count(count)}") }
+  }
+
+  "M+{neutrons} ({atoms.join(" ")})"
+}
+
+fn carbon_13_count(neutrons: Int, heavy: Heavy) -> Int {
+  neutrons - Atom.all.sum(atom => count_of(atom, heavy) * atom.neutrons)
+}
+
+fn count_of(atom: Atom, heavy: Heavy) -> Int { heavy.get(atom) else 0 }
+
 pub fn is_at_isotope_spacing(
   mz: Mz,
   parent_mz: Mz,
-  neutrons: Neutrons,
+  spacing: Spacing,
   charge: Charge,
   tolerance: Ppm,
 ) -> Bool {
   // This compares the ions' masses, since their spacing in m/z may not be a whole number.
-  expected = parent_mz * charge + neutrons * neutron_spacing
+  expected = parent_mz * charge + spacing
 
   // At a high m/z, a wide tolerance would reach below the peak that it's an isotope of.
   mz > parent_mz and is_within(mz * charge, expected, tolerance)

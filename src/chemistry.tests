@@ -6,8 +6,10 @@ const carbon_13 = 13.003_354_835_07
 const nitrogen = 14.003_074_004_43
 const oxygen = 15.994_914_619_57
 const sodium = 22.989_769_282
+const sulfur = 31.972_071_174_4
 const chlorine = 34.968_852_682
 const potassium = 38.963_706_486_4
+const bromine = 78.918_337_6
 
 test "each constant is the nearest microdalton to what its atoms weigh" {
   adduct = each(Adduct.all)
@@ -25,6 +27,21 @@ test "each constant is the nearest microdalton to what its atoms weigh" {
   expect F64(adduct.shift) == (daltons * 1e6).round()
   expect F64(neutron_spacing) == ((carbon_13 - carbon) * 1e6).round()
   expect F64(water_mass) == ((2.0 * hydrogen + oxygen) * 1e6).round()
+}
+
+test "each heavy atom adds its neutrons, and the nearest microdalton to what they weigh" {
+  atom = each(Atom.all)
+  (light, heavy) = match atom {
+    :nitrogen_15 => (nitrogen, 15.000_108_898_88)
+    :oxygen_18 => (oxygen, 17.999_159_612_86)
+    :sulfur_34 => (sulfur, 33.967_867_004)
+    :chlorine_37 => (chlorine, 36.965_902_602)
+    :potassium_41 => (potassium, 40.961_825_257_9)
+    :bromine_81 => (bromine, 80.916_289_7)
+  }
+
+  expect F64(atom.adds) == ((heavy - light) * 1e6).round()
+  expect F64(atom.neutrons) == (heavy - light).round()
 }
 
 test "glucose's ions all imply its mass" {
@@ -77,18 +94,39 @@ test "masses may differ by exactly the tolerance of the smaller" {
 test "an isotope may be off by exactly the tolerance, either way" {
   // The isotope is expected at m/z 200.
   (monoisotopic, side) = (197_993_290, each(-1, 1))
-  expect is_at_isotope_spacing(200_000_000 + side * 1_000, monoisotopic, 2, 1, 5)
-  expect not is_at_isotope_spacing(200_000_000 + side * 1_001, monoisotopic, 2, 1, 5)
+  expect is_at_isotope_spacing(200_000_000 + side * 1_000, monoisotopic, 2 * neutron_spacing, 1, 5)
+  expect not is_at_isotope_spacing(
+    200_000_000 + side * 1_001,
+    monoisotopic,
+    2 * neutron_spacing,
+    1,
+    5,
+  )
+}
+
+test "an isotope's spacing is the sum over its atoms, and the other neutrons are carbon-13's" {
+  heavy: Heavy = Map.of_pairs([(:chlorine_37, 2), (:nitrogen_15, 1)])
+  expect isotope_spacing(4, heavy) is none
+  expect isotope_spacing(5, heavy) == 4_991_135 and isotope_spacing(7, heavy) == 6_997_845
+  expect isotope_spacing(100, Heavy()) == 100_335_500
+  expect isotope_spacing(100, Map.of(Atom.all, atom => (atom, 100))) is none
+}
+
+test "an isotope lists carbon-13 first, and its other atoms in the table's order" {
+  expect isotope_notation(2, Heavy()) == "M+2"
+  expect isotope_notation(5, Map.of_pairs([(:chlorine_37, 2)])) == "M+5 (13C 37Cl2)"
+  expect isotope_notation(13, Map.of(Atom.all.reversed(), atom => (atom, 1)))
+    == "M+13 (13C2 15N 18O 34S 37Cl 41K 81Br)"
 }
 
 test "a second charge halves the spacing" {
-  expect is_at_isotope_spacing(91_540_647, 91_038_970, 1, 2, 1)
-  expect not is_at_isotope_spacing(91_540_647, 91_038_970, 1, 1, 1)
+  expect is_at_isotope_spacing(91_540_647, 91_038_970, neutron_spacing, 2, 1)
+  expect not is_at_isotope_spacing(91_540_647, 91_038_970, neutron_spacing, 1, 1)
 }
 
 test "an isotope is above the monoisotopic peak, however wide the tolerance" {
-  expect is_at_isotope_spacing(5_000_000_001, 5_000_000_000, 1, 1, 1_000)
-  expect not is_at_isotope_spacing(5_000_000_000, 5_000_000_000, 1, 1, 1_000)
+  expect is_at_isotope_spacing(5_000_000_001, 5_000_000_000, neutron_spacing, 1, 1_000)
+  expect not is_at_isotope_spacing(5_000_000_000, 5_000_000_000, neutron_spacing, 1, 1_000)
 }
 
 test "an ion is written as chemists write it" {

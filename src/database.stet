@@ -100,5 +100,7 @@ pub Migrations is db.Schema {
           add foreign key (feature_id, of_peak) references adduct deferrable initially deferred
         """,
     ).block_rollback(),
+    db.step("add_isotope_heavy", `alter table isotope add column heavy jsonb not null default '{}'`)
+      .block_rollback(),
   ]
 }

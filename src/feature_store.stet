@@ -8,7 +8,7 @@ import server/row_ids { Id }
 import server/tables
 import ./assignments { Assignments, Isotope, Monoisotopic, Peak }
 import ./batches { Batch }
-import ./chemistry { Adduct, Charge, Ion, Molecules, WaterLosses }
+import ./chemistry { Adduct, Charge, Heavy, Ion, Molecules, WaterLosses }
 import ./feature { Change, Feature, Header }
 import ./rules
 
@@ -143,7 +143,7 @@ pub fn load(edit tx: Tx, id: Id<Features>) -> Feature {
 
 // ## Approved features
 
-pub data IsotopePeak is Json { mz: Int, neutrons: Int, of: Int? = none }
+pub data IsotopePeak is Json { mz: Int, neutrons: Int, of: Int? = none, heavy: Heavy = Map() }
 
 pub data AdductPeak is Json {
   number: Int,
@@ -172,7 +172,7 @@ pub fn select_approved(batch: Batch) -> sql.Statement<Approved> {
     select feature.id, feature.name, feature.revision, feature.neutral_mass,
       base.mz as monoisotopic_mz,
       (select coalesce(json_agg(labelled order by mz, number), '[]') from (
-        select peak.number, peak.mz, isotope.neutrons, isotope.of_peak as "of"
+        select peak.number, peak.mz, isotope.neutrons, isotope.of_peak as "of", isotope.heavy
         from {IsotopeTable.rows()} isotope join {PeakTable.rows()} peak
           on peak.feature_id = isotope.feature_id and peak.number = isotope.peak
         where isotope.feature_id = feature.id) labelled) as isotopes,

@@ -1252,6 +1252,97 @@ test "an unknown ion's isotope may name the monoisotopic peak, or give a null" {
   })
 }
 
+const methionine: List<Int> = [150_058_326, 151_055_361, 151_061_681, 152_054_122]
+
+fn methionine_labels() -> Text {
+  isotopes: List<Str> = [
+    `{"peak":2,"neutrons":1,"heavy":{"15N":1}}`,
+    `{"peak":3,"neutrons":1}`,
+    `{"peak":4,"neutrons":2,"heavy":{"34S":1}}`,
+  ]
+  labels(isotopes, [proton_on_1])
+}
+
+test "methionine's nitrogen-15 and sulfur-34 are told from other atoms" {
+  with_server(() => {
+    ann = set_up_cluster("methionine", methionine)
+    fields = methionine_labels()
+    save_and_approve(ann, fields)
+    expect sheet_rows(ann) == [
+      "1|methionine|3|149.051050|150.058326|[M+H]+|"
+        + "M+1 (15N) 151.055361; M+1 151.061681; M+2 (34S) 152.054122||",
+    ]
+
+    for wrong in [fields.replace("34S", "37Cl"), fields.replace(`,"heavy":{"34S":1}`, "")] {
+      expect refusal_of(ann, wrong) is ("isotope_off_spacing", 4, some(1))
+    }
+
+    for wrong in [
+      fields.replace(`"neutrons":2`, `"neutrons":1`),
+      fields.replace(`S":1`, `S":100`),
+    ] {
+      expect refusal_of(ann, wrong) is ("too_few_neutrons", 4, none)
+    }
+  })
+}
+
+test "an atom that's unknown, repeated or out of range gets 400" {
+  with_server(() => {
+    ann = set_up_cluster("methionine", methionine)
+    for heavy in [
+      `{"33S":1}`,
+      `{"34S":0}`,
+      `{"34S":101}`,
+      `{"13C":2}`,
+      `{"34s":1}`,
+      `{"sulfur_34":1}`,
+      `{"34S":1,"34S":1}`,
+      `{"34S":null}`,
+      `{"":1}`,
+      `[["34S",1]]`,
+      "null",
+    ] {
+      refused = refused_edit(ann, methionine_labels().replace(`{"34S":1}`, heavy))
+      expect refused.status() == 400 and refused.text_at("error") == "bad_request"
+      expect refused.text_at("field").starts_with("isotopes[2].heavy")
+    }
+  })
+}
+
+test "diclofenac's chlorine-37 peaks are labelled, with and without carbon-13" {
+  with_server(() => {
+    ann = set_up_cluster("diclofenac", [294_009_408, 296_006_458, 297_009_813, 298_003_508])
+    isotopes: List<Str> = [
+      `{"peak":2,"neutrons":2,"heavy":{"37Cl":1}}`,
+      `{"peak":3,"neutrons":3,"heavy":{"37Cl":1}}`,
+      `{"peak":4,"neutrons":4,"heavy":{"37Cl":2}}`,
+    ]
+    save_and_approve(ann, labels(isotopes, [`{"peak":1,"adduct":"proton_loss","charge":1}`]))
+    expect sheet_rows(ann) == [
+      "1|diclofenac|3|295.016684|294.009408|[M-H]-|"
+        + "M+2 (37Cl) 296.006458; M+3 (13C 37Cl) 297.009813; M+4 (37Cl2) 298.003508||",
+    ]
+  })
+}
+
+test "at a wide tolerance one peak passes for several atoms, and each edit replaces the last's" {
+  with_server(() => {
+    ann = set_up_cluster("methionine", methionine, tolerance_ppm: 100)
+    sent_and_shown: List<(Str, Str)> = [
+      (`,"heavy":{"34S":1}`, `,"heavy":{"34S":1}`),
+      ("", ""),
+      (`,"heavy":{"15N":2}`, `,"heavy":{"15N":2}`),
+      (`,"heavy":{"37Cl":1}`, `,"heavy":{"37Cl":1}`),
+      (`,"heavy":{}`, ""),
+    ]
+    for at, (sent, shown) in sent_and_shown {
+      saved = assign(ann, at + 1, labels(["\{\"peak\":4,\"neutrons\":2{sent}}"], []))
+      expect saved.json_at("isotopes") == "[\{\"peak\":4,\"neutrons\":2{shown}}]"
+      expect ann.get("/features/1").body == saved.body
+    }
+  })
+}
+
 test "a feature from before clusters opens as it did, and its row only gains an empty cell" {
   old_steps = database.Migrations.steps[..10]
   old_rows: List<Sql> = [

@@ -6,7 +6,7 @@ import server/row_ids { Id }
 import server/verbs { Verbs }
 import ./assignments { Assignments, Disagreement, Isotope, Monoisotopic, Peak }
 import ./batches { Batches, Name }
-import ./chemistry { Adduct, Charge, Ion, Molecules, Neutrons, WaterLosses }
+import ./chemistry { Adduct, Charge, Heavy, Ion, Molecules, Neutrons, WaterLosses }
 import ./feature { Change, Feature, Refusal, Status }
 import ./feature_store { Features }
 
@@ -37,7 +37,8 @@ fn show_feature(_: SignedIn<Text>, edit tx: Tx, id: Id<Features>) -> FeatureView
   view(id, feature_store.load(edit tx, id))
 }
 
-data IsotopeEntry is Json { peak: Int, neutrons: Neutrons, of: Int? = none }
+data IsotopeEntry { peak: Int, neutrons: Neutrons, of: Int? = none, heavy: Heavy = Map() }
+IsotopeEntry is Json { omits_defaults = true }
 
 data AdductEntry {
   peak: Int,
@@ -72,6 +73,7 @@ spec fn AssignmentsEdit.describes(self, assigned: Assignments) -> Bool {
       assigned.isotopes.get(entry.peak) == Isotope {
         neutrons: entry.neutrons,
         of: if entry.of == @monoisotopic.peak { none } else { entry.of },
+        heavy: json.AsText(entry.heavy),
       }
     }
     and every entry in @adducts {
@@ -120,7 +122,7 @@ fn AssignmentsEdit.to_assignments(self) -> Assignments fails Disagreement {
   claim if fails refusal { refusal.reason == :repeated_peak and @repeats(refusal.peak) }
 
   var new = Assignments { monoisotopic: @monoisotopic.peak.map(peak => Monoisotopic { peak }) }
-  for at, IsotopeEntry { peak, neutrons, of } in @isotopes {
+  for at, IsotopeEntry { peak, neutrons, of, heavy } in @isotopes {
     invariant every number: Int {
       @isotopes[..at].count(entry => entry.peak == number)
         == if new.isotopes.has(number) { 1 } else { 0 }
@@ -129,7 +131,8 @@ fn AssignmentsEdit.to_assignments(self) -> Assignments fails Disagreement {
     if new.isotopes.has(peak) { fail Disagreement { reason: :repeated_peak, peak } }
 
     // Replies, the sheet and the table's key all count on none for the monoisotopic peak.
-    new.isotopes[peak] = Isotope { neutrons, of: if of == @monoisotopic.peak { none } else { of } }
+    parent = if of == @monoisotopic.peak { none } else { of }
+    new.isotopes[peak] = Isotope { neutrons, of: parent, heavy: json.AsText(heavy) }
   }
 
   for at, AdductEntry { peak, adduct, charge, molecules, water_losses } in @adducts {
@@ -208,6 +211,7 @@ fn view(id: Id<Features>, shown: Feature) -> FeatureView {
       peak,
       neutrons: isotope.neutrons,
       of: isotope.of,
+      heavy: isotope.heavy.value,
     }),
     adducts: shown.assignments.adducts.map((peak, ion) => AdductEntry {
       peak,

@@ -1,9 +1,9 @@
 // The rules for a feature's assignments, in SPEC.md's own terms. The checks in assignments.stet and
-// chemistry.stet are proved against these, so share nothing with them but the table of masses.
+// chemistry.stet are proved against these, so share nothing with them but the tables of masses.
 must only panic explicitly
 
 import ./assignments { Assignments, Disagreement, Isotope, Peaks }
-import ./chemistry { Ion, Mz, Neutrons, Ppm }
+import ./chemistry { Atom, Ion, Mz, Neutrons, Ppm }
 
 const million = 1_000_000
 
@@ -26,6 +26,7 @@ fn has_isotopes_in_place(assigned: Assignments, peaks: Peaks, tolerance: Ppm) ->
     not assigned.adducts.has(number)
       and assigned.monoisotopic?.peak != number
       and has_ion(assigned, isotope)
+      and heavy_neutrons(isotope) <= isotope.neutrons
       and is_in_place(assigned, peaks, number, isotope, tolerance)
   }
 }
@@ -53,10 +54,22 @@ fn is_in_place(
   charge = if assigned.adducts.get(parent) is some(ion) { ion.charge } else { 1 }
 
   // The expected m/z is base.mz + spacing / charge. Both sides are multiplied by the charge.
-  expected = base.mz * charge + isotope.neutrons * chemistry.neutron_spacing
+  expected = base.mz * charge + spacing_of(isotope)
   peak.mz > base.mz
     and expected * (million - tolerance) <= peak.mz * charge * million
     and peak.mz * charge * million <= expected * (million + tolerance)
+}
+
+fn heavy_neutrons(isotope: Isotope) -> Int {
+  Atom.all.sum(atom => if isotope.heavy.value.get(atom) is some(n) { n * atom.neutrons } else { 0 })
+}
+
+// This takes every neutron for carbon-13's, and then corrects for the atoms that aren't.
+fn spacing_of(isotope: Isotope) -> Int {
+  isotope.neutrons * chemistry.neutron_spacing + Atom.all.sum(atom => {
+    count = isotope.heavy.value.get(atom) else return 0
+    count * (atom.adds - atom.neutrons * chemistry.neutron_spacing)
+  })
 }
 
 pub fn has_one_neutral_mass(assigned: Assignments, peaks: Peaks, tolerance: Ppm) -> Bool {
@@ -132,6 +145,8 @@ pub spec fn is_justified(
       and refusal.other_peak == parent_of(assigned, isotope)
       and assigned.monoisotopic?.peak == peak
       and refusal.other_peak != peak
+    :too_few_neutrons =>
+      assigned.isotopes.get(peak) is some(isotope) and heavy_neutrons(isotope) > isotope.neutrons
     :isotope_off_spacing | :isotope_off_ion_spacing => assigned.isotopes.get(peak) is some(isotope)
       and refusal.other_peak == parent_of(assigned, isotope)
       and (refusal.reason == :isotope_off_spacing)

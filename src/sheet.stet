@@ -58,7 +58,9 @@ fn cells_for(approved: Approved) -> List<Text> {
 
 fn describe_adduct(peak: AdductPeak) -> Text { "{notation(peak)} {Daltons.units(peak.mz)}" }
 
-fn describe_isotope(peak: IsotopePeak) -> Text { "M+{peak.neutrons} {Daltons.units(peak.mz)}" }
+fn describe_isotope(peak: IsotopePeak) -> Text {
+  "{chemistry.isotope_notation(peak.neutrons, peak.heavy)} {Daltons.units(peak.mz)}"
+}
 
 // Returns none for an isotope of the monoisotopic peak.
 fn describe_other_isotope(peak: IsotopePeak, adducts: [AdductPeak]) -> Text? {
