@@ -101,6 +101,13 @@ fn mz_of(peaks: Peaks, number: Int) -> Mz {
 }
 
 fn Assignments.check_isotopes(self, peaks: Peaks, monoisotopic: Int, tolerance: Ppm) {
+  proved require @monoisotopic?.peak == monoisotopic
+  proved require every number, _ in @isotopes { peaks.has(number) and not @adducts.has(number) }
+
+  claim succeeds
+    == (peaks.has(monoisotopic) and rules.has_isotopes_in_place(self, peaks, tolerance))
+  claim if fails refusal { rules.is_justified(refusal, self, peaks, tolerance) }
+
   _ = mz_of(peaks, monoisotopic)
   for peak, isotope in @isotopes {
     parent = isotope.of else monoisotopic
@@ -179,8 +186,18 @@ fn find_outlier(masses: Map<Int, ImpliedMass>, monoisotopic: Int, tolerance: Ppm
 
   var outlier: (Int, Int)? = none, highest_rank = (0, false, 0)
   for peak, mass in masses {
+    invariant if outlier is none {
+      every done, a in masses {
+        _rest.has(done) or every _, b in masses { chemistry.masses_agree(a, b, tolerance) }
+      }
+    }
+
     others =
       masses.keys().filter(other => not chemistry.masses_agree(mass, masses[other], tolerance))
+    prove if others.is_empty() {
+      every _, b in masses { chemistry.masses_agree(mass, b, tolerance) }
+    }
+
     other = others.min() else continue
     rank = (others.size, peak != monoisotopic, peak)
     if outlier is none or rank > highest_rank {

@@ -5,6 +5,7 @@ must only panic explicitly
 
 import json { Json }
 import sql { Row }
+import ./rules
 
 pub type Mz = Int where 1 <= it <= 100_000_000_000
 pub type Ppm = Int where 0 <= it <= 1_000
@@ -110,7 +111,13 @@ pub type Spacing = Int where 1 <= it <= 100 * neutron_spacing
 
 // Returns none if the heavy atoms have more neutrons than the total.
 pub fn isotope_spacing(neutrons: Neutrons, heavy: Heavy) -> Spacing? {
-  carbons = carbon_13_count(neutrons, heavy)
+  claim (result is none) == (rules.heavy_neutrons(heavy) > neutrons)
+  claim if result is some(spacing) { spacing == rules.spacing_of(neutrons, heavy) }
+
+  // Whatever its atoms are, a peak that's labelled M+5 is five daltons heavier, to the nearest one.
+  claim if result is some(spacing) { (spacing - neutrons * 1_000_000).abs() < 500_000 }
+
+  carbons = neutrons - neutrons_in(heavy)
   if carbons < 0 { return none }
 
   carbons * neutron_spacing + Atom.all.sum(atom => count_of(atom, heavy) * atom.adds)
@@ -121,8 +128,8 @@ pub fn isotope_notation(neutrons: Int, heavy: Heavy) -> Text {
   if heavy.is_empty() { return "M+{neutrons}" }
 
   var atoms = List<Text>()
-  carbons = carbon_13_count(neutrons, heavy)
-  if carbons > 0 { atoms.push("13C{written_count(carbons)}") }
+  accounted = neutrons_in(heavy)
+  if neutrons > accounted { atoms.push("13C{written_count(neutrons - accounted)}") }
   for atom in Atom.all {
     if heavy.get(atom) is some(count) { atoms.push("{atom}{written_count(count)}") }
   }
@@ -130,9 +137,7 @@ pub fn isotope_notation(neutrons: Int, heavy: Heavy) -> Text {
   "M+{neutrons} ({atoms.join(" ")})"
 }
 
-fn carbon_13_count(neutrons: Int, heavy: Heavy) -> Int {
-  neutrons - Atom.all.sum(atom => count_of(atom, heavy) * atom.neutrons)
-}
+fn neutrons_in(heavy: Heavy) -> Int { Atom.all.sum(atom => count_of(atom, heavy) * atom.neutrons) }
 
 fn count_of(atom: Atom, heavy: Heavy) -> Int { heavy.get(atom) else 0 }
 

@@ -3,7 +3,7 @@
 must only panic explicitly
 
 import ./assignments { Assignments, Disagreement, Isotope, Peaks }
-import ./chemistry { Atom, Ion, Mz, Neutrons, Ppm }
+import ./chemistry { Atom, Heavy, Ion, Mz, Neutrons, Ppm }
 
 const million = 1_000_000
 
@@ -21,12 +21,12 @@ fn has_one_monoisotopic_peak(assigned: Assignments, peaks: Peaks) -> Bool {
   }
 }
 
-fn has_isotopes_in_place(assigned: Assignments, peaks: Peaks, tolerance: Ppm) -> Bool {
+pub fn has_isotopes_in_place(assigned: Assignments, peaks: Peaks, tolerance: Ppm) -> Bool {
   every number, isotope in assigned.isotopes {
     not assigned.adducts.has(number)
       and assigned.monoisotopic?.peak != number
       and has_ion(assigned, isotope)
-      and heavy_neutrons(isotope) <= isotope.neutrons
+      and heavy_neutrons(isotope.heavy.value) <= isotope.neutrons
       and is_in_place(assigned, peaks, number, isotope, tolerance)
   }
 }
@@ -54,20 +54,20 @@ fn is_in_place(
   charge = if assigned.adducts.get(parent) is some(ion) { ion.charge } else { 1 }
 
   // The expected m/z is base.mz + spacing / charge. Both sides are multiplied by the charge.
-  expected = base.mz * charge + spacing_of(isotope)
+  expected = base.mz * charge + spacing_of(isotope.neutrons, isotope.heavy.value)
   peak.mz > base.mz
     and expected * (million - tolerance) <= peak.mz * charge * million
     and peak.mz * charge * million <= expected * (million + tolerance)
 }
 
-fn heavy_neutrons(isotope: Isotope) -> Int {
-  Atom.all.sum(atom => if isotope.heavy.value.get(atom) is some(n) { n * atom.neutrons } else { 0 })
+pub fn heavy_neutrons(heavy: Heavy) -> Int {
+  Atom.all.sum(atom => if heavy.get(atom) is some(n) { n * atom.neutrons } else { 0 })
 }
 
 // This takes every neutron for carbon-13's, and then corrects for the atoms that aren't.
-fn spacing_of(isotope: Isotope) -> Int {
-  isotope.neutrons * chemistry.neutron_spacing + Atom.all.sum(atom => {
-    count = isotope.heavy.value.get(atom) else return 0
+pub fn spacing_of(neutrons: Neutrons, heavy: Heavy) -> Int {
+  neutrons * chemistry.neutron_spacing + Atom.all.sum(atom => {
+    count = heavy.get(atom) else return 0
     count * (atom.adds - atom.neutrons * chemistry.neutron_spacing)
   })
 }
@@ -145,8 +145,8 @@ pub spec fn is_justified(
       and refusal.other_peak == parent_of(assigned, isotope)
       and assigned.monoisotopic?.peak == peak
       and refusal.other_peak != peak
-    :too_few_neutrons =>
-      assigned.isotopes.get(peak) is some(isotope) and heavy_neutrons(isotope) > isotope.neutrons
+    :too_few_neutrons => assigned.isotopes.get(peak) is some(isotope)
+      and heavy_neutrons(isotope.heavy.value) > isotope.neutrons
     :isotope_off_spacing | :isotope_off_ion_spacing => assigned.isotopes.get(peak) is some(isotope)
       and refusal.other_peak == parent_of(assigned, isotope)
       and (refusal.reason == :isotope_off_spacing)
