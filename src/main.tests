@@ -1343,6 +1343,65 @@ test "at a wide tolerance one peak passes for several atoms, and each edit repla
   })
 }
 
+// Glucose's ions, as peaks 1 to 4. The first is monoisotopic, and the last two are a microdalton
+// apart.
+table Parent   | mz: Int     | adduct: Str   | charge: Int | label: Str {
+  proton       | 181_070_664 | "proton_gain" | 1           | "[M+H]+ 181.070664"
+  two_protons  | 91_038_970  | "proton_gain" | 2           | "[M+2H]2+ 91.038970"
+  sodium       | 203_052_610 | "sodium_gain" | 1           | "[M+Na]+ 203.052610"
+  sodium_again | 203_052_609 | "sodium_gain" | 1           | "[M+Na]+ 203.052609"
+}
+
+table Heavier | spacing: Int | fields: Str                               | label: Str {
+  carbon      | 1_003_355    | `"neutrons":1`                            | "M+1"
+  nitrogen    | 997_035      | `"neutrons":1,"heavy":{"15N":1}`          | "M+1 (15N)"
+  mixed       | 4_997_455    | `"neutrons":5,"heavy":{"37Cl":2}`         | "M+5 (13C 37Cl2)"
+  reordered   | 3_996_071    | `"neutrons":4,"heavy":{"81Br":1,"41K":1}` | "M+4 (41K 81Br)"
+}
+
+type Daltons = Decimal(6)
+type Isotopes = List<(Parent, Heavier)> where it.size <= 12
+
+// The isotopes are peaks 5 and up. Their m/z are coarse, so that the two sodium ions' tie.
+fn expect_each_isotope_once(isotopes: [(Parent, Heavier)]) {
+  var mzs = Parent.all.map(ion => ion.mz), entries = List<Text>()
+  var cells = List<(Int, Int, Parent, Text)>()
+  for (ion, heavier) in isotopes {
+    mz = (ion.mz + heavier.spacing / ion.charge) / 100 * 100
+    mzs.push(mz)
+    entries.push("\{\"peak\":{mzs.size},{heavier.fields},\"of\":{Int(ion) + 1}}")
+    cells.push((mz, mzs.size, ion, "{heavier.label} {Daltons.units(mz)}"))
+  }
+
+  cells.sort_by(((mz, peak, _, _)) => (mz, peak))
+  own = cells.filter(cell => cell.2 == :proton).map(cell => cell.3)
+  others = cells.filter(cell => cell.2 != :proton).map(cell => "{cell.3} of {cell.2.label}")
+  adducts = Parent.all.map(
+    ion => "\{\"peak\":{Int(ion) + 1},\"adduct\":\"{ion.adduct}\",\"charge\":{ion.charge}}"
+  )
+
+  with_server(() => {
+    ann = set_up_cluster("glucose", mzs)
+    expect assign(ann, 1, labels(entries.reversed(), adducts)).status() == 200
+    expect set_status(ann, 2, "approved").status() == 200
+    expect sheet_rows(ann) == [
+      "1|glucose|3|180.063388|181.070664|[M+H]+|{own.join("; ")}|"
+        + "[M+2H]2+ 91.038970; [M+Na]+ 203.052609; [M+Na]+ 203.052610|{others.join("; ")}",
+    ]
+  })
+}
+
+test "the sheet shows any isotope once, with its ion, in order of m/z and then of peak" (
+  isotopes: Isotopes,
+) {
+  set_time_limit(120s)
+  expect_each_isotope_once(isotopes)
+}
+
+test "isotopes at one m/z are in their peaks' order, whichever ion is first" {
+  expect_each_isotope_once([(:sodium_again, :carbon), (:sodium, :carbon), (:sodium_again, :carbon)])
+}
+
 test "a feature from before clusters opens as it did, and its row only gains an empty cell" {
   old_steps = database.Migrations.steps[..10]
   old_rows: List<Sql> = [
@@ -1381,17 +1440,26 @@ table Draft   | is_right: Bool | may_be_approved: Bool | mass: Str {
   moved       | true           | true                  | "null"
   potassium   | true           | false                 | "164089451"
   two_charges | true           | true                  | "364155880"
+  dimer       | true           | true                  | "99036977"
+  other_ion   | true           | true                  | "180063388"
+  heavy       | true           | true                  | "null"
+  without_ion | false          | false                 | ""
   off_spacing | false          | false                 | ""
   disagreeing | false          | false                 | ""
 }
 
 // Returns the cells of the sheet's row, from the neutral mass on.
-fn Draft.cells(self) -> Str {
+fn Draft.cells(self) -> Text {
   match self {
     :full => glucose_row.trim_prefix("1|glucose|3|")
     :moved => "|182.074019||M+1 183.077374||"
     :two_charges => "364.155880|181.070664|[M-2H]2-|||"
-    :cleared | :potassium | :off_spacing | :disagreeing => panic("these can't be approved")
+    :dimer => "99.036977|181.070664|[2M+H-H2O]+|||"
+    :other_ion => "180.063388|203.052609|[M+Na]+||[M+H]+ 181.070664|"
+      + "M+1 182.074019 of [M+H]+ 181.070664; M+2 183.077374 of [M+H]+ 181.070664"
+    :heavy => "|181.070664||M+22 (18O2 37Cl9) 203.052609||"
+    :cleared | :potassium | :without_ion | :off_spacing | :disagreeing =>
+      panic("these can't be approved")
   }
 }
 
@@ -1403,6 +1471,13 @@ fn Draft.fields(self) -> Text {
     :moved => `"monoisotopic":2,"isotopes":[{"peak":3,"neutrons":1}],"adducts":[]`
     :potassium => protonated.replace(`"peak":1,"adduct":"proton`, `"peak":4,"adduct":"potassium`)
     :two_charges => protonated.replace(`gain","charge":1`, `loss","charge":2`)
+    :dimer => labels([], [proton_on_1_with(`"molecules":2,"water_losses":1`)])
+    :other_ion => full
+      .replace(`"monoisotopic":1`, `"monoisotopic":4`)
+      .replace(`"neutrons":1`, `"neutrons":1,"of":1`)
+      .replace(`"neutrons":2`, `"neutrons":2,"of":1`)
+    :heavy => labels([`{"peak":4,"neutrons":22,"heavy":{"18O":2,"37Cl":9}}`], [])
+    :without_ion => Draft.other_ion.fields().replace("{proton_on_1},", "")
     :off_spacing => full.replace(`"neutrons":2`, `"neutrons":3`)
     :disagreeing => full.replace("sodium", "potassium")
   }
