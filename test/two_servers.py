@@ -1,6 +1,6 @@
 #!/usr/bin/env python3
 """Runs two copies of the built server on one database. Curators race to edit a feature through
-both, the largest feature goes through every route, and one server is read while the other is
+both, the largest features go through every route, and one server is read while the other is
 edited."""
 import csv
 import io
@@ -15,6 +15,7 @@ from concurrent.futures import ThreadPoolExecutor
 PORTS = [int(os.environ["PORT"]), int(os.environ["PORT"]) + 1]
 ADMIN = {"name": "root", "password": "the password of root"}
 PROTON = 1_007_276
+WATER = 18_010_565
 MAX_PEAKS = 200
 MAX_MZ = 100_000_000_000
 
@@ -97,6 +98,41 @@ def largest_feature(token):
     assert row["other_adducts"].split("; ") == ["[M-20H]20- 100000.000000"] * (MAX_PEAKS - 1)
 
 
+def largest_cluster(token, ions):
+    """The first peaks are ions, and all the rest are isotopes with every heavy atom. None belongs
+    to the monoisotopic peak."""
+    name = f"{ions} ions"
+    batch = expect(201, "POST", "/batches", {"name": name, "tolerance_ppm": 0}, token)["id"]
+    heavy = {"15N": 10, "18O": 10, "34S": 10, "37Cl": 10, "41K": 2, "81Br": 6}
+    ion_mz = MAX_MZ - 99_972_180 // 20  # The spacing, at a charge of 20.
+    mzs = [ion_mz] * ions + [MAX_MZ] * (MAX_PEAKS - ions)
+    feature = import_feature(name, mzs, token, batch)
+    path = f"/features/{feature}"
+
+    ion = {"adduct": "proton_loss", "charge": 20, "molecules": 3, "water_losses": 3}
+    adducts = [{"peak": peak, **ion} for peak in range(1, ions + 1)]
+    isotopes = [
+        {"peak": peak, "neutrons": 100, "of": 2 + peak % (ions - 1), "heavy": heavy}
+        for peak in range(ions + 1, MAX_PEAKS + 1)
+    ]
+    edit = {"revision": 1, "monoisotopic": 1, "isotopes": isotopes, "adducts": adducts}
+
+    isotopes[-1]["neutrons"] = 99
+    assert expect(422, "PUT", f"{path}/assignments", edit, token)["peak"] == MAX_PEAKS
+    isotopes[-1]["neutrons"] = 100
+    saved = expect(200, "PUT", f"{path}/assignments", edit, token)
+    assert (saved["isotopes"], saved["adducts"]) == (isotopes, adducts)
+    assert saved["neutral_mass"] == round((20 * (ion_mz + PROTON) + 3 * WATER) / 3)
+    assert expect(200, "GET", path, token=token) == saved
+
+    expect(200, "PUT", f"{path}/status", {"revision": 2, "status": "approved"}, token)
+    sheet = expect(200, "GET", f"/batches/{batch}/approved.csv", token=token)
+    [row] = csv.DictReader(io.StringIO(sheet))
+    label = "M+100 (13C14 15N10 18O10 34S10 37Cl10 41K2 81Br6) 100000.000000"
+    wanted = [f"{label} of [3M-20H-3H2O]20- 99995.001391"] * len(isotopes)
+    assert (row["isotopes"], row["other_isotopes"].split("; ")) == ("", wanted)
+
+
 def read_during_edits(token):
     """A curator approves one set of assignments for each feature, and keeps replacing it with
     another that's never approved. No sheet may have any of that one, and no reader a mixture."""
@@ -174,6 +210,8 @@ try:
     expect(201, "POST", "/batches", {"name": "plasma", "tolerance_ppm": 1000}, admin)
     race(admin)
     largest_feature(admin)
+    for ions in [2, MAX_PEAKS // 2]:
+        largest_cluster(admin, ions)
     read_during_edits(admin)
 finally:
     for server in servers:
