@@ -21,6 +21,7 @@ None.
 - An isotope peak can't have an adduct. It's the same ion as the peak that it's an isotope of.
 - Isotopes are judged after the adducts, one at a time in the order sent. Of one isotope's faults, the first of these is named: `isotope_without_ion`, `monoisotopic_is_isotope`, `too_few_neutrons`, `isotope_off_spacing`. An unknown `of`, and `isotope_has_adduct`, come before all of those and the adducts' masses.
 - The monoisotopic peak as an isotope of itself gets `isotope_off_spacing`, with or without `of`. Any other peak as an isotope of itself gets `isotope_without_ion`.
+- A null `of` stands for the monoisotopic peak. A null `molecules`, `water_losses` or `heavy` gets 400, and so does an atom that's given twice. The order of `heavy`'s atoms in a reply means nothing.
 - Nothing checks that a molecule has the atoms or the water that its labels name.
 - A search goes by neutral mass, by the m/z of any peak, or by both. A feature with no adduct has no neutral mass, so no bound on that finds it.
 - The sheet is for people, in a spreadsheet. So a name that one would change or run is marked there, and `0012` becomes `'0012`.

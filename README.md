@@ -23,6 +23,8 @@ That builds it, and serves it at http://127.0.0.1:8080 on a development database
     api '/batches/1/features?status=approved&min_mass=180000000&max_mass=181000000'
     api /batches/1/approved.csv
 
+To upgrade from a release that had no cluster labels, stop its copies before you start this one. They'd show a dimer as one molecule. Stored features stay as they are, but the older release won't start on the database again.
+
 ## Replacing an admin
 A start adds the admin in ADMIN_NAME, unless an account has that name already. Their rank is ADMIN_RANK, a whole number from 1 to 100, or 1 if that's unset. Any other value stops the service from starting. Curators have rank 0, and no account's rank ever changes.
 
@@ -53,8 +55,6 @@ Every mass and m/z is a whole number of microdaltons, except in the sheet, which
 
 An admin can do all that a curator can. Batches and search results come up to 100 at a time: pass a page's `next` as `after`. To retry an edit or an import safely, send an `Idempotency-Key` header.
 
-An adduct is `proton_gain`, `sodium_gain`, `potassium_gain`, `ammonium_gain`, `proton_loss`, `chloride_gain`, `formate_gain` or `acetate_gain`. Its `charge` is 1 to 20 with no sign, and the ion has the adduct that many times, so `proton_loss` with 2 is [M-2H]2-. An isotope has 1 to 100 `neutrons`. NOTES.md says how spacing and tolerance are measured.
-
 The sheet is made to be opened in a spreadsheet, so a name that one would run as a formula or turn into a number or a date gets a `'`. `0012` is written as `'0012`, `SEPT2` as `'SEPT2`, `181.0706/35.2` as `'181.0706/35.2` and `a;=b` as `a;'=b`, while `12` and `M181T35` are left alone. That goes by how a spreadsheet in English reads them, and one in another language may still take `OKT3` for a date. The stored name doesn't change, so a program that reads the sheet should match rows by `feature_id`.
 
 A refusal has an `error` and a `message`:
@@ -65,19 +65,44 @@ A refusal has an `error` and a `message`:
 | 400 | `unknown_name` | `field`, the first name that a search or a body doesn't take |
 | 403 | `outranked`, for disabling or enabling an account whose rank is as high as the caller's | |
 | 409 | `stale_revision` | The current `revision` |
-| 422 | `unknown_peak`, `repeated_peak`, `no_monoisotopic_peak`, `isotope_has_adduct`, `no_neutral_mass` | `peak` |
-| 422 | `isotope_off_spacing`, `adducts_disagree` | `peak`, and the `other_peak` that it was compared with |
+| 422 | `unknown_peak`, `repeated_peak`, `no_monoisotopic_peak`, `isotope_has_adduct`, `too_few_neutrons`, `no_neutral_mass` | `peak` |
+| 422 | `isotope_without_ion`, `monoisotopic_is_isotope`, `isotope_off_spacing` | The isotope as `peak`, and the `other_peak` that it's an isotope of |
+| 422 | `adducts_disagree` | `peak`, and the `other_peak` that it was compared with |
 | 422 | `nothing_to_approve` | |
 | 422 | `monoisotopic_needs_adduct` | The monoisotopic `peak` |
+
+## Labels
+An adduct is `proton_gain`, `sodium_gain`, `potassium_gain`, `ammonium_gain`, `proton_loss`, `chloride_gain`, `formate_gain` or `acetate_gain`. Its `charge` is 1 to 20 with no sign, and the ion has the adduct that many times, so `proton_loss` with 2 is [M-2H]2-. It may have 1 to 3 `molecules` and 0 to 3 `water_losses`. It implies the neutral mass ((m/z − the adduct's shift) × charge + 18010565 × `water_losses`) ÷ `molecules`, to the nearest microdalton, and a half goes up.
+
+An isotope has 1 to 100 `neutrons` in all. It's an isotope of the monoisotopic peak, unless `of` names another peak, which has to have an adduct. `heavy` counts its heavy atoms other than carbon, 1 to 100 of each, and any other neutrons are carbon-13's. NOTES.md says how spacing and tolerance are measured.
+
+| Atom | `15N` | `18O` | `34S` | `37Cl` | `41K` | `81Br` |
+|-|-|-|-|-|-|-|
+| Neutrons | 1 | 2 | 2 | 2 | 2 | 2 |
+| Adds | 997035 | 2004245 | 1995796 | 1997050 | 1998119 | 1997952 |
+
+The first four of these are from glucose's cluster, and the last is from diclofenac's.
+
+| An edit's entry | Its column in the sheet | Written as |
+|-|-|-|
+| `{"peak": 5, "adduct": "proton_gain", "charge": 1, "molecules": 2}` | `other_adducts` | `[2M+H]+ 361.134052` |
+| `{"peak": 6, "adduct": "proton_gain", "charge": 1, "water_losses": 1}` | `other_adducts` | `[M+H-H2O]+ 163.060099` |
+| `{"peak": 2, "neutrons": 1}` | `isotopes` | `M+1 182.074019` |
+| `{"peak": 4, "neutrons": 1, "of": 3}` | `other_isotopes` | `M+1 204.055964 of [M+Na]+ 203.052609` |
+| `{"peak": 3, "neutrons": 3, "heavy": {"37Cl": 1}}` | `isotopes` | `M+3 (13C 37Cl) 297.009813` |
+
+A field that an edit leaves out goes back to its default, and a reply leaves out any that's at its default. That includes an empty `heavy`, and an `of` that's the monoisotopic peak.
+
+**A label doesn't identify an element where the tolerance is too wide to tell two apart.** It's saved if it fits, even if another would fit too. At 5 ppm, a singly charged peak that's exactly at 34S's spacing also passes as 37Cl from m/z 251 up, and one at 41K's passes as 81Br from m/z 34 up.
 
 ## What's proved
 Of every edit and every change of status:
 - An edit at the current revision is accepted exactly if it keeps these rules, whose arithmetic never overflows:
   - It names only the feature's own peaks, and none twice in one list.
   - If it assigns anything, one peak is monoisotopic.
-  - Each isotope is above that peak at its spacing, within tolerance, and has no adduct.
-  - The adducts imply positive neutral masses that agree pairwise, within tolerance.
-- An edit that breaks one is refused by naming a peak, and what the refusal says of that peak is true.
+  - Each isotope belongs to that peak or to one with an adduct, and is above it at its spacing, within tolerance. It has enough neutrons for its heavy atoms, has no adduct, and isn't monoisotopic. So no isotope belongs to another.
+  - Each adduct's m/z is above its shift. With their molecules and water losses, the adducts imply rounded neutral masses that are positive and agree pairwise, within tolerance.
+- An edit that breaks one is refused by naming a peak, and what the refusal says of that peak is true. That includes which peak it's an isotope of.
 - A change of status at the current revision is accepted, unless it approves a feature that has no monoisotopic peak, or has adducts only on other peaks. The refusal says which, and in the second case names the monoisotopic peak.
 - No approval is accepted for a feature that has a neutral mass, unless its monoisotopic peak implies exactly that mass. That assumes that the feature's rows are as this service saved them.
 - A change against any other revision is refused, and each accepted change raises the revision by one.
@@ -96,15 +121,15 @@ Of the whole service:
 These are only tested:
 - **The database.** The proofs start from a feature that has been loaded, and end with the one that's to be saved. Locking, loading and saving it are tested with curators who race, simulated failures and two real servers, and by comparing generated edits with a plain list.
 - **Importing.** That a new feature has the peaks that were sent, its batch's tolerance and no assignments.
-- **The constants.** The proofs take the adducts' masses and the neutron spacing as given. They're tested against atomic masses.
+- **The constants.** The proofs take the masses of the adducts, water, carbon-13 and the other heavy atoms as given, and each atom's neutrons. They're tested against atomic masses.
 - **HTTP.** Parsing a request, writing a reply and its status code, and retrying under an idempotency key.
 - **Signing in.** Finding out who the caller is, and whether they're an admin.
 - **Ranks.** That an admin disables or enables only accounts of a lower rank, and that a start gives its rank only to a new account.
-- **Blame.** Which of two disagreeing peaks is named, and an isotope's `other_peak`. The named peak may be the right one, and the other the mistake.
-- **Reading.** Opening a feature, searching, paging and the sheet. That includes the rule that the sheet has only approved features, with the assignments that were approved.
+- **Blame.** Which of two disagreeing peaks is named, and which of an edit's several faults. The named peak may be the right one, and the other the mistake.
+- **Reading.** Opening a feature, searching, paging and the sheet. That includes the rule that the sheet has only approved features, with the assignments that were approved, and shows each of their isotopes once, with its ion.
 
 Only this service should write to its tables. In case another program does, these are checked as it runs:
 - Each save checks the rules about assignments again. A feature whose rows break one gets 500 for any change of status, until an edit repairs it. Reads and the sheet don't check them, so if it was approved it stays on the sheet.
-- The database's keys refuse a second monoisotopic peak, and any other assignment without one.
+- The database's keys refuse a second monoisotopic peak, any other assignment without one, and an `of` that names a peak with no adduct.
 
-The sheet is built in memory. One of 100,000 features with five adducts each was 14 MB, and took 2.5 s.
+The sheet is built in memory. One of 100,000 features with five adducts and two isotopes each was 17 MB, and took 3.7 s. One of 3,000 features with 198 of the longest isotope labels each was 59 MB, and took 2.1 s.
