@@ -102,5 +102,19 @@ pub Migrations is db.Schema {
     ).block_rollback(),
     db.step("add_isotope_heavy", `alter table isotope add column heavy jsonb not null default '{}'`)
       .block_rollback(),
+    // The statement that changes a batch's tolerance now changes its features' copies too.
+    db.step(
+      "cascade_tolerance",
+      """
+        alter table feature
+          drop constraint feature_batch_id_tolerance_ppm_fkey,
+          add constraint feature_batch_id_tolerance_ppm_fkey foreign key (batch_id, tolerance_ppm)
+            references batch (id, tolerance_ppm) on update cascade not valid
+        """,
+    ).ignorable(),
+    db.step(
+      "validate_cascade_tolerance",
+      "alter table feature validate constraint feature_batch_id_tolerance_ppm_fkey",
+    ).ignorable(),
   ]
 }

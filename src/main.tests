@@ -712,6 +712,19 @@ test "the database refuses an isotope of another peak that has no adduct" {
   })
 }
 
+test "the database keeps a feature's tolerance equal to its batch's" {
+  with_server(() => {
+    (_, ann) = set_up()
+    expect write_directly("update feature set tolerance_ppm = 8") fails error.Error {
+      status: 409,
+      ..,
+    }
+
+    write_directly("update batch set tolerance_ppm = 8")
+    expect ann.get("/features/1").int_at("tolerance_ppm") == 8
+  })
+}
+
 test "stored assignments that break a rule can't be approved, and an edit repairs them" {
   with_server(() => {
     (_, ann) = set_up()
