@@ -38,6 +38,12 @@ pub fn find(edit tx: Tx, id: Id<Batches>) -> Batch {
   error.found(tx.find<Batch>(Batches.rows(), id))
 }
 
+// Like `find`, but waits for any change of the batch's tolerance, and holds off the next until the
+// commit. Those who call this don't wait for each other.
+pub fn find_for_share(edit tx: Tx, id: Id<Batches>) -> Batch {
+  error.found(tx.one<Batch>("select * from {Batches.rows()} where id = {id} for share"))
+}
+
 fn list_batches(_: SignedIn<Text>, paging: owned.Wanted<100>) -> Page<Batch> {
   db.page<Batch>(Batches.rows(), "id", paging.page())
 }

@@ -342,6 +342,25 @@ test "an import needs an admin, a batch, a new name and peaks that are in range"
   })
 }
 
+fn tolerance_of(client: TestClient, id: Int) -> Int {
+  client.get("/features/{id}").int_at("tolerance_ppm")
+}
+
+test "an import that meets a change of its batch's tolerance is saved, and ends with the new one" {
+  with_server(() => {
+    (admin, ann) = set_up()
+    (imported, _) = simulate(
+      only: [],
+      () => tasks.all(
+        () => import_feature(admin, "late", glucose),
+        () => write_directly("update batch set tolerance_ppm = 8"),
+      ),
+    )
+
+    expect imported.status() == 201 and tolerance_of(ann, 2) == 8
+  })
+}
+
 test "a name that's empty, too long or has a NUL is refused, and the refusal says which field" {
   with_server(() => {
     (admin, _) = set_up()

@@ -29,7 +29,7 @@ fn import_feature(
   batch_id: Id<Batches>,
   new: NewFeature,
 ) -> Created<FeatureView> {
-  id = feature_store.add(edit tx, batches.find(edit tx, batch_id), new.name, new.peaks)
+  id = feature_store.add(edit tx, batches.find_for_share(edit tx, batch_id), new.name, new.peaks)
   Created(view(id, feature_store.load(edit tx, id)))
 }
 
