@@ -35,9 +35,11 @@ AdductTable is tables.Shared { name = "adduct" }
 pub fn feature_rows() -> sql.Rows<Features> { Features.rows().read_only() }
 pub fn peak_rows() -> sql.Rows<PeakTable> { PeakTable.rows().read_only() }
 
+data HeaderRow is Row { id: Int, header: Header }
 data PeakRow is Row { feature_id: Int, number: Int, peak: Peak }
-data IsotopeRow is Row { peak: Int, isotope: Isotope }
-data AdductRow is Row { peak: Int, ion: Ion }
+data MonoisotopicRow is Row { feature_id: Int, monoisotopic: Monoisotopic }
+data IsotopeRow is Row { feature_id: Int, peak: Int, isotope: Isotope }
+data AdductRow is Row { feature_id: Int, peak: Int, ion: Ion }
 
 // Adds a feature that has no assignments, and numbers its peaks from 1.
 pub fn add(edit tx: Tx, batch: Batch, name: Str, peaks: [Peak]) -> Id<Features> {
@@ -121,24 +123,42 @@ fn bind_tables(edit stored: Feature, edit group: db_group.Tables) {
 // This takes no lock, so `tx` has to be a snapshot, or the transaction that added the feature.
 // Fails with 404 if there's no such feature.
 pub fn load(edit tx: Tx, id: Id<Features>) -> Feature {
-  header = error.found(tx.one<Header>("select * from {Features.rows()} where id = {id}"))
-  peaks =
-    tx.all<PeakRow>("select * from {PeakTable.rows()} where feature_id = {id} order by number")
-  monoisotopic =
-    tx.one<Monoisotopic>("select * from {MonoisotopicTable.rows()} where feature_id = {id}")
-  isotopes =
-    tx.all<IsotopeRow>("select * from {IsotopeTable.rows()} where feature_id = {id} order by peak")
-  adducts =
-    tx.all<AdductRow>("select * from {AdductTable.rows()} where feature_id = {id} order by peak")
-  Feature {
-    header,
-    peaks: Map.of(peaks, row => (row.number, row.peak)),
-    assignments: Assignments {
-      monoisotopic,
-      isotopes: Map.of(isotopes, row => (row.peak, row.isotope)),
-      adducts: Map.of(adducts, row => (row.peak, row.ion)),
-    },
+  row = error.found(tx.one<HeaderRow>("select * from {Features.rows()} where id = {id}"))
+  load_rest(edit tx, [row])[row.id]
+}
+
+// Adds their peaks and assignments to these headers, and returns the features by id, in the same
+// order.
+fn load_rest(edit tx: Tx, headers: [HeaderRow]) -> Map<Int, Feature> {
+  var features = Map.of(headers, row => (row.id, Feature { header: row.header }))
+  ids = features.keys()
+
+  peaks = tx.all<PeakRow>(
+    "select * from {PeakTable.rows()} where feature_id in ({ids}) order by feature_id, number"
+  )
+  for row in peaks { features[row.feature_id].peaks[row.number] = row.peak }
+
+  marked =
+    tx.all<MonoisotopicRow>("select * from {MonoisotopicTable.rows()} where feature_id in ({ids})")
+  for row in marked {
+    features[row.feature_id].assignments.monoisotopic = row.monoisotopic
   }
+
+  isotopes = tx.all<IsotopeRow>(
+    "select * from {IsotopeTable.rows()} where feature_id in ({ids}) order by feature_id, peak"
+  )
+  for row in isotopes {
+    features[row.feature_id].assignments.isotopes[row.peak] = row.isotope
+  }
+
+  adducts = tx.all<AdductRow>(
+    "select * from {AdductTable.rows()} where feature_id in ({ids}) order by feature_id, peak"
+  )
+  for row in adducts {
+    features[row.feature_id].assignments.adducts[row.peak] = row.ion
+  }
+
+  features
 }
 
 // ## Approved features
