@@ -66,6 +66,23 @@ pub spec fn Feature.mass_fits_monoisotopic_peak(self) -> Bool {
   }
 }
 
+// Fails with a peak that disagrees, unless the feature can take this tolerance and keep its
+// assignments.
+pub fn Feature.check_tolerance(self, tolerance: Ppm) fails Disagreement {
+  claim succeeds == rules.are_consistent(@assignments, @peaks, tolerance)
+  claim if fails refusal { rules.is_justified(refusal, @assignments, @peaks, tolerance) }
+
+  // No feature that passes is left in a state that an edit couldn't have saved.
+  claim if @is_valid() and succeeds {
+    Feature { ..self, header: Header { ..@header, tolerance_ppm: tolerance } }.is_valid()
+  }
+
+  // So only a narrower tolerance has to be checked.
+  claim if @is_valid() and tolerance >= @header.tolerance_ppm { succeeds }
+
+  @assignments.check(@peaks, tolerance)
+}
+
 pub type Change = assign(Assignments) | set_status(Status)
 
 pub type Refusal =

@@ -32,3 +32,18 @@ test "a refused change leaves the feature as it was" {
   expect edited.apply(each(1, 3), :assign(Assignments {})) fails :stale(2)
   expect edited == before
 }
+
+test "a feature can take any tolerance that its assignments fit" {
+  // The isotope is 3.3 ppm too high.
+  var drifted = glucose()
+  drifted.peaks[2].mz += 600
+  drifted.check_tolerance(0)
+
+  drifted.apply(1, :assign(with_isotope(1)))
+  drifted.check_tolerance(each(4, 5, 1_000))
+  expect drifted.check_tolerance(each(0, 3)) fails Disagreement {
+    reason: :isotope_off_spacing,
+    peak: 2,
+    other_peak: some(1),
+  }
+}
