@@ -16,12 +16,7 @@ pub fn add_routes(edit router: http.Router<Text>) {
 }
 
 pub type Batches {}
-
-// The tolerance is fixed, since saved assignments were checked against it.
-Batches is tables.Shared {
-  name = "batch"
-  fixed = ["tolerance_ppm"]
-}
+Batches is tables.Shared { name = "batch" }
 
 pub Batches is row_ids.Table {
   Key = Int
@@ -42,6 +37,22 @@ pub fn find(edit tx: Tx, id: Id<Batches>) -> Batch {
 // commit. Those who call this don't wait for each other.
 pub fn find_for_share(edit tx: Tx, id: Id<Batches>) -> Batch {
   error.found(tx.one<Batch>("select * from {Batches.rows()} where id = {id} for share"))
+}
+
+// Like `find`, but until the commit nobody else can change the batch or add a feature to it.
+// `Tx.find_for_update` takes a weaker lock, which would let an older build's import through.
+pub fn find_for_update(edit tx: Tx, id: Id<Batches>) -> Batch {
+  error.found(tx.one<Batch>("select * from {Batches.rows()} where id = {id} for update"))
+}
+
+// A foreign key passes the tolerance on to the batch's features, so their assignments have to fit
+// it. Returns the batch as it's now stored.
+pub fn set_tolerance(edit tx: Tx, batch: Batch, tolerance: Ppm) -> Batch {
+  error.found(
+    tx.execute_one<Batch>(
+      "update {Batches.rows()} set tolerance_ppm = {tolerance} where id = {batch.id} returning *"
+    )
+  )
 }
 
 fn list_batches(_: SignedIn<Text>, paging: owned.Wanted<100>) -> Page<Batch> {

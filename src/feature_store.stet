@@ -6,9 +6,9 @@ import server/db { Db, Tx }
 import server/db_group
 import server/row_ids { Id }
 import server/tables
-import ./assignments { Assignments, Isotope, Monoisotopic, Peak }
+import ./assignments { Assignments, Disagreement, Isotope, Monoisotopic, Peak }
 import ./batches { Batch }
-import ./chemistry { Adduct, Charge, Heavy, Ion, Molecules, WaterLosses }
+import ./chemistry { Adduct, Charge, Heavy, Ion, Molecules, Ppm, WaterLosses }
 import ./feature { Change, Feature, Header }
 import ./rules
 
@@ -159,6 +159,37 @@ fn load_rest(edit tx: Tx, headers: [HeaderRow]) -> Map<Int, Feature> {
   }
 
   features
+}
+
+// ## Checking a whole batch
+
+pub data Misfit { feature_id: Int, disagreement: Disagreement }
+
+// Checking this many of the largest features takes about 30 ms, and a request may compute for 250
+// ms between reads.
+const features_per_read = 100
+
+// Returns the first of the batch's features whose assignments don't fit this tolerance. The caller
+// has to have locked the batch, so that none is added.
+//
+// Each feature's own row is locked before the rest is read, and every change writes that row. So a
+// change is either seen here, or waits for the commit, and `db_group.update` then runs it again if
+// the tolerance has changed.
+pub fn find_misfit(edit tx: Tx, batch: Batch, tolerance: Ppm) -> Misfit? {
+  var last_id = 0
+  loop {
+    headers = tx.all<HeaderRow>("""
+      select * from {Features.rows()} where batch_id = {batch.id} and id > {last_id}
+      order by id limit {features_per_read} for no key update
+      """)
+    last_id = try headers.last()?.id
+
+    for feature_id, stored in load_rest(edit tx, headers) {
+      stored.check_tolerance(tolerance) catch disagreement {
+        return Misfit { feature_id, disagreement }
+      }
+    }
+  }
 }
 
 // ## Approved features

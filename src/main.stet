@@ -17,9 +17,16 @@ import ./feature_store
 import ./review
 import ./search
 import ./sheet
+import ./tolerance
 
-// A feature is written only by its import, or by a change that `Feature.apply` has accepted.
-claim never uses Db.write except [batches.add_batch, feature_store.add, feature_store.update]
+// A feature is written only by its import, by a change that `Feature.apply` has accepted, or by an
+// admin's correction of its batch's tolerance.
+claim never uses Db.write except [
+  batches.add_batch,
+  feature_store.add,
+  feature_store.update,
+  tolerance.correct_tolerance,
+]
 
 // What each route asks of its caller. A new one has to be an admin's, until it's listed here.
 spec fn entry_for(route: Str) -> http.Entry {
@@ -39,6 +46,7 @@ fn add_routes(edit router: http.Router<Text>) {
 
   accounts.add_routes(edit router)
   batches.add_routes(edit router)
+  tolerance.add_routes(edit router)
   review.add_routes(edit router)
   search.add_routes(edit router)
   sheet.add_routes(edit router)
@@ -63,7 +71,8 @@ fn main() {
   session.bearer_only()
   account.reserve_hash_memory()
 
-  // Every change to a feature holds that feature's lock, and no rule spans two features.
+  // Every change to a feature holds that feature's lock. An import and a correction lock the batch,
+  // and a correction also locks the rows of the features that it checks.
   var opened = db.open_from_settings(db.all_read_committed())
   opened.migrate<database.Migrations>()
   with Db = opened { accounts.add_admin(admin_rank) }

@@ -1462,6 +1462,172 @@ test "a feature from before clusters opens as it did, and its row only gains an 
   })
 }
 
+// ## Correcting a tolerance
+
+fn correct(client: TestClient, tolerance_ppm: Int, batch_id: Int = 1) -> Reply {
+  body = json.object().put("tolerance_ppm", tolerance_ppm).finish()
+  client.put("/batches/{batch_id}/tolerance", body)
+}
+
+fn listed_tolerances(client: TestClient) -> List<Int> {
+  json.parse(client.get("/batches").body)
+    .at("items")
+    .items()
+    .map(item => item.at("tolerance_ppm").int())
+}
+
+// Glucose's [M+H]+ and [M+Na]+. The second of `drifted` implies a mass that's almost 8 ppm too
+// high.
+const exact: List<Int> = [181_070_664, 203_052_609]
+const drifted: List<Int> = [181_070_664, 203_054_049]
+
+fn two_adducts() -> Text {
+  labels([], [proton_on_1, `{"peak":2,"adduct":"sodium_gain","charge":1}`])
+}
+
+test "edits are judged by a corrected tolerance, and nothing else changes" {
+  with_server(() => {
+    ann = set_up_cluster("drifted", drifted)
+    admin = signed_in("root")
+    expect refusal_of(ann, two_adducts()) is ("adducts_disagree", 2, some(1))
+
+    corrected = correct(admin, 7)
+    expect corrected.status() == 200
+    expect corrected.body == `{"id":1,"name":"plasma","tolerance_ppm":7}`
+    expect refusal_of(ann, two_adducts()) is ("adducts_disagree", 2, some(1))
+
+    expect correct(admin, 8).status() == 200
+    saved = assign(ann, 1, two_adducts())
+    expect saved.status() == 200 and saved.int_at("tolerance_ppm") == 8
+    expect saved.int_at("revision") == 2 and saved.int_at("neutral_mass") == 180_063_388
+
+    approved = set_status(ann, 2, "approved")
+    expect approved.text_at("status") == "approved" and approved.int_at("revision") == 3
+    reads: List<Str> = ["/batches/1/approved.csv", "/batches/1/features?status=approved"]
+    before = reads.map(read => ann.get(read).body)
+    for _ in 0..2 { expect correct(admin, 20).status() == 200 }
+    expect listed_tolerances(ann) == [20]
+    widened = approved.body.replace(`"tolerance_ppm":8`, `"tolerance_ppm":20`)
+    expect ann.get("/features/1").body == widened
+    expect reads.map(read => ann.get(read).body) == before
+
+    // Plasma's feature wouldn't fit 5 ppm, but that's no concern of another batch's.
+    _ = add_batch(admin, "urine", 50)
+    _ = import_feature(admin, "drifted", drifted, batch_id: 2)
+    expect correct(admin, 5, batch_id: 2).status() == 200
+    refused = assign(ann, 1, two_adducts(), id: 2)
+    expect refused.text_at("error") == "adducts_disagree" and refused.int_at("peak") == 2
+    expect import_feature(admin, "next", exact, batch_id: 2).int_at("tolerance_ppm") == 5
+    expect listed_tolerances(ann) == [20, 5] and ann.get("/features/1").body == widened
+  })
+}
+
+test "a feature that fits a narrower tolerance stays approved, and on the sheet" {
+  with_server(() => {
+    ann = set_up_cluster("exact", exact, tolerance_ppm: 50)
+    save_and_approve(ann, two_adducts())
+    expect correct(signed_in("root"), 5).status() == 200
+
+    opened = ann.get("/features/1")
+    expect opened.int_at("tolerance_ppm") == 5
+    expect opened.text_at("status") == "approved" and opened.int_at("revision") == 3
+    expect sheet_rows(ann) == ["1|exact|3|180.063388|181.070664|[M+H]+||[M+Na]+ 203.052609|"]
+  })
+}
+
+test "a correction is refused while a feature of any status doesn't fit it" {
+  status = each("pending", "approved", "rejected")
+  (mzs, fields): (List<Int>, Text) = each(
+    (drifted, two_adducts()),
+    ([181_070_664, 182_075_419], labels([`{"peak":2,"neutrons":1}`], [])),
+  )
+
+  with_server(() => {
+    ann = set_up_cluster("drifted", mzs, tolerance_ppm: 50)
+    admin = signed_in("root")
+    _ = assign(ann, 1, fields)
+    before = set_status(ann, 2, status).body
+    sheet = sheet_rows(ann)
+
+    refused = correct(admin, 7)
+    expect refused.status() == 409 and refused.text_at("error") == "feature_out_of_tolerance"
+    expect refused.int_at("feature_id") == 1
+    expect refused.int_at("peak") == 2 and refused.int_at("other_peak") == 1
+    expect listed_tolerances(ann) == [50]
+    expect ann.get("/features/1").body == before and sheet_rows(ann) == sheet
+
+    expect correct(admin, 8).status() == 200
+    expect assign(ann, 3, no_assignments).status() == 200
+    expect correct(admin, 7).status() == 200
+  })
+}
+
+test "a correction checks every feature of a long batch, and names the first that doesn't fit" {
+  with_server(() => {
+    admin = signed_in("root")
+    _ = add_batch(admin, "plasma", 50)
+    write_directly("""
+      insert into feature (batch_id, name, tolerance_ppm) select 1, n, 50 from generate_series(1, 301) n
+      """)
+    write_directly("""
+      insert into peak select id, 1, {drifted[0]}, 1 from feature
+      union all select id, 2, {drifted[1]}, 1 from feature
+      """)
+
+    misfits = [1, 100, 101, 301]
+    for id in reverse misfits { expect assign(admin, 1, two_adducts(), id).status() == 200 }
+    for id in misfits {
+      expect correct(admin, 5).int_at("feature_id") == id
+      expect assign(admin, 2, protonated, id).status() == 200
+    }
+
+    expect correct(admin, 5).status() == 200
+    expect test_db.rows("select id from feature where tolerance_ppm = 5").size == 301
+  })
+}
+
+test "a correction needs an admin, a batch, and a whole number from 0 to 1,000" {
+  with_server(() => {
+    admin = signed_in("root")
+    _ = add_batch(admin, "plasma")
+    for tolerance_ppm in [0, 1_000] { expect correct(admin, tolerance_ppm).status() == 200 }
+
+    values: List<Str> = ["-1", "1001", "2.5", `"5"`, "null"]
+    for body in values.map(value => "\{\"tolerance_ppm\":{value}}") + ["\{}"] {
+      refused = admin.put("/batches/1/tolerance", body)
+      expect refused.status() == 400 and refused.text_at("error") == "bad_request"
+      expect refused.text_at("field") == "tolerance_ppm"
+    }
+
+    renamed = admin.put("/batches/1/tolerance", `{"tolerance_ppm":5,"name":"x"}`)
+    expect renamed.status() == 400
+    expect renamed.text_at("error") == "unknown_name" and renamed.text_at("field") == "name"
+
+    expect correct(new_curator(admin, "ann"), 5).status() == 403
+    expect correct(anonymous(), 5).status() == 401
+    expect correct(admin, 5, batch_id: 2).status() == 404
+    expect admin.get("/batches").json_at("items")
+      == `[{"id":1,"name":"plasma","tolerance_ppm":1000}]`
+  })
+}
+
+test "a batch from before corrections can be corrected, and stays so after a restart" {
+  old_steps = database.Migrations.steps[..13]
+  old_rows: List<Sql> = [
+    "insert into batch (name, tolerance_ppm) values ('plasma', 5)",
+    "insert into feature (batch_id, name, tolerance_ppm) values (1, 'drifted', 5)",
+    "insert into peak values (1, 1, 181070664, 9), (1, 2, 203054049, 4)",
+  ]
+
+  test_db.run(main, old_steps, settings: root_settings, inserts: old_rows, () => {
+    admin = signed_in("root")
+    expect correct(admin, 8).status() == 200
+    start([])
+    expect listed_tolerances(admin) == [8] and tolerance_of(admin, 1) == 8
+    expect assign(admin, 1, two_adducts()).status() == 200
+  })
+}
+
 // ## The server against a plain list
 
 // Sets of assignments for glucose. They reuse its peaks, so saving one over another inserts,
@@ -1631,6 +1797,7 @@ test "a body that lacks any one field is refused by naming it, and changes nothi
     ("PUT", "/features/1/assignments", "\{\"revision\":3,{no_assignments}}"),
     ("PUT", "/features/1/status", `{"revision":3,"status":"rejected"}`),
     ("POST", "/batches", `{"name":"serum","tolerance_ppm":5}`),
+    ("PUT", "/batches/1/tolerance", `{"tolerance_ppm":8}`),
     ("POST", "/batches/1/features", `{"name":"urea","peaks":[{"mz":61039639,"intensity":7}]}`),
     ("POST", "/curators", credentials("bo", "the password of bo")),
     ("PUT", "/password", `{"old_password":"the password of root","new_password":"a newer one"}`),
@@ -1674,6 +1841,7 @@ test "without a session, nobody reads or changes anything" {
       expect assign(client, 3, no_assignments).status() == 401
       expect set_status(client, 3, "rejected").status() == 401
       expect add_batch(client, "serum").status() == 401
+      expect correct(client, 8).status() == 401
       expect import_feature(client, "other", glucose).status() == 401
     }
 

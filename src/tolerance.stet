@@ -1,0 +1,54 @@
+// Correcting a batch's tolerance.
+import json { Json }
+import server/db { Tx }
+import server/http { Staff }
+import server/row_ids { Id }
+import server/verbs { Verbs }
+import ./assignments { Disagreement }
+import ./batches { Batch, Batches }
+import ./chemistry { Ppm }
+import ./feature_store { Misfit }
+
+pub fn add_routes(edit router: http.Router<Text>) {
+  router.with(http.Options { time_limit: 2m }, group => {
+    group.change("PUT /batches/:batch_id/tolerance", correct_tolerance)
+  })
+}
+
+data Correction is Json { tolerance_ppm: Ppm }
+
+fn correct_tolerance(
+  _: Staff<Text>,
+  edit tx: Tx,
+  batch_id: Id<Batches>,
+  sent: Correction,
+) -> Outcome {
+  batch = batches.find_for_update(edit tx, batch_id)
+  if sent.tolerance_ppm < batch.tolerance_ppm
+      and feature_store.find_misfit(edit tx, batch, sent.tolerance_ppm) is some(misfit) {
+    return :refused(misfit)
+  }
+
+  :corrected(batches.set_tolerance(edit tx, batch, sent.tolerance_ppm))
+}
+
+type Outcome = corrected(Batch) | refused(Misfit)
+
+Outcome is http.Reply {
+  fn respond(take self) -> http.Response {
+    match self {
+      :corrected(batch) => http.json(200, json.encode(batch))
+      :refused(misfit) => refuse(misfit)
+    }
+  }
+}
+
+// This has the fields of the library's errors, and says which feature and peak are meant.
+data MisfitView is Json { error: Text, message: Text, feature_id: Int, peak: Int, other_peak: Int? }
+
+fn refuse(misfit: Misfit) -> http.Response {
+  Misfit { feature_id, disagreement: Disagreement { reason, peak, other_peak } } = misfit
+  message = "at that tolerance, peak {peak} of feature {feature_id} {reason.complaint}"
+  view = MisfitView { error: "feature_out_of_tolerance", message, feature_id, peak, other_peak }
+  http.json(409, json.encode(view))
+}
