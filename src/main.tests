@@ -6,7 +6,7 @@ import keys { FakeKeys }
 import sql
 import tasks
 import server/db { Schema }
-import server/scenarios { Reply, TestClient, anonymous, as_user, start, start_command }
+import server/scenarios { Reply, TestClient, anonymous, as_user, start, start_command, wait }
 import server/test_db
 import ./feature
 
@@ -1608,6 +1608,75 @@ test "a correction needs an admin, a batch, and a whole number from 0 to 1,000" 
     expect correct(admin, 5, batch_id: 2).status() == 404
     expect admin.get("/batches").json_at("items")
       == `[{"id":1,"name":"plasma","tolerance_ppm":1000}]`
+  })
+}
+
+test "a feature that's imported during a correction ends with the batch's tolerance" {
+  tolerance_ppm = each(2, 8)
+  with_server(() => {
+    (admin, ann) = set_up()
+    (corrected, imported) = simulate(
+      only: [],
+      () => tasks.all(
+        () => correct(admin, tolerance_ppm),
+        () => import_feature(admin, "late", glucose),
+      ),
+    )
+
+    expect corrected.status() == 200 and imported.status() == 201
+    for id in [1, 2] { expect tolerance_of(ann, id) == tolerance_ppm }
+  })
+}
+
+test "an edit and a correction that it doesn't fit never both succeed" {
+  set_time_limit(120s)
+  delay = each(0ms, 10ms, 20ms)
+  with_server(() => {
+    ann = set_up_cluster("drifted", drifted, tolerance_ppm: 50)
+    admin = signed_in("root")
+    (corrected, edited) = simulate(
+      only: [],
+      () => tasks.all(
+        () => correct(admin, 5),
+        () => {
+          wait(delay)
+          assign(ann, 1, two_adducts())
+        },
+      ),
+    )
+
+    revision = ann.get("/features/1").int_at("revision")
+    expect (corrected.status(), edited.status(), tolerance_of(ann, 1), revision) is (200, 422, 5, 1)
+      | (409, 200, 50, 2)
+  })
+}
+
+test "an edit and a correction that it fits both succeed, and neither undoes the other" {
+  set_time_limit(120s)
+  tolerance_ppm = each(8, 100)
+  with_server(() => {
+    ann = set_up_cluster("drifted", drifted, tolerance_ppm: 50)
+    admin = signed_in("root")
+    (corrected, edited) = simulate(
+      only: [],
+      () => tasks.all(() => correct(admin, tolerance_ppm), () => assign(ann, 1, two_adducts())),
+    )
+
+    expect corrected.status() == 200 and edited.status() == 200
+    expect ann.get("/features/1").body.ends_with("{two_adducts()}}")
+    expect tolerance_of(ann, 1) == tolerance_ppm
+  })
+}
+
+test "whatever fails, a correction reaches the batch and all of its features, or none" {
+  set_time_limit(5m)
+  with_server(() => {
+    (admin, ann) = set_up()
+    _ = import_feature(admin, "twin", glucose)
+    first = simulate(() => correct(admin, 2))
+    stored = listed_tolerances(ann) + [tolerance_of(ann, 1), tolerance_of(ann, 2)]
+    expect stored == [2, 2, 2] or (stored == [5, 5, 5] and first.end is not :status(200))
+    expect correct(admin, 2).status() == 200
   })
 }
 

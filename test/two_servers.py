@@ -1,7 +1,7 @@
 #!/usr/bin/env python3
 """Runs two copies of the built server on one database. Curators race to edit a feature through
-both, the largest features go through every route, and one server is read while the other is
-edited."""
+both, the largest features go through every route, and one server is read, or corrects a tolerance,
+while the other is edited."""
 import csv
 import io
 import json
@@ -199,6 +199,68 @@ def read_during_edits(token):
     assert check_sheet() == len(features)
 
 
+def correct(batch, tolerance, token):
+    body = {"tolerance_ppm": tolerance}
+    return send(PORTS[0], "PUT", f"/batches/{batch}/tolerance", body, token)[0]
+
+
+def correct_during_work(token):
+    """In each round the tolerance goes from 50 to 5 while features are imported, and while a curator
+    saves adducts that are 8 ppm apart. Either the edit or the correction has to lose."""
+    batch = expect(201, "POST", "/batches", {"name": "serum", "tolerance_ppm": 50}, token)["id"]
+    drifted = [181_070_664, 203_054_049]
+    path = f"/features/{import_feature('drifted', drifted, token, batch)}"
+    adducts = [
+        {"peak": 1, "adduct": "proton_gain", "charge": 1},
+        {"peak": 2, "adduct": "sodium_gain", "charge": 1},
+    ]
+
+    def edit(revision, adducts):
+        body = {"revision": revision, "monoisotopic": 1, "isotopes": [], "adducts": adducts}
+        return send(PORTS[1], "PUT", f"{path}/assignments", body, token)[0]
+
+    def after(delay, call, *args):
+        time.sleep(max(delay, 0))
+        return call(*args)
+
+    revision = 1
+    with ThreadPoolExecutor(5) as pool:
+        for turn in range(100):
+            head_start = (turn % 20 - 10) / 5_000
+            edited = pool.submit(after, -head_start, edit, revision, adducts)
+            corrected = pool.submit(after, head_start, correct, batch, 5, token)
+            imports = [
+                pool.submit(import_feature, f"{turn} {n}", drifted, token, batch) for n in range(3)
+            ]
+
+            outcome = (corrected.result(), edited.result())
+            imported = [expect(200, "GET", f"/features/{f.result()}", token=token) for f in imports]
+            stored = expect(200, "GET", path, token=token)
+            assert (outcome, stored["tolerance_ppm"], stored["adducts"]) in [
+                ((200, 422), 5, []),
+                ((409, 200), 50, adducts),
+            ], (outcome, stored)
+            assert all(each["tolerance_ppm"] == stored["tolerance_ppm"] for each in imported)
+
+            assert edit(stored["revision"], []) == 200 and correct(batch, 50, token) == 200
+            revision = stored["revision"] + 1
+
+
+def correct_largest_features(token):
+    """The batch takes several reads to check, and only its last feature doesn't fit 0 ppm."""
+    batch = expect(201, "POST", "/batches", {"name": "large", "tolerance_ppm": 50}, token)["id"]
+    adducts = [{"peak": n + 1, "adduct": "proton_loss", "charge": 20} for n in range(MAX_PEAKS)]
+    edit = {"revision": 1, "monoisotopic": 1, "isotopes": [], "adducts": adducts}
+    for n, last_mz in enumerate([MAX_MZ] * 200 + [MAX_MZ - 1]):
+        feature = import_feature(str(n), [MAX_MZ] * (MAX_PEAKS - 1) + [last_mz], token, batch)
+        expect(200, "PUT", f"/features/{feature}/assignments", edit, token)
+
+    refused = expect(409, "PUT", f"/batches/{batch}/tolerance", {"tolerance_ppm": 0}, token)
+    assert (refused["feature_id"], refused["peak"]) == (feature, MAX_PEAKS), refused
+    assert correct(batch, 1, token) == 200
+    assert expect(200, "GET", f"/features/{feature}", token=token)["tolerance_ppm"] == 1
+
+
 settings = {**os.environ, "ADMIN_NAME": ADMIN["name"], "ADMIN_PASSWORD": ADMIN["password"]}
 servers = [
     subprocess.Popen([os.environ["PROGRAM"]], env={**settings, "PORT": str(port)}) for port in PORTS
@@ -213,6 +275,8 @@ try:
     for ions in [2, MAX_PEAKS // 2]:
         largest_cluster(admin, ions)
     read_during_edits(admin)
+    correct_during_work(admin)
+    correct_largest_features(admin)
 finally:
     for server in servers:
         server.terminate()
