@@ -176,6 +176,9 @@ const features_per_read = 100
 // change is either seen here, or waits for the commit, and `db_group.update` then runs it again if
 // the tolerance has changed.
 pub fn find_misfit(edit tx: Tx, batch: Batch, tolerance: Ppm) -> Misfit? {
+  claim before Feature.check_tolerance(_, asked) { asked == tolerance }
+  claim if succeeds { (result is none) == (Feature.check_tolerance never failed) }
+
   var last_id = 0
   loop {
     headers = tx.all<HeaderRow>("""

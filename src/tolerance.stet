@@ -1,6 +1,6 @@
 // Correcting a batch's tolerance.
 import json { Json }
-import server/db { Tx }
+import server/db { Db, Tx }
 import server/http { Staff }
 import server/row_ids { Id }
 import server/verbs { Verbs }
@@ -23,6 +23,25 @@ fn correct_tolerance(
   batch_id: Id<Batches>,
   sent: Correction,
 ) -> Outcome {
+  // The only write is of the tolerance that was sent. It follows the batch's lock, and if it's
+  // narrower, a check of the batch's features.
+  claim never uses Db.write except [batches.set_tolerance]
+  claim before batches.set_tolerance(_, target, tolerance) {
+    tolerance == sent.tolerance_ppm
+      and batches.find_for_update(_, batch_id) returned target
+      and (tolerance >= target.tolerance_ppm
+        or feature_store.find_misfit(_, target, tolerance) returned none)
+  }
+
+  // It's refused only for a feature that doesn't fit, and then nothing is written.
+  claim if succeeds {
+    match result {
+      :corrected(stored) => batches.set_tolerance returned stored
+      :refused(named) =>
+        feature_store.find_misfit returned some(named) and batches.set_tolerance never called
+    }
+  }
+
   batch = batches.find_for_update(edit tx, batch_id)
   if sent.tolerance_ppm < batch.tolerance_ppm
       and feature_store.find_misfit(edit tx, batch, sent.tolerance_ppm) is some(misfit) {
