@@ -34,6 +34,16 @@ To shut out an admin who has left, or whose password is stolen:
 3. Call `POST /curators/:id/disable`. Their tokens stop working, and restarting with their name doesn't let them back in.
 4. List the accounts again. Disable any that they shouldn't have added or enabled, and enable any that they shouldn't have disabled.
 
+## Correcting a tolerance
+
+    api /batches/1/tolerance -X PUT --json '{"tolerance_ppm": 8}'
+
+The batch and all of its features then have that tolerance, and edits are judged by it. Features keep their assignments, status and revision.
+
+Saved assignments always have to be within tolerance. So **a narrower tolerance is refused if one of the batch's features doesn't fit it,** whatever that feature's status, and nothing changes. The refusal names the first such feature. Have a curator edit it so that it would fit, or clear its assignments, and then try again. Rejecting it isn't enough.
+
+Imports and edits in that batch may wait while it's corrected. Narrowing took 4 s for 100,000 features with seven adducts each, 2.5 s for 5,000 with 200 each, and 22 s for a million with two each. Widening is quicker, and a correction has two minutes.
+
 ## The API
 Every mass and m/z is a whole number of microdaltons, except in the sheet, which has daltons to six places.
 
@@ -45,6 +55,7 @@ Every mass and m/z is a whole number of microdaltons, except in the sheet, which
 | `GET /curators`, `POST /curators` | admin | Lists the accounts, each with its `rank`, or adds a curator from `name` and `password` |
 | `POST /curators/:id/disable`, `…/enable` | admin | Shuts out an account of a lower rank, or lets it back in |
 | `POST /batches` | admin | Adds a batch, with a unique `name` and a `tolerance_ppm` from 0 to 1,000 |
+| `PUT /batches/:id/tolerance` | admin | Corrects the batch's `tolerance_ppm`, from 0 to 1,000, and returns the batch |
 | `GET /batches` | curator | Lists the batches |
 | `POST /batches/:id/features` | admin | Imports a feature, with a `name` that's unique in the batch, and 1 to 200 `peaks` of m/z up to 100,000. They're numbered from 1 |
 | `GET /batches/:id/features` | curator | Searches by `status`, by neutral mass (`min_mass`, `max_mass`) and by any one peak's m/z (`min_mz`, `max_mz`). Bounds are inclusive. Any name but those, `after` and `limit` is refused |
@@ -65,6 +76,7 @@ A refusal has an `error` and a `message`:
 | 400 | `unknown_name` | `field`, the first name that a search or a body doesn't take |
 | 403 | `outranked`, for disabling or enabling an account whose rank is as high as the caller's | |
 | 409 | `stale_revision` | The current `revision` |
+| 409 | `feature_out_of_tolerance`, for a correction that a saved feature doesn't fit | `feature_id`, its `peak`, and the `other_peak` that it was compared with |
 | 422 | `unknown_peak`, `repeated_peak`, `no_monoisotopic_peak`, `isotope_has_adduct`, `too_few_neutrons`, `no_neutral_mass` | `peak` |
 | 422 | `isotope_without_ion`, `monoisotopic_is_isotope`, `isotope_off_spacing` | The isotope as `peak`, and the `other_peak` that it's an isotope of |
 | 422 | `adducts_disagree` | `peak`, and the `other_peak` that it was compared with |
@@ -113,14 +125,20 @@ Of every edit and every change of status:
 
 Those rules don't show that the right peak is monoisotopic, only that the labels agree. And a feature that an earlier release approved with adducts only on other peaks stays on the sheet until it's changed. Its row has a `neutral_mass` and no `monoisotopic_adduct`.
 
+Of every correction of a tolerance:
+- It writes only after it has locked the batch, and with the tolerance that was sent. If that's narrower, it first checks the batch's features, and writes nothing if one fails. Finding all of those features is only tested.
+- A feature passes that check exactly if its assignments keep the rules above at the new tolerance. If it fails, the peak that the check names is wrong at that tolerance.
+- A feature that keeps those rules also keeps them at any wider tolerance.
+
 Of the whole service:
-- Only adding a batch, importing a feature and changing one write to the database, apart from the libraries' own writes, such as accounts and sessions.
+- Only adding a batch, correcting its tolerance, importing a feature and changing one write to the database, apart from the libraries' own writes, such as accounts and sessions.
 - Each route in the table above asks for the caller that it gives, and `GET /healthz` is open to anyone. Any other route would need an admin.
 
 ## Where the proofs stop
 These are only tested:
 - **The database.** The proofs start from a feature that has been loaded, and end with the one that's to be saved. Locking, loading and saving it are tested with curators who race, simulated failures and two real servers, and by comparing generated edits with a plain list.
 - **Importing.** That a new feature has the peaks that were sent, its batch's tolerance and no assignments.
+- **Correcting.** That the new tolerance reaches the batch and each of its features, and that nothing else changes. That includes imports and edits that race with it, and simulated failures.
 - **The constants.** The proofs take the masses of the adducts, water, carbon-13 and the other heavy atoms as given, and each atom's neutrons. They're tested against atomic masses.
 - **HTTP.** Parsing a request, writing a reply and its status code, and retrying under an idempotency key.
 - **Signing in.** Finding out who the caller is, and whether they're an admin.
@@ -130,6 +148,6 @@ These are only tested:
 
 Only this service should write to its tables. In case another program does, these are checked as it runs:
 - Each save checks the rules about assignments again. A feature whose rows break one gets 500 for any change of status, until an edit repairs it. Reads and the sheet don't check them, so if it was approved it stays on the sheet.
-- The database's keys refuse a second monoisotopic peak, any other assignment without one, and an `of` that names a peak with no adduct.
+- The database's keys refuse a second monoisotopic peak, any other assignment without one, an `of` that names a peak with no adduct, and a feature whose tolerance isn't its batch's.
 
 The sheet is built in memory. One of 100,000 features with five adducts and two isotopes each was 17 MB, and took 3.7 s. One of 3,000 features with 198 of the longest isotope labels each was 59 MB, and took 2.1 s.

@@ -98,7 +98,7 @@ pub fn Feature.apply(edit self, revision: Int, change: Change) fails Refusal {
   claim (fails :stale(_)) == (revision != old @header.revision)
   claim if succeeds { @header.revision == revision + 1 }
 
-  // What was measured never changes, and nor does the tolerance that it's judged by.
+  // No change alters what was measured, or the tolerance that it's judged by.
   claim identical(@peaks, old @peaks) and @header.tolerance_ppm == old @header.tolerance_ppm
   claim @header.name == old @header.name and @header.batch_id == old @header.batch_id
 

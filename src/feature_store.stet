@@ -1,4 +1,5 @@
-// The tables that hold features. Only this module can write to them.
+// The tables that hold features. Only this module can write to them, except that a foreign key
+// gives each feature its batch's tolerance when that's corrected.
 import error
 import json { Json }
 import sql { Row }
