@@ -18,3 +18,22 @@ Each was tried, and none breaks SPEC.md. The most serious come first. The owner 
 5. **An edit with two empty lists and no `monoisotopic` clears the feature,** even an approved one, and no earlier revision is kept. The alternative is to require the null.
 6. **Rows that another program breaks stay in use.** An approved feature whose isotope was changed in the database stays on the sheet, and rejecting it gets 500 until an edit repairs it. An adduct that the service doesn't know gives 500 for that feature and for its batch's whole sheet, and only the database can repair it. The alternative is to check each row on export, and name the feature at fault.
 7. **Marked names differ from the stored ones,** as `'0012` does, so a program that matches the sheet's rows by name misses them. The alternative is a second sheet for programs, or an xlsx file, which would also keep a name such as `OKT3` from becoming a date in a spreadsheet that isn't in English.
+
+## 2027-01-07, a second independent review, after clusters and corrections
+**No bug found.** Tried on the running server:
+- 1,164 generated clusters, with dimers, water losses, heavy atoms and isotopes of other ions, against a model in exact fractions. Each of 150 batches took the narrowest tolerance that the model allowed. Each of 402 narrower ones was refused, by naming the right feature, and every cell of every sheet agreed.
+- 1,500 races of a correction, an import and two edits, on two servers. Either one edit or the correction won, never both, and each feature had its batch's tolerance.
+- Corrections under 4 to 32 steady importers, by two admins at once, and while the server was killed or stopped. Each reached all of the batch's features or none.
+- Odd bodies, ids, queries, account names and feature names, repeated idempotency keys, and corrections by a curator and a stranger.
+
+### For the owner to decide
+Each was tried, and none breaks SPEC.md. The most serious come first.
+1. **A long correction can stall every other batch.** It takes about 14 imports or edits that are waiting for it on one server. With 16 importers on the batch being narrowed, opening a feature of another batch took 0.5 s if the first had 10,000 features, 7 s if it had 100,000, and 30 s if it had a million. With 12 importers it took 0.02 s. No answer was wrong, but the ticket says that other batches aren't affected, and README.md warns only of waits in the same batch. Also, a million features with three labels each took 41 to 60 s to narrow, where README.md gives 22 s for two each, and calls in that batch got 503 after 30 s. The alternative is to refuse those calls at once during a correction.
+2. **Correcting 50 ppm to 5 can take a try for each feature that doesn't fit.** This is the open question in NOTES.md. Save `proton_gain` on 181070664 and `sodium_gain` on 203054049 at 50 ppm, and the correction gets 409, even once that feature is rejected. The refusal names one feature, and no search finds the others. A curator's repair is still judged at 50 ppm, so the same labels are saved again, and only the admin's next try shows that they don't fit. Meanwhile those that are approved stay on the sheet. The alternative is to list them all in the refusal, or to clear them.
+3. **Labels that are wrong can reach the sheet, if their masses fit.** README.md or NOTES.md names each of these gaps, and all were approved at 5 ppm:
+   - Glucose's M+1 (182.074019) as monoisotopic and [M+H]+, with 181.070664 left unassigned. The row's neutral mass is 181.066743, a dalton too high.
+   - Diclofenac's chlorine-37 peak (298.021010 over 296.023960) as `34S`, although `37Cl` fits it exactly.
+   - Three `81Br` atoms in a molecule of 180 Da, which they'd outweigh.
+
+   The alternative is to warn the curator of a peak one spacing below the monoisotopic one, of an atom that fits better, or of atoms that are too heavy.
+4. **An unknown ion with two charges can't have its carbon-13 peak labelled.** With no adduct, its charge is taken to be 1. So 400.501678 over 400.000000 gets `isotope_off_spacing`, and its M+2 at 401.003355 is saved and exported as M+1. The alternative is to let a peak have a charge without an adduct.
