@@ -126,19 +126,19 @@ Of every edit and every change of status:
 Those rules don't show that the right peak is monoisotopic, only that the labels agree. And a feature that an earlier release approved with adducts only on other peaks stays on the sheet until it's changed. Its row has a `neutral_mass` and no `monoisotopic_adduct`.
 
 Of every correction of a tolerance:
-- It writes only after it has locked the batch, and with the tolerance that was sent. If that's narrower, it first checks the batch's features, and writes nothing if one fails. Finding all of those features is only tested.
-- A feature passes that check exactly if its assignments keep the rules above at the new tolerance. If it fails, the peak that the check names is wrong at that tolerance.
-- A feature that keeps those rules also keeps them at any wider tolerance.
+- A narrower tolerance is saved only after a check of the batch's features. It's refused exactly if a feature fails that check, and then nothing is written. That the check covers every feature is only tested.
+- A feature passes the check exactly if its assignments keep the rules above at the tolerance that was sent.
+- A feature that keeps those rules also keeps them at any wider tolerance, so widening needs no check.
 
 Of the whole service:
-- Only adding a batch, correcting its tolerance, importing a feature and changing one write to the database, apart from the libraries' own writes, such as accounts and sessions.
+- Only four things write to the database: adding a batch, correcting its tolerance, importing a feature and changing a feature. That leaves out the libraries' own writes, such as accounts and sessions.
 - Each route in the table above asks for the caller that it gives, and `GET /healthz` is open to anyone. Any other route would need an admin.
 
 ## Where the proofs stop
 These are only tested:
 - **The database.** The proofs start from a feature that has been loaded, and end with the one that's to be saved. Locking, loading and saving it are tested with curators who race, simulated failures and two real servers, and by comparing generated edits with a plain list.
 - **Importing.** That a new feature has the peaks that were sent, its batch's tolerance and no assignments.
-- **Correcting.** That the new tolerance reaches the batch and each of its features, and that nothing else changes. That includes imports and edits that race with it, and simulated failures.
+- **Correcting.** That the tolerance that was sent reaches the batch and each of its features, and that nothing else changes. That its locks keep an import or an edit from slipping past it. That a refusal names the right feature and peak. The tests include races and simulated failures.
 - **The constants.** The proofs take the masses of the adducts, water, carbon-13 and the other heavy atoms as given, and each atom's neutrons. They're tested against atomic masses.
 - **HTTP.** Parsing a request, writing a reply and its status code, and retrying under an idempotency key.
 - **Signing in.** Finding out who the caller is, and whether they're an admin.
