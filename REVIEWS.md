@@ -37,3 +37,20 @@ Each was tried, and none breaks SPEC.md. The most serious come first.
 
    The alternative is to warn the curator of a peak one spacing below the monoisotopic one, of an atom that fits better, or of atoms that are too heavy.
 4. **An unknown ion with two charges can't have its carbon-13 peak labelled.** With no adduct, its charge is taken to be 1. So 400.501678 over 400.000000 gets `isotope_off_spacing`, and its M+2 at 401.003355 is saved and exported as M+1. The alternative is to let a peak have a charge without an adduct.
+
+## 2027-01-07, a third independent review, of searches, upgrades and accounts
+**No bug found.** It looked where the second review didn't, and that one's four points still stand. Tried on the running server:
+- 2,000 generated searches of 3,000 features, with ties, extreme bounds and changing page sizes, against a plain list. All 13,528 pages agreed. With 360,000 features stored and the database's statistics out of date, no search took 0.2 s.
+- Ten curators who edited and approved in a batch of 30,000 during corrections, stalled and abandoned downloads, and cuts of every connection to the database. No edit that got 200 was lost, and nothing deadlocked.
+- An upgrade from a database that a release from before ranks and clusters (c77fb1c) had filled, by two copies that started at once. Its features, sheet, token and an idempotency key carried over, and that release then wouldn't start.
+- 1,250 races of a correction, an edit and an import: beside the previous release (98550ee), on a database whose default is repeatable read or serializable, and with 1, 2 or 4 connections. The correction and an edit that didn't fit it never both won.
+- 180 logins that raced a new password or a disabling on another server. No token outlived either. Also replacing an admin with a used name or a weak password, listing 1,163 accounts, and one idempotency key across features and curators.
+- 87 odd names in the sheet, and an edit of 200 labelled peaks in indented JSON.
+
+### For the owner to decide
+Each was tried, and none breaks SPEC.md. The most serious come first.
+1. **A sheet of about 100 MB can't be exported at all.** With four adducts and six isotopes each, 200,000 approved features gave 61 MB in 14 s, but 300,000 and 400,000 got 500 `over_cpu`. With 198 of the longest isotope labels each, 5,500 features gave 107 MB, 6,000 got 500 `over_cpu`, and 7,000 got 507 `over_memory`. The first of those limits is on time, so a slower machine may meet it sooner. Both refusals say to ask for less, but the route has no filter or paging. README.md says that the sheet is built in memory, and gives no limit. It isn't counted as a bug, since the ticket speaks of thousands of features, and no partial sheet is sent. The alternative is to stream the sheet, or to state its limit.
+2. **The sheet ignores a search's filters.** `approved.csv?min_mass=999999999999` returns every approved feature, as NOTES.md allows. A curator who copies a search's query could hand on more than they meant to. The alternative is a 400, as for a misspelt search.
+3. **A feature that's imported wrongly keeps its name for good.** Import an m/z of `181`, meaning daltons. It can be approved as an unknown ion, and the sheet has 0.000181. Even once it's rejected, importing the right peaks under that name gets 409 `name_taken`. The alternative is to let a rejected feature give up its name, or to refuse an m/z that's lighter than a proton.
+4. **The previous release can refuse an import during a correction.** README.md doesn't ask for its copies to be stopped. In 119 of 500 races one of them answered 409 and saved nothing, and where the body was read, it was `conflict`. A script that takes any 409 to mean "already imported" would skip that feature. This release never did so. The alternative is to say that corrections should wait until every copy is upgraded.
+5. **A few unlikely names aren't marked in the sheet.** `$5` and `5%` get a `'`, but `£5`, `€5`, `#N/A` and `Monday, January 7, 2027` don't. README.md promises one for any name that a spreadsheet would turn into a number or a date. There was no spreadsheet on the machine to show whether these change, so they aren't counted as a bug. The alternative is an xlsx file.
