@@ -882,8 +882,13 @@ test "a search comes in pages, and refuses what it can't read" {
   })
 }
 
-fn expect_unknown_name(client: TestClient, query: Str, name: Str) {
-  refused = client.get("/batches/1/features?{query}")
+fn expect_unknown_name(
+  client: TestClient,
+  query: Str,
+  name: Str,
+  path: Str = "/batches/1/features",
+) {
+  refused = client.get("{path}?{query}")
   expect refused.status() == 400
   expect refused.text_at("error") == "unknown_name" and refused.text_at("field") == name
 }
@@ -899,7 +904,7 @@ test "a misspelt filter is refused, and isn't taken for no filter" {
     expect found_ids(ann, "&&%73tatus=approved") == [1]
     expect pages(ann, "/batches/1/features?status=&limit=1&") == [[1], [2], [3], [4]]
     expect anonymous().get("/batches/1/features?staus=approved").status() == 401
-    for path in ["/batches", "/features/1", "/batches/1/approved.csv"] {
+    for path in ["/batches", "/features/1"] {
       expect ann.get("{path}?staus=approved").body == ann.get(path).body
     }
   })
@@ -965,6 +970,29 @@ test "the sheet has a batch's approved features, until they're edited" {
     _ = set_status(ann, 4, "approved")
     expect sheet_rows(ann) == ["1|glucose|5||182.074019||||"]
     expect ann.get("/batches/3/approved.csv").status() == 404
+  })
+}
+
+test "the sheet refuses a search's filters, after signing in and before looking for the batch" {
+  with_server(() => {
+    ann = set_up_cluster("good", exact)
+    save_and_approve(ann, two_adducts())
+    sheet: Str = "/batches/1/approved.csv"
+    for (query, name) in [
+      ("min_mass=290000000&max_mass=300000000", "min_mass"),
+      ("status=approved", "status"),
+      ("limit", "limit"),
+      ("status=", "status"),
+      ("=approved", ""),
+      ("&&%73tatus=approved", "status"),
+    ] {
+      expect_unknown_name(ann, query, name, path: sheet)
+    }
+
+    expect sheet_rows(ann).size == 1
+    for stray in ["?", "?&"] { expect ann.get("{sheet}{stray}").body == ann.get(sheet).body }
+    expect_unknown_name(ann, "x=1", "x", path: "/batches/2/approved.csv")
+    expect anonymous().get("{sheet}?x=1").status() == 401
   })
 }
 
