@@ -931,16 +931,30 @@ fn SentName.spelling(self) -> Text {
 
 type SentPairs = List<(SentName, Text)> where it.size <= 6
 
-test "a search names the first name that it doesn't take, whatever the values" (sent: SentPairs) {
+// The routes that hand out a batch's features, where an ignored filter would look like an answer.
+table Listing | path: Str                 | takes_filters: Bool {
+  search      | "/batches/1/features"     | true
+  sheet       | "/batches/1/approved.csv" | false
+}
+
+fn Listing.takes(self, name: Str) -> Bool {
+  @takes_filters and SearchName.from_name(name) is not none
+}
+
+test "a search or the sheet names the first name that it doesn't take, whatever the values" (
+  sent: SentPairs,
+) {
   set_time_limit(120s)
   pairs = sent.map(((name, value)) => (name.spelling(), value))
   query = pairs.map(((name, value)) => "{name.percent_encode()}={value.percent_encode()}").join("&")
   with_server(() => {
     admin = signed_in("root")
     _ = add_batch(admin, "plasma")
-    match pairs.first_where(((name, _)) => SearchName.from_name(name) is none) {
-      some((name, _)) => expect_unknown_name(admin, query, name)
-      none => expect not admin.get("/batches/1/features?{query}").contains("unknown_name")
+    for listing in Listing.all {
+      match pairs.first_where(((name, _)) => not listing.takes(name)) {
+        some((name, _)) => expect_unknown_name(admin, query, name, listing.path)
+        none => expect not admin.get("{listing.path}?{query}").contains("unknown_name")
+      }
     }
   })
 }
