@@ -42,7 +42,7 @@
 - A correction of a batch's tolerance isn't an edit, so its features keep their assignments, status and revision.
 - A narrower tolerance is refused if any of the batch's features has assignments that don't fit it, even a pending or a rejected one. The refusal names the one with the lowest id.
 - A feature's neutral mass is the one that its monoisotopic peak implies. If that peak has no adduct it's the smallest that another implies, and with no adducts there's none.
-- A search refuses a name that it doesn't know, even one that's empty or has no value, before it looks at any value or at whether the batch exists. Its names are in lower case. A stray `&` is ignored, and so are unknown names in other routes' queries.
+- A search refuses a name that it doesn't know, even one that's empty or has no value, before it looks at any value or at whether the batch exists. Its names are in lower case. The sheet reads its query in the same way, and knows no names. A stray `?` or `&` is ignored, and so are unknown names in other routes' queries.
 - Rank changes nothing that an admin may do, except whom they disable or enable. No request sets one.
 - An empty ADMIN_RANK counts as unset, as any empty setting does. A wrong one stops the service even if that start would add nobody.
 - Enabling an account doesn't bring back its old tokens.

@@ -62,7 +62,7 @@ Every mass and m/z is a whole number of microdaltons, except in the sheet, which
 | `GET /features/:id` | curator | Returns the feature, with its peaks, assignments and `revision` |
 | `PUT /features/:id/assignments` | curator | Replaces the assignments, and sets the status to `pending`. It needs all of `revision`, `monoisotopic`, `isotopes` and `adducts`. To clear them, send a null and two empty lists |
 | `PUT /features/:id/status` | curator | Sets `pending`, `approved` or `rejected`. Approval needs a monoisotopic peak, which has to have an adduct if any peak does |
-| `GET /batches/:id/approved.csv` | curator | Returns the sheet, with a row for each approved feature |
+| `GET /batches/:id/approved.csv` | curator | Returns the sheet, with a row for each approved feature. It takes no filters, so any name in its query is refused |
 
 An admin can do all that a curator can. Batches and search results come up to 100 at a time: pass a page's `next` as `after`. To retry an edit or an import safely, send an `Idempotency-Key` header.
 
@@ -73,7 +73,7 @@ A refusal has an `error` and a `message`:
 | Status | `error` | It also has |
 |-|-|-|
 | 400 | `bad_request`, for a field that's missing or wrong | The `field` |
-| 400 | `unknown_name` | `field`, the first name that a search or a body doesn't take |
+| 400 | `unknown_name` | `field`, the first name that a search, the sheet or a body doesn't take |
 | 403 | `outranked`, for disabling or enabling an account whose rank is as high as the caller's | |
 | 409 | `stale_revision` | The current `revision` |
 | 409 | `feature_out_of_tolerance`, for a correction that a saved feature doesn't fit | `feature_id`, its `peak`, and the `other_peak` that it was compared with |

@@ -2,7 +2,6 @@
 import filters { Filter }
 import json { Json }
 import sql { Row }
-import url
 import server/db { Tx }
 import server/db_query
 import server/http { Later, Request, Response, SignedIn }
@@ -12,6 +11,7 @@ import server/verbs { Verbs }
 import ./batches { Batches }
 import ./feature { Status }
 import ./feature_store
+import ./query_names
 
 pub fn add_routes(edit router: http.Router<Text>) {
   router.query("GET /batches/:batch_id/features", search)
@@ -46,26 +46,13 @@ fn search(
   sent_paging: Later<owned.Wanted<100>>,
 ) -> Response {
   // An unknown name is refused ahead of a wrong value.
-  if first_unknown_name(request) is some(name) { return refuse_name(name) }
+  message = "a search takes only {known_names.join(", ")}"
+  if query_names.refusal(request, known_names, message) is some(refusal) { return refusal }
 
   (wanted, paging) = (sent_search.read(), sent_paging.read())
   batch = batches.find(edit tx, batch_id)
   query = db_query.build("features", wanted.to_filter(batch.id), [], name => describe_table(name))
   http.json(200, json.encode(query.page_in<Summary>(edit tx, paging.page())))
-}
-
-// The library would ignore a misspelt filter, and the results would look like the answer.
-fn first_unknown_name(request: Request) -> Text? {
-  query = try request.target().cut('?').1
-  url.parse_query(query).first_where(param => not known_names.has(param.name))?.name
-}
-
-// This has the fields of the library's errors, which would leave out a `field` that's empty.
-data UnknownName is Json { error: Text, message: Text, field: Text }
-
-fn refuse_name(field: Str) -> Response {
-  message = "a search takes only {known_names.join(", ")}"
-  http.json(400, json.encode(UnknownName { error: "unknown_name", message, field }))
 }
 
 fn Search.to_filter(self, batch_id: Id<Batches>) -> Filter {

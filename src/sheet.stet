@@ -2,13 +2,14 @@
 import csv
 import time
 import server/db
-import server/http { SignedIn }
+import server/http { Request, SignedIn }
 import server/row_ids { Id }
 import server/sheets
 import server/verbs { Verbs }
 import ./batches { Batches }
 import ./chemistry { Ion }
 import ./feature_store { AdductPeak, Approved, IsotopePeak }
+import ./query_names
 
 pub fn add_routes(edit router: http.Router<Text>) {
   router.with(http.Options { time_limit: 2m, priority: :low }, group => {
@@ -24,7 +25,11 @@ const headings: List<Text> = [
   "isotopes", "other_adducts", "other_isotopes",
 ]
 
-fn export_approved(_: SignedIn<Text>, batch_id: Id<Batches>) -> http.Response {
+fn export_approved(_: SignedIn<Text>, batch_id: Id<Batches>, request: Request) -> http.Response {
+  if query_names.refusal(request, [], "the sheet takes no filters") is some(refusal) {
+    return refusal
+  }
+
   batch = db.snapshot(tx => batches.find(edit tx, batch_id))
   var sheet = csv.Writer.for_people(',')
   sheet.write_row(headings)
