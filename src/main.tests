@@ -342,6 +342,43 @@ test "an import needs an admin, a batch, a new name and peaks that are in range"
   })
 }
 
+test "an m/z in daltons is refused, and doesn't use up the feature's name" {
+  with_server(() => {
+    admin = signed_in("root")
+    _ = add_batch(admin, "plasma")
+    for (mzs, field) in [([181, 203], "peaks[0].mz"), ([181_070_664, 999_999], "peaks[1].mz")] {
+      refused = import_feature(admin, "glucose", mzs)
+      expect refused.status() == 400
+      expect refused.text_at("error") == "bad_request" and refused.text_at("field") == field
+    }
+
+    expect import_feature(admin, "glucose", [181_070_664, 203_052_609]).status() == 201
+    expect import_feature(admin, "widest", [1_000_000, 100_000_000_000]).status() == 201
+  })
+}
+
+test "a feature that an earlier release stored with a lower m/z still works" {
+  old_rows: List<Sql> = [
+    "insert into batch (name, tolerance_ppm) values ('plasma', 50)",
+    """
+      insert into feature (batch_id, name, tolerance_ppm, status, revision)
+      values (1, 'glucose', 50, 'approved', 3)
+      """,
+    "insert into peak values (1, 1, 181, 9)",
+    "insert into monoisotopic values (1, 1)",
+  ]
+
+  test_db.run(main, database.Migrations.steps, settings: root_settings, inserts: old_rows, () => {
+    admin = signed_in("root")
+    expect admin.get("/features/1").int_at("peaks.0.mz") == 181
+    expect found_ids(admin, "max_mz=181") == [1]
+    expect sheet_rows(admin) == ["1|glucose|3||0.000181||||"]
+    expect correct(admin, 5).status() == 200
+    expect set_status(admin, 3, "rejected").status() == 200
+    expect assign(admin, 4, only_monoisotopic(1)).status() == 200
+  })
+}
+
 fn tolerance_of(client: TestClient, id: Int) -> Int {
   client.get("/features/{id}").int_at("tolerance_ppm")
 }
