@@ -44,6 +44,9 @@ data AdductRow is Row { feature_id: Int, peak: Int, ion: Ion }
 
 // Adds a feature that has no assignments, and numbers its peaks from 1.
 pub fn add(edit tx: Tx, batch: Batch, name: Str, peaks: [Peak]) -> Id<Features> {
+  // No ion is lighter than a dalton. Only earlier releases have stored such a peak.
+  proved require every peak in peaks { peak.mz >= 1_000_000 }
+
   id = tx.execute_one<Id<Features>>("""
     insert into {Features.rows()} (batch_id, name, tolerance_ppm)
     values ({batch.id}, {name}, {batch.tolerance_ppm})
