@@ -38,6 +38,7 @@
 - An adduct's m/z has to be above its shift, whatever water it has lost, and its neutral mass has to be above zero once it's rounded. Every other rule goes by that rounded mass.
 - Two peaks may have the same neutron count or the same adduct, and a feature may mix positive and negative ions.
 - A batch's or a feature's name has 1 to 200 characters, and no NUL.
+- Only an import's m/z has to be a dalton or more. A feature that an earlier release stored with a lower one works like any other.
 - A feature's peaks never change, and neither a batch nor a feature can be deleted. Reject a feature that's wrong.
 - A correction of a batch's tolerance isn't an edit, so its features keep their assignments, status and revision.
 - A narrower tolerance is refused if any of the batch's features has assignments that don't fit it, even a pending or a rejected one. The refusal names the one with the lowest id.

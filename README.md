@@ -57,7 +57,7 @@ Every mass and m/z is a whole number of microdaltons, except in the sheet, which
 | `POST /batches` | admin | Adds a batch, with a unique `name` and a `tolerance_ppm` from 0 to 1,000 |
 | `PUT /batches/:id/tolerance` | admin | Corrects the batch's `tolerance_ppm`, from 0 to 1,000, and returns the batch |
 | `GET /batches` | curator | Lists the batches |
-| `POST /batches/:id/features` | admin | Imports a feature, with a `name` that's unique in the batch, and 1 to 200 `peaks` of m/z up to 100,000. They're numbered from 1 |
+| `POST /batches/:id/features` | admin | Imports a feature, with a `name` that's unique in the batch, and 1 to 200 `peaks`, each with an `mz` of 1,000,000 to 100,000,000,000 microdaltons. They're numbered from 1 |
 | `GET /batches/:id/features` | curator | Searches by `status`, by neutral mass (`min_mass`, `max_mass`) and by any one peak's m/z (`min_mz`, `max_mz`). Bounds are inclusive. Any name but those, `after` and `limit` is refused |
 | `GET /features/:id` | curator | Returns the feature, with its peaks, assignments and `revision` |
 | `PUT /features/:id/assignments` | curator | Replaces the assignments, and sets the status to `pending`. It needs all of `revision`, `monoisotopic`, `isotopes` and `adducts`. To clear them, send a null and two empty lists |
@@ -131,6 +131,7 @@ Of every correction of a tolerance:
 - A feature that keeps those rules also keeps them at any wider tolerance, so widening needs no check.
 
 Of the whole service:
+- No import adds a peak whose m/z is under a dalton.
 - Only four things write to the database: adding a batch, correcting its tolerance, importing a feature and changing a feature. That leaves out the libraries' own writes, such as accounts and sessions.
 - Each route in the table above asks for the caller that it gives, and `GET /healthz` is open to anyone. Any other route would need an admin.
 

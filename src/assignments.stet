@@ -1,14 +1,14 @@
 // What a curator says about a feature's peaks, and the check that finds a peak that disagrees.
 must only panic explicitly
 
-import json { Json }
+import json
 import sql { Row }
 import ./chemistry { Charge, Heavy, ImpliedMass, Ion, Mz, Neutrons, Ppm }
 import ./rules
 
 pub type Intensity = Int where it >= 0
 pub data Peak { mz: Mz, intensity: Intensity }
-pub Peak is Json, Row
+pub Peak is Row
 
 // A feature's peaks, by their numbers.
 pub type Peaks = Map<Int, Peak>

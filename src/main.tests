@@ -333,10 +333,10 @@ test "an import needs an admin, a batch, a new name and peaks that are in range"
     (admin, ann) = set_up()
     expect import_feature(ann, "other", glucose).status() == 403
     expect import_feature(admin, "other", glucose, batch_id: 2).status() == 404
-    expect import_feature(admin, "glucose", [1]).text_at("error") == "name_taken"
+    expect import_feature(admin, "glucose", [1_000_000]).text_at("error") == "name_taken"
     expect import_feature(admin, "other", []).text_at("field") == "peaks"
-    expect import_feature(admin, "other", List.filled(201, 1)).text_at("field") == "peaks"
-    expect import_feature(admin, "other", [1, 0]).text_at("field") == "peaks[1].mz"
+    expect import_feature(admin, "other", List.filled(201, 1_000_000)).text_at("field") == "peaks"
+    expect import_feature(admin, "other", [1_000_000, 0]).text_at("field") == "peaks[1].mz"
     expect import_feature(admin, "other", [100_000_000_001]).text_at("field") == "peaks[0].mz"
     expect test_db.rows("select id from feature").size == 1
   })

@@ -4,7 +4,7 @@ import server/db { Tx }
 import server/http { Created, SignedIn, Staff }
 import server/row_ids { Id }
 import server/verbs { Verbs }
-import ./assignments { Assignments, Disagreement, Isotope, Monoisotopic, Peak }
+import ./assignments { Assignments, Disagreement, Intensity, Isotope, Monoisotopic, Peak }
 import ./batches { Batches, Name }
 import ./chemistry { Adduct, Charge, Heavy, Ion, Molecules, Neutrons, WaterLosses }
 import ./feature { Change, Feature, Refusal, Status }
@@ -20,7 +20,12 @@ pub fn add_routes(edit router: http.Router<Text>) {
 // Each edit loads all of a feature's peaks, and compares each pair of its adducts.
 const max_peaks = 200
 
-type NewPeaks = List<Peak> where 1 <= it.size <= max_peaks
+// An m/z in daltons is below this range. A stored `Peak` may be too, if an earlier release imported
+// it.
+type NewMz = Int where 1_000_000 <= it <= 100_000_000_000
+
+data NewPeak { mz: NewMz, intensity: Intensity }
+type NewPeaks = List<NewPeak> where 1 <= it.size <= max_peaks
 data NewFeature is Json { name: Name, peaks: NewPeaks }
 
 fn import_feature(
@@ -29,7 +34,8 @@ fn import_feature(
   batch_id: Id<Batches>,
   new: NewFeature,
 ) -> Created<FeatureView> {
-  id = feature_store.add(edit tx, batches.find_for_share(edit tx, batch_id), new.name, new.peaks)
+  peaks = new.peaks.map(peak => Peak { mz: peak.mz, intensity: peak.intensity })
+  id = feature_store.add(edit tx, batches.find_for_share(edit tx, batch_id), new.name, peaks)
   Created(view(id, feature_store.load(edit tx, id)))
 }
 
