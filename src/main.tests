@@ -1641,18 +1641,25 @@ test "a correction is refused while a feature of any status doesn't fit it" {
   })
 }
 
+// Adds batch 1, at 50 ppm, with this many drifted features that have no assignments. Returns the
+// admin.
+fn set_up_drifted(count: Int) -> TestClient {
+  admin = signed_in("root")
+  _ = add_batch(admin, "plasma", 50)
+  write_directly("""
+    insert into feature (batch_id, name, tolerance_ppm)
+    select 1, n, 50 from generate_series(1, {count}::int) n
+    """)
+  write_directly("""
+    insert into peak select id, 1, {drifted[0]}, 1 from feature
+    union all select id, 2, {drifted[1]}, 1 from feature
+    """)
+  admin
+}
+
 test "a correction checks every feature of a long batch, and names the first that doesn't fit" {
   with_server(() => {
-    admin = signed_in("root")
-    _ = add_batch(admin, "plasma", 50)
-    write_directly("""
-      insert into feature (batch_id, name, tolerance_ppm) select 1, n, 50 from generate_series(1, 301) n
-      """)
-    write_directly("""
-      insert into peak select id, 1, {drifted[0]}, 1 from feature
-      union all select id, 2, {drifted[1]}, 1 from feature
-      """)
-
+    admin = set_up_drifted(301)
     misfits = [1, 100, 101, 301]
     for id in reverse misfits { expect assign(admin, 1, two_adducts(), id).status() == 200 }
     for id in misfits {
@@ -1662,6 +1669,65 @@ test "a correction checks every feature of a long batch, and names the first tha
 
     expect correct(admin, 5).status() == 200
     expect test_db.rows("select id from feature where tolerance_ppm = 5").size == 301
+  })
+}
+
+data Listed is Json { feature_id: Int, peak: Int, other_peak: Int }
+
+// Checks that a correction was refused for just these features, which are in order of id.
+fn expect_misfits(refused: Reply, misfits: [Listed]) {
+  expect refused.status() == 409 and refused.text_at("error") == "feature_out_of_tolerance"
+  expect json.decode<Listed>(refused.body) == misfits[0]
+  expect refused.int_at("misfit_count") == misfits.size
+  expect json.decode_strict<List<Listed>>(refused.json_at("misfits")) == misfits.first_items(1_000)
+}
+
+fn at_peak_2(ids: [Int]) -> List<Listed> {
+  ids.map(feature_id => Listed { feature_id, peak: 2, other_peak: 1 })
+}
+
+test "a refused narrowing lists each feature that doesn't fit, and changes nothing" {
+  with_server(() => {
+    admin = signed_in("root")
+    _ = add_batch(admin, "plasma", 50)
+    features: List<(Str, List<Int>, Text?)> = [
+      ("A", exact, two_adducts()),
+      ("B", drifted, two_adducts()),
+      ("C", drifted, none),
+      ("D", [181_070_664, 182_076_019], labels([`{"peak":2,"neutrons":1}`], [])),
+      ("E", drifted, two_adducts()),
+    ]
+    for (name, mzs, fields) in features {
+      id = import_feature(admin, name, mzs).int_at("id")
+      if fields is some(sent) { expect assign(admin, 1, sent, id).status() == 200 }
+    }
+
+    expect set_status(admin, 2, "approved", id: 2).status() == 200
+    expect set_status(admin, 2, "rejected", id: 5).status() == 200
+    before = List.filled_by(5, at => admin.get("/features/{at + 1}").body)
+
+    expect_misfits(correct(admin, 5), at_peak_2([2, 4, 5]))
+    expect_misfits(correct(admin, 10), at_peak_2([4]))
+    expect listed_tolerances(admin) == [50]
+    expect List.filled_by(5, at => admin.get("/features/{at + 1}").body) == before
+    expect correct(admin, 11).status() == 200
+  })
+}
+
+test "a refused narrowing counts all that don't fit, and lists the first 1,000" {
+  with_server(() => {
+    admin = set_up_drifted(1_001)
+    write_directly("insert into monoisotopic select id, 1 from feature")
+    write_directly("""
+      insert into adduct select id, 1, 'proton_gain', 1 from feature
+      union all select id, 2, 'sodium_gain', 1 from feature
+      """)
+    write_directly("update feature set neutral_mass = 180063388")
+
+    ids = List.filled_by(1_001, at => at + 1)
+    expect_misfits(correct(admin, 5), at_peak_2(ids))
+    expect assign(admin, 1, no_assignments).status() == 200
+    expect_misfits(correct(admin, 5), at_peak_2(ids[1..]))
   })
 }
 
