@@ -1731,6 +1731,58 @@ test "a refused narrowing counts all that don't fit, and lists the first 1,000" 
   })
 }
 
+// How far a peak is from where it should be, in steps of about 1 ppm.
+type Drift = Int where -12 <= it <= 12
+
+data Drifting { isotope: Drift, sodium: Drift, is_labelled: Bool, status: feature.Status }
+type DriftingBatch = List<Drifting> where it.size <= 6
+type NarrowPpm = Int where 0 <= it <= 12
+
+test "any narrowing names just the features whose edit that tolerance would refuse" (
+  features: DriftingBatch,
+  narrower: NarrowPpm,
+) {
+  set_time_limit(120s)
+  fields = labels([`{"peak":2,"neutrons":1}`], [proton_on_1, sodium_on_3])
+  with_server(() => {
+    admin = signed_in("root")
+    _ = add_batch(admin, "plasma", 50)
+    _ = add_batch(admin, "already narrow", narrower)
+    _ = add_batch(admin, "no concern of plasma's", 50)
+    expect import_feature(admin, "drifted", drifted, batch_id: 3).status() == 201
+    expect assign(admin, 1, two_adducts()).status() == 200
+
+    var ids = List<Int>(), misfits = List<Listed>()
+    for at, Drifting { isotope, sodium, is_labelled, status } in features {
+      mzs = [three_peaks[0], three_peaks[1] + 180 * isotope, three_peaks[2] + 180 * sodium]
+      id = import_feature(admin, "{at}", mzs).int_at("id")
+      ids.push(id)
+      if not is_labelled { continue }
+
+      expect assign(admin, 1, fields, id).status() == 200
+      expect set_status(admin, 2, status.name, id).status() == 200
+      twin = assign(admin, 1, fields, import_feature(admin, "{at}", mzs, batch_id: 2).int_at("id"))
+      if twin.status() != 200 {
+        misfits.push(Listed {
+          feature_id: id,
+          peak: twin.int_at("peak"),
+          other_peak: twin.int_at("other_peak"),
+        })
+      }
+    }
+
+    before = ids.map(id => admin.get("/features/{id}").body)
+    reply = correct(admin, narrower)
+    if misfits.is_empty() {
+      expect reply.status() == 200
+    } else {
+      expect_misfits(reply, misfits)
+      expect listed_tolerances(admin)[0] == 50
+      expect ids.map(id => admin.get("/features/{id}").body) == before
+    }
+  })
+}
+
 test "a correction needs an admin, a batch, and a whole number from 0 to 1,000" {
   with_server(() => {
     admin = signed_in("root")
