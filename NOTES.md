@@ -1,8 +1,5 @@
 # Notes
 
-## Open questions
-- **What should a correction do if saved assignments don't fit the new tolerance?** The ticket has features keep their assignments and take the new tolerance, and doesn't say. Doing both would break rules 2 and 3, which SPEC.md also gives, and could leave such a feature on the sheet. So for now the correction is refused, until curators have edited or cleared those features. The alternative is for it to clear them itself, which loses their work.
-
 ## What must always hold
 1. A saved feature with any assignments has exactly one monoisotopic peak.
 2. Each saved isotope sits at its spacing, within tolerance, above the monoisotopic peak or a peak with an adduct. No isotope belongs to another isotope, and the monoisotopic peak is never one.
@@ -15,6 +12,7 @@
 9. No approval is accepted for a feature that has a neutral mass, unless its monoisotopic peak implies exactly that mass.
 10. Nobody disables or enables an account whose rank is as high as their own.
 11. Every feature has its own batch's tolerance, even one that's imported while it's being corrected.
+12. A refused narrowing changes nothing, and counts exactly the features that don't fit.
 
 ## Other rules
 - An isotope's spacing is the sum of what its heavy atoms add, and carbon-13 adds 1.003355 Da. It's measured from the peak that it's an isotope of, and divided by the charge of that peak's adduct, or by 1 if that peak has none.
@@ -41,7 +39,7 @@
 - Only an import's m/z has to be a dalton or more. A feature that an earlier release stored with a lower one works like any other.
 - A feature's peaks never change, and neither a batch nor a feature can be deleted. Reject a feature that's wrong.
 - A correction of a batch's tolerance isn't an edit, so its features keep their assignments, status and revision.
-- A narrower tolerance is refused if any of the batch's features has assignments that don't fit it, even a pending or a rejected one. The refusal names the one with the lowest id.
+- A narrower tolerance is refused if any of the batch's features has assignments that don't fit it, even a pending or a rejected one. A correction never clears a curator's work.
 - A feature's neutral mass is the one that its monoisotopic peak implies. If that peak has no adduct it's the smallest that another implies, and with no adducts there's none.
 - A search refuses a name that it doesn't know, even one that's empty or has no value, before it looks at any value or at whether the batch exists. Its names are in lower case. The sheet reads its query in the same way, and knows no names. A stray `?` or `&` is ignored, and so are unknown names in other routes' queries.
 - Rank changes nothing that an admin may do, except whom they disable or enable. No request sets one.

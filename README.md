@@ -40,7 +40,7 @@ To shut out an admin who has left, or whose password is stolen:
 
 The batch and all of its features then have that tolerance, and edits are judged by it. Features keep their assignments, status and revision.
 
-Saved assignments always have to be within tolerance. So **a narrower tolerance is refused if one of the batch's features doesn't fit it,** whatever that feature's status, and nothing changes. The refusal names the first such feature. Have a curator edit it so that it would fit, or clear its assignments, and then try again. Rejecting it isn't enough.
+Saved assignments always have to be within tolerance. So **a narrower tolerance is refused if one of the batch's features doesn't fit it,** whatever that feature's status, and nothing changes. The refusal counts those features, and lists the first 1,000. Have a curator edit each so that it would fit, or clear its assignments, and then try again. Rejecting it isn't enough.
 
 Imports and edits in that batch may wait while it's corrected. Narrowing took 4 s for 100,000 features with seven adducts each, 2.5 s for 5,000 with 200 each, and 22 s for a million with two each. Widening is quicker, and a correction has two minutes.
 
@@ -76,7 +76,7 @@ A refusal has an `error` and a `message`:
 | 400 | `unknown_name` | `field`, the first name that a search, the sheet or a body doesn't take |
 | 403 | `outranked`, for disabling or enabling an account whose rank is as high as the caller's | |
 | 409 | `stale_revision` | The current `revision` |
-| 409 | `feature_out_of_tolerance`, for a correction that a saved feature doesn't fit | `feature_id`, its `peak`, and the `other_peak` that it was compared with |
+| 409 | `feature_out_of_tolerance`, for a correction that a saved feature doesn't fit | The first such `feature_id`, its `peak`, and the `other_peak` that it was compared with. `misfit_count` is how many features don't fit, and `misfits` has those three fields for each of the first 1,000, by rising id |
 | 422 | `unknown_peak`, `repeated_peak`, `no_monoisotopic_peak`, `isotope_has_adduct`, `too_few_neutrons`, `no_neutral_mass` | `peak` |
 | 422 | `isotope_without_ion`, `monoisotopic_is_isotope`, `isotope_off_spacing` | The isotope as `peak`, and the `other_peak` that it's an isotope of |
 | 422 | `adducts_disagree` | `peak`, and the `other_peak` that it was compared with |
@@ -139,7 +139,7 @@ Of the whole service:
 These are only tested:
 - **The database.** The proofs start from a feature that has been loaded, and end with the one that's to be saved. Locking, loading and saving it are tested with curators who race, simulated failures and two real servers, and by comparing generated edits with a plain list.
 - **Importing.** That a new feature has the peaks that were sent, its batch's tolerance and no assignments.
-- **Correcting.** That the tolerance that was sent reaches the batch and each of its features, and that nothing else changes. That its locks keep an import or an edit from slipping past it. That a refusal names the right feature and peak. The tests include races and simulated failures.
+- **Correcting.** That the tolerance that was sent reaches the batch and each of its features, and that nothing else changes. That its locks keep an import or an edit from slipping past it. That a refusal counts and lists the right features, with their peaks. The tests include races and simulated failures.
 - **The constants.** The proofs take the masses of the adducts, water, carbon-13 and the other heavy atoms as given, and each atom's neutrons. They're tested against atomic masses.
 - **HTTP.** Parsing a request, writing a reply and its status code, and retrying under an idempotency key.
 - **Signing in.** Finding out who the caller is, and whether they're an admin.

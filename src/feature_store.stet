@@ -169,34 +169,58 @@ fn load_rest(edit tx: Tx, headers: [HeaderRow]) -> Map<Int, Feature> {
 
 pub data Misfit { feature_id: Int, disagreement: Disagreement }
 
+// `listed` has the first of them, in order of id.
+pub data Misfits { count: Int = 0, listed: List<Misfit> = [] }
+
+const max_listed_misfits = 1_000
+
 // Checking this many of the largest features takes about 30 ms, and a request may compute for 250
 // ms between reads.
 const features_per_read = 100
 
-// Returns the first of the batch's features whose assignments don't fit this tolerance. The caller
-// has to have locked the batch, so that none is added.
+spec fn failed_checks() -> Int {
+  Feature.check_tolerance.calls.count(call => call.result is none)
+}
+
+// Returns the batch's features whose assignments don't fit this tolerance, or none if all do. The
+// caller has to have locked the batch, so that none is added.
 //
 // Each feature's own row is locked before the rest is read, and every change writes that row. So a
 // change is either seen here, or waits for the commit, and `db_group.update` then runs it again if
 // the tolerance has changed.
-pub fn find_misfit(edit tx: Tx, batch: Batch, tolerance: Ppm) -> Misfit? {
+pub fn find_misfits(edit tx: Tx, batch: Batch, tolerance: Ppm) -> Misfits? {
   claim before Feature.check_tolerance(_, asked) { asked == tolerance }
   claim if succeeds { (result is none) == (Feature.check_tolerance never failed) }
+  claim if succeeds and result is some(found) {
+    found.count == failed_checks() and found.listed.size == min(found.count, 1_000)
+  }
 
-  var last_id = 0
+  var last_id = 0, misfits = Misfits {}
   loop {
+    invariant (misfits.count == 0) == (Feature.check_tolerance never failed)
+    invariant misfits.count == failed_checks() and misfits.listed.size == min(misfits.count, 1_000)
+
     headers = tx.all<HeaderRow>("""
       select * from {Features.rows()} where batch_id = {batch.id} and id > {last_id}
       order by id limit {features_per_read} for no key update
       """)
-    last_id = try headers.last()?.id
+    last_id = headers.last()?.id else break
 
     for feature_id, stored in load_rest(edit tx, headers) {
+      invariant (misfits.count == 0) == (Feature.check_tolerance never failed)
+      invariant misfits.count == failed_checks()
+        and misfits.listed.size == min(misfits.count, 1_000)
+
       stored.check_tolerance(tolerance) catch disagreement {
-        return Misfit { feature_id, disagreement }
+        misfits.count += 1
+        if misfits.listed.size < max_listed_misfits {
+          misfits.listed.push(Misfit { feature_id, disagreement })
+        }
       }
     }
   }
+
+  if misfits.count == 0 { none } else { misfits }
 }
 
 // ## Approved features

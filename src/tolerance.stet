@@ -1,4 +1,5 @@
 // Correcting a batch's tolerance.
+import format
 import json { Json }
 import server/db { Db, Tx }
 import server/http { Staff }
@@ -7,7 +8,7 @@ import server/verbs { Verbs }
 import ./assignments { Disagreement }
 import ./batches { Batch, Batches }
 import ./chemistry { Ppm }
-import ./feature_store { Misfit }
+import ./feature_store { Misfit, Misfits }
 
 pub fn add_routes(edit router: http.Router<Text>) {
   router.with(http.Options { time_limit: 2m }, group => {
@@ -30,7 +31,7 @@ fn correct_tolerance(
     tolerance == sent.tolerance_ppm
       and batches.find_for_update(_, batch_id) returned target
       and (tolerance >= target.tolerance_ppm
-        or feature_store.find_misfit(_, target, tolerance) returned none)
+        or feature_store.find_misfits(_, target, tolerance) returned none)
   }
 
   // It's refused only for a feature that doesn't fit, and then nothing is written.
@@ -38,36 +39,56 @@ fn correct_tolerance(
     match result {
       :corrected(stored) => batches.set_tolerance returned stored
       :refused(named) =>
-        feature_store.find_misfit returned some(named) and batches.set_tolerance never called
+        feature_store.find_misfits returned some(named) and batches.set_tolerance never called
     }
   }
 
   batch = batches.find_for_update(edit tx, batch_id)
   if sent.tolerance_ppm < batch.tolerance_ppm
-      and feature_store.find_misfit(edit tx, batch, sent.tolerance_ppm) is some(misfit) {
-    return :refused(misfit)
+      and feature_store.find_misfits(edit tx, batch, sent.tolerance_ppm) is some(misfits) {
+    return :refused(misfits)
   }
 
   :corrected(batches.set_tolerance(edit tx, batch, sent.tolerance_ppm))
 }
 
-type Outcome = corrected(Batch) | refused(Misfit)
+type Outcome = corrected(Batch) | refused(Misfits)
 
 Outcome is http.Reply {
   fn respond(take self) -> http.Response {
     match self {
       :corrected(batch) => http.json(200, json.encode(batch))
-      :refused(misfit) => refuse(misfit)
+      :refused(misfits) => refuse(misfits)
     }
   }
 }
 
-// This has the fields of the library's errors, and says which feature and peak are meant.
-data MisfitView is Json { error: Text, message: Text, feature_id: Int, peak: Int, other_peak: Int? }
+data MisfitView is Json { feature_id: Int, peak: Int, other_peak: Int? }
 
-fn refuse(misfit: Misfit) -> http.Response {
-  Misfit { feature_id, disagreement: Disagreement { reason, peak, other_peak } } = misfit
-  message = "at that tolerance, peak {peak} of feature {feature_id} {reason.complaint}"
-  view = MisfitView { error: "feature_out_of_tolerance", message, feature_id, peak, other_peak }
-  http.json(409, json.encode(view))
+// This has the fields of the library's errors, and then those of the first misfit.
+data RefusalView is Json {
+  error: Text,
+  message: Text,
+  first: format.Flat<MisfitView>,
+  misfit_count: Int,
+  misfits: List<MisfitView>,
+}
+
+fn refuse(misfits: Misfits) -> http.Response {
+  first = misfits.listed.first() else panic("a correction is refused only for a misfit")
+  Disagreement { reason, peak, .. } = first.disagreement
+  refusal = RefusalView {
+    error: "feature_out_of_tolerance",
+    message: "at that tolerance, peak {peak} of feature {first.feature_id} {reason.complaint}",
+    first: format.Flat(view(first)),
+    misfit_count: misfits.count,
+    misfits: misfits.listed.map(misfit => view(misfit)),
+  }
+
+  http.json(409, json.encode(refusal))
+}
+
+fn view(misfit: Misfit) -> MisfitView {
+  Misfit { feature_id, disagreement: Disagreement { peak, other_peak, .. } } = misfit
+  MisfitView { feature_id, peak, other_peak }
 }
