@@ -1894,6 +1894,87 @@ test "a batch from before corrections can be corrected, and stays so after a res
   })
 }
 
+// ## While a batch is being corrected
+
+// Adds a batch at 50 ppm with this many features. Returns their ids.
+fn add_batch_of(admin: TestClient, name: Str, size: Size) -> List<Int> {
+  batch_id = add_batch(admin, name, 50).int_at("id")
+  List.filled_by(size, at => import_feature(admin, "{at}", exact, batch_id).int_at("id"))
+}
+
+// A statement takes none of a scene's time. So to make corrections last this long, this has the
+// write of a batch's row wait for a lock, and holds that lock.
+fn prolong_corrections(time: Duration) {
+  write_directly(
+    "alter table batch add check (pg_advisory_xact_lock_shared(1) is not null) not valid"
+  )
+  var unused = 0
+  with db.Pool = db.new_pool(), db.Db = test_db.of_scene() {
+    db.long_snapshot(edit unused, (tx, _) => {
+      _ = tx.one<Text>("select pg_advisory_xact_lock(1)::text")
+      _ = tasks.sleep(time)
+    })
+  }
+}
+
+fn after<R>(delay: Duration, step: fn() -> R) -> R {
+  wait(delay)
+  step()
+}
+
+fn expect_quick(call: fn() -> Reply) {
+  began = Clock.monotonic()
+  expect call().status() is 200 | 201
+  expect Clock.monotonic() - began < 500ms
+}
+
+// Urine is batch 1, and its only feature is feature 1.
+fn expect_urine_is_quick(admin: TestClient) {
+  expect_quick(() => admin.get("/features/1"))
+  expect_quick(() => assign(admin, 1, two_adducts()))
+  expect_quick(() => set_status(admin, 2, "approved"))
+  expect_quick(() => import_feature(admin, "new", exact))
+  expect_quick(() => admin.get("/batches/1/features?status=approved"))
+  expect_quick(() => admin.get("/batches/1/approved.csv"))
+  expect_quick(() => log_in("root", "the password of root"))
+}
+
+test "callers who wait for plasma's correction don't hold up urine" {
+  set_time_limit(120s)
+  callers: Size = each(4, 32)
+  with_server(() => {
+    admin = signed_in("root")
+    _ = add_batch_of(admin, "urine", 1)
+    plasma = add_batch_of(admin, "plasma", callers)
+    (_, corrected, replies, _) = tasks.all(
+      () => prolong_corrections(5s),
+      () => after(500ms, () => correct(admin, 5, batch_id: 2)),
+      () => after(1s, () => tasks.map_index(callers, at => {
+        if at % 2 == 0 {
+          assign(admin, 1, two_adducts(), plasma[at])
+        } else {
+          import_feature(admin, "late {at}", exact, batch_id: 2)
+        }
+      })),
+      () => after(2s, () => expect_urine_is_quick(admin)),
+    )
+
+    expect corrected.status() == 200
+    expect replies.count(reply => reply.status() != 503) >= 4
+    for at, reply in replies {
+      saved = if at % 2 == 0 {
+        test_db.rows("select id from feature where id = {plasma[at]} and revision = 2")
+      } else {
+        test_db.rows("select id from feature where name = 'late ' || {at}")
+      }
+
+      expect (reply.status(), saved.size) is (200 | 201, 1) | (503, 0)
+    }
+
+    expect test_db.rows("select distinct tolerance_ppm from feature where batch_id = 2") == [["5"]]
+  })
+}
+
 // ## The server against a plain list
 
 // Sets of assignments for glucose. They reuse its peaks, so saving one over another inserts,
