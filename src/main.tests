@@ -6,7 +6,9 @@ import keys { FakeKeys }
 import sql
 import tasks
 import server/db { Schema }
-import server/scenarios { Reply, TestClient, anonymous, as_user, start, start_command, wait }
+import server/scenarios {
+  Reply, TestClient, anonymous, as_user, start, start_command, wait, wait_for,
+}
 import server/test_db
 import ./feature
 
@@ -1896,12 +1898,6 @@ test "a batch from before corrections can be corrected, and stays so after a res
 
 // ## While a batch is being corrected
 
-// Adds a batch at 50 ppm with this many features. Returns their ids.
-fn add_batch_of(admin: TestClient, name: Str, size: Size) -> List<Int> {
-  batch_id = add_batch(admin, name, 50).int_at("id")
-  List.filled_by(size, at => import_feature(admin, "{at}", exact, batch_id).int_at("id"))
-}
-
 // A statement takes none of a scene's time. So to make corrections last this long, this has the
 // write of a batch's row wait for a lock, and holds that lock.
 fn prolong_corrections(time: Duration) {
@@ -1939,40 +1935,112 @@ fn expect_urine_is_quick(admin: TestClient) {
   expect_quick(() => log_in("root", "the password of root"))
 }
 
-test "callers who wait for plasma's correction don't hold up urine" {
-  set_time_limit(120s)
-  callers: Size = each(4, 32)
+type Busy = plasma | serum | saliva | liver
+
+fn Busy.id(self) -> Int { Int(self) + 2 }
+
+type Work = importing | editing | rejecting | correcting
+
+// One call in a batch that's being corrected. It has a feature to itself.
+data Waiter { batch: Busy, work: Work, feature_id: Int }
+
+fn Waiter.send(self, admin: TestClient) -> Reply {
+  match @work {
+    :importing => import_feature(admin, "after {@feature_id}", exact, @batch.id())
+    :editing => assign(admin, 1, two_adducts(), @feature_id)
+    :rejecting => set_status(admin, 1, "rejected", @feature_id)
+    :correcting => correct(admin, 5, @batch.id())
+  }
+}
+
+// Whether its import or its change is in the database.
+fn Waiter.is_saved(self) -> Bool {
+  saved = test_db.rows("""
+    select id from feature
+    where (name = 'after ' || {@feature_id} or (id = {@feature_id} and revision > 1))
+    """)
+  not saved.is_empty()
+}
+
+// Corrects each busy batch for 5 s, and makes these calls meanwhile. If the corrections are on
+// another server, the callers' has a single connection, so that even one call that kept it would
+// hold up urine.
+fn expect_only_own_batch_waits(calls: [(Busy, Work)], is_corrected_elsewhere: Bool) {
   with_server(() => {
     admin = signed_in("root")
-    _ = add_batch_of(admin, "urine", 1)
-    plasma = add_batch_of(admin, "plasma", callers)
+    _ = add_batch(admin, "urine")
+    _ = import_feature(admin, "glucose", exact)
+    for batch in Busy.all { _ = add_batch(admin, batch.name, 50) }
+    waiters = List.filled_by(calls.size, at => {
+      (batch, work) = calls[at]
+      Waiter {
+        batch,
+        work,
+        feature_id: import_feature(admin, "{at}", exact, batch.id()).int_at("id"),
+      }
+    })
+
+    var corrector = copy admin
+    if is_corrected_elsewhere {
+      start(["SQL_POOL=1"])
+      _ = start_command("PORT=9000 SQL_POOL=16")
+      corrector = admin.with_port(9000)
+      wait_for(10s, () => corrector.get("/healthz").end is :status(200))
+    }
+
     (_, corrected, replies, _) = tasks.all(
       () => prolong_corrections(5s),
-      () => after(500ms, () => correct(admin, 5, batch_id: 2)),
-      () => after(1s, () => tasks.map_index(callers, at => {
-        if at % 2 == 0 {
-          assign(admin, 1, two_adducts(), plasma[at])
-        } else {
-          import_feature(admin, "late {at}", exact, batch_id: 2)
-        }
-      })),
+      () => after(500ms, () => tasks.map(Busy.all, batch => correct(corrector, 5, batch.id()))),
+      () => after(1s, () => tasks.map(waiters, waiter => waiter.send(admin))),
       () => after(2s, () => expect_urine_is_quick(admin)),
     )
 
-    expect corrected.status() == 200
-    expect replies.count(reply => reply.status() != 503) >= 4
-    for at, reply in replies {
-      saved = if at % 2 == 0 {
-        test_db.rows("select id from feature where id = {plasma[at]} and revision = 2")
-      } else {
-        test_db.rows("select id from feature where name = 'late ' || {at}")
+    expect corrected.all(reply => reply.status() == 200)
+    expect test_db.rows("select id from feature where batch_id > 1 and tolerance_ppm <> 5") == []
+    for batch in Busy.all {
+      var sent = 0, saved = 0
+      for at, waiter in waiters {
+        if waiter.batch != batch { continue }
+        if waiter.work == :correcting {
+          expect replies[at].status() == 200
+          continue
+        }
+
+        expect (replies[at].status(), waiter.is_saved()) is (200 | 201, true) | (503, false)
+        sent += 1
+        if waiter.is_saved() { saved += 1 }
       }
 
-      expect (reply.status(), saved.size) is (200 | 201, 1) | (503, 0)
+      expect saved >= min(sent, 4)
     }
-
-    expect test_db.rows("select distinct tolerance_ppm from feature where batch_id = 2") == [["5"]]
   })
+}
+
+test "callers who wait for plasma's correction don't hold up urine" {
+  set_time_limit(120s)
+  callers: Size = each(4, 32)
+  calls = List.filled_by(
+    callers,
+    at => (Busy.plasma, if at % 2 == 0 { Work.editing } else { Work.importing }),
+  )
+  expect_only_own_batch_waits(calls, is_corrected_elsewhere: each(false, true))
+}
+
+test "callers of any kind in several batches don't hold up urine" {
+  set_time_limit(120s)
+  work = each(Work.all)
+  calls = Busy.all.flat_map(batch => List.filled(5, (batch, work)))
+  expect_only_own_batch_waits(calls, is_corrected_elsewhere: each(false, true))
+}
+
+type Crowd = List<(Busy, Work)> where it.size <= 20
+
+test "whoever waits for corrections doesn't hold up urine" (
+  crowd: Crowd,
+  is_corrected_elsewhere: Bool,
+) {
+  set_time_limit(120s)
+  expect_only_own_batch_waits(crowd, is_corrected_elsewhere)
 }
 
 // ## The server against a plain list
