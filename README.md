@@ -42,7 +42,12 @@ The batch and all of its features then have that tolerance, and edits are judged
 
 Saved assignments always have to be within tolerance. So **a narrower tolerance is refused if one of the batch's features doesn't fit it,** whatever that feature's status, and nothing changes. The refusal counts those features, and lists the first 1,000. Have a curator edit each so that it would fit, or clear its assignments, and then try again. Rejecting it isn't enough.
 
-Imports and edits in that batch may wait while it's corrected. Narrowing took 4 s for 100,000 features with seven adducts each, 2.5 s for 5,000 with 200 each, and 22 s for a million with two each. Widening is quicker, and a correction has two minutes.
+While a batch is being corrected:
+- **Up to four of its imports and changes wait on each server,** and then go through. Any more get 503 `being_corrected` with a `Retry-After` header, and so does one that has waited 30 s. They've changed nothing, so send them again.
+- Other corrections of it wait their turn, within their own two minutes. Opening its features, searching it and exporting it don't wait.
+- Other batches and signing in carry on, however many callers wait. Only the correction keeps one of its server's connections, of which 14 are for such work unless SQL_POOL says otherwise. During an upgrade, that holds once every copy is upgraded.
+
+Narrowing took 4 s for 100,000 features with seven adducts each, 2.5 s for 5,000 with 200 each, and 22 s for a million with two each. Widening is quicker, and a correction has two minutes.
 
 ## The API
 Every mass and m/z is a whole number of microdaltons, except in the sheet, which has daltons to six places.
@@ -82,6 +87,7 @@ A refusal has an `error` and a `message`:
 | 422 | `adducts_disagree` | `peak`, and the `other_peak` that it was compared with |
 | 422 | `nothing_to_approve` | |
 | 422 | `monoisotopic_needs_adduct` | The monoisotopic `peak` |
+| 503 | `being_corrected`, for a call that can't wait for its batch's correction | |
 
 ## Labels
 An adduct is `proton_gain`, `sodium_gain`, `potassium_gain`, `ammonium_gain`, `proton_loss`, `chloride_gain`, `formate_gain` or `acetate_gain`. Its `charge` is 1 to 20 with no sign, and the ion has the adduct that many times, so `proton_loss` with 2 is [M-2H]2-. It may have 1 to 3 `molecules` and 0 to 3 `water_losses`. It implies the neutral mass ((m/z − the adduct's shift) × charge + 18010565 × `water_losses`) ÷ `molecules`, to the nearest microdalton, and a half goes up.
@@ -126,7 +132,7 @@ Of every edit and every change of status:
 Those rules don't show that the right peak is monoisotopic, only that the labels agree. And a feature that an earlier release approved with adducts only on other peaks stays on the sheet until it's changed. Its row has a `neutral_mass` and no `monoisotopic_adduct`.
 
 Of every correction of a tolerance:
-- A narrower tolerance is saved only after a check of the batch's features. It's refused exactly if a feature fails that check, and then nothing is written. That the check covers every feature is only tested.
+- A narrower tolerance is saved only after a check of the batch's features. It's refused exactly if a feature fails that check, and then nothing is written. The check counts exactly the features that fail it. That the check covers every feature is only tested.
 - A feature passes the check exactly if its assignments keep the rules above at the tolerance that was sent.
 - A feature that keeps those rules also keeps them at any wider tolerance, so widening needs no check.
 
@@ -139,7 +145,7 @@ Of the whole service:
 These are only tested:
 - **The database.** The proofs start from a feature that has been loaded, and end with the one that's to be saved. Locking, loading and saving it are tested with curators who race, simulated failures and two real servers, and by comparing generated edits with a plain list.
 - **Importing.** That a new feature has the peaks that were sent, its batch's tolerance and no assignments.
-- **Correcting.** That the tolerance that was sent reaches the batch and each of its features, and that nothing else changes. That its locks keep an import or an edit from slipping past it. That a refusal counts and lists the right features, with their peaks. The tests include races and simulated failures.
+- **Correcting.** That the tolerance that was sent reaches the batch and each of its features, and that nothing else changes. That its locks keep an import or an edit from slipping past it. That a refusal counts and lists the right features, with their peaks. Who waits for a correction, who's turned away, and that no other batch is held up. The tests include races and simulated failures.
 - **The constants.** The proofs take the masses of the adducts, water, carbon-13 and the other heavy atoms as given, and each atom's neutrons. They're tested against atomic masses.
 - **HTTP.** Parsing a request, writing a reply and its status code, and retrying under an idempotency key.
 - **Signing in.** Finding out who the caller is, and whether they're an admin.

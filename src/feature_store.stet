@@ -69,11 +69,22 @@ pub fn add(edit tx: Tx, batch: Batch, name: Str, peaks: [Peak]) -> Id<Features> 
 pub fn update(edit tx: Tx, id: Id<Features>, revision: Int, change: Change) -> Feature {
   // The only write is the one below, so the claims in its closure cover all that's saved.
   claim never uses Db.write except [db_group.update]
-  claim db_group.update.calls.size == 1
+  claim db_group.update.calls.size <= 1
+  claim (db_group.update called) == (batches.hold_off_correction returned _)
 
-  // Once a change is refused, it runs no further statement, and the caller is told.
-  claim after Feature.apply failed _ { Db.tx_queue never called and Db.tx_execute never called }
+  // Unrelated features can share the group's lock, so it's never held while waiting for a
+  // correction.
+  claim before db_group.update { batches.hold_off_correction returned _ }
+
+  // Once a change is refused, it writes nothing, and the caller is told.
+  claim after Feature.apply failed _ {
+    Db.tx_queue never called and Db.tx_execute never called
+  } except [Db.tx_read]
+
   claim if succeeds { Feature.apply returned _ and Feature.apply never failed }
+
+  batch_id = error.found(tx.one<Int>("select batch_id from {Features.rows()} where id = {id}"))
+  batches.hold_off_correction(edit tx, batch_id)
 
   key = db_group.key(["{id.value}"])
   (_, saved) = db_group.update(edit tx, key, Feature {}, bind_tables, Feature.is_valid, stored => {
@@ -185,9 +196,9 @@ spec fn failed_checks() -> Int {
 // Returns the batch's features whose assignments don't fit this tolerance, or none if all do. The
 // caller has to have locked the batch, so that none is added.
 //
-// Each feature's own row is locked before the rest is read, and every change writes that row. So a
-// change is either seen here, or waits for the commit, and `db_group.update` then runs it again if
-// the tolerance has changed.
+// An older build's change doesn't hold off a correction, but it does write the feature's own row,
+// which is locked here before the rest is read. So it's either seen here, or waits for the commit,
+// and `db_group.update` then runs it again if the tolerance has changed.
 pub fn find_misfits(edit tx: Tx, batch: Batch, tolerance: Ppm) -> Misfits? {
   claim before Feature.check_tolerance(_, asked) { asked == tolerance }
   claim if succeeds { (result is none) == (Feature.check_tolerance never failed) }

@@ -71,8 +71,8 @@ fn main() {
   session.bearer_only()
   account.reserve_hash_memory()
 
-  // Every change to a feature holds that feature's lock. An import and a correction lock the batch,
-  // and a correction also locks the rows of the features that it checks.
+  // Every change to a feature holds that feature's lock. It also shares its batch's, as an import
+  // does. A correction holds that alone, and locks the rows of the features that it checks.
   var opened = db.open_from_settings(db.all_read_committed())
   opened.migrate<database.Migrations>()
   with Db = opened { accounts.add_admin(admin_rank) }

@@ -2043,6 +2043,72 @@ test "whoever waits for corrections doesn't hold up urine" (
   expect_only_own_batch_waits(crowd, is_corrected_elsewhere)
 }
 
+test "a call that outlasts its time behind a correction is told to retry, and its key is still free" {
+  set_time_limit(120s)
+  with_server(() => {
+    (admin, ann) = set_up()
+    retrying = ann.with_header("idempotency-key", "k").with_timeout(1m)
+    (_, corrected, turned_away) = tasks.all(
+      () => prolong_corrections(40s),
+      () => after(500ms, () => correct(admin.with_timeout(1m), 2)),
+      () => after(1s, () => assign(retrying, 1, right_assignments)),
+    )
+
+    expect corrected.status() == 200 and ann.get("/features/1").int_at("revision") == 1
+    expect turned_away.status() == 503 and turned_away.text_at("error") == "being_corrected"
+    expect turned_away.header("retry-after") != ""
+    expect assign(retrying, 1, right_assignments).int_at("revision") == 2
+  })
+}
+
+test "an import that's sent twice under one key during a correction is saved once" {
+  with_server(() => {
+    (admin, _) = set_up()
+    retrying = admin.with_header("idempotency-key", "k")
+    (_, _, replies) = tasks.all(
+      () => prolong_corrections(2s),
+      () => after(500ms, () => correct(admin, 2)),
+      () => after(1s, () => tasks.map_index(2, _ => import_feature(retrying, "late", glucose))),
+    )
+
+    expect replies[0].int_at("tolerance_ppm") == 2 and replies[1].body == replies[0].body
+    expect test_db.rows("select id from feature").size == 2
+  })
+}
+
+test "an edit that waits for one correction goes ahead of the next" {
+  with_server(() => {
+    (admin, ann) = set_up()
+    (_, _, edited, next) = tasks.all(
+      () => prolong_corrections(2s),
+      () => after(500ms, () => correct(admin, 2)),
+      () => after(1s, () => assign(ann, 1, right_assignments)),
+      () => after(1500ms, () => correct(admin, 8)),
+    )
+
+    expect edited.int_at("tolerance_ppm") == 2
+      and next.status() == 200
+      and tolerance_of(ann, 1) == 8
+  })
+}
+
+test "nobody is turned away from a batch that isn't being corrected" {
+  with_server(() => {
+    (admin, _) = set_up()
+    _ = add_batch(admin, "urine")
+    (_, _, replies) = tasks.all(
+      () => prolong_corrections(2s),
+      () => after(500ms, () => correct(admin, 2)),
+      () => after(
+        1s,
+        () => tasks.map_index(32, at => import_feature(admin, "{at}", exact, batch_id: 2)),
+      ),
+    )
+
+    expect replies.all(reply => reply.status() == 201)
+  })
+}
+
 // ## The server against a plain list
 
 // Sets of assignments for glucose. They reuse its peaks, so saving one over another inserts,

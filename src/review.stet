@@ -9,12 +9,13 @@ import ./batches { Batches, Name }
 import ./chemistry { Adduct, Charge, Heavy, Ion, Molecules, Neutrons, WaterLosses }
 import ./feature { Change, Feature, Refusal, Status }
 import ./feature_store { Features }
+import ./waiting
 
 pub fn add_routes(edit router: http.Router<Text>) {
-  router.change("POST /batches/:batch_id/features", import_feature)
+  waiting.add_change(edit router, "POST /batches/:batch_id/features", import_feature)
   router.query("GET /features/:id", show_feature)
-  router.change("PUT /features/:id/assignments", replace_assignments)
-  router.change("PUT /features/:id/status", set_status)
+  waiting.add_change(edit router, "PUT /features/:id/assignments", replace_assignments)
+  waiting.add_change(edit router, "PUT /features/:id/status", set_status)
 }
 
 // Each edit loads all of a feature's peaks, and compares each pair of its adducts.

@@ -4,15 +4,15 @@ import json { Json }
 import server/db { Db, Tx }
 import server/http { Staff }
 import server/row_ids { Id }
-import server/verbs { Verbs }
 import ./assignments { Disagreement }
 import ./batches { Batch, Batches }
 import ./chemistry { Ppm }
 import ./feature_store { Misfit, Misfits }
+import ./waiting
 
 pub fn add_routes(edit router: http.Router<Text>) {
   router.with(http.Options { time_limit: 2m }, group => {
-    group.change("PUT /batches/:batch_id/tolerance", correct_tolerance)
+    waiting.add_correction(edit group, "PUT /batches/:batch_id/tolerance", correct_tolerance)
   })
 }
 
