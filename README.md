@@ -158,3 +158,8 @@ Only this service should write to its tables. In case another program does, thes
 - The database's keys refuse a second monoisotopic peak, any other assignment without one, an `of` that names a peak with no adduct, and a feature whose tolerance isn't its batch's.
 
 The sheet is built in memory. One of 100,000 features with five adducts and two isotopes each was 17 MB, and took 3.7 s. One of 3,000 features with 198 of the longest isotope labels each was 59 MB, and took 2.1 s.
+
+`stet test --scripts` runs the tests, and those in test/ on the built server. The scripts in slow/ take longer, so run each by hand, on an empty database:
+
+    stet build
+    DATA=$(mktemp -d) PORT=8100 PROGRAM=tmp/main kit/bin/with-database slow/busy_batch.py

@@ -5,49 +5,15 @@ while the other is edited."""
 import csv
 import io
 import json
-import os
-import subprocess
 import time
-import urllib.error
-import urllib.request
 from concurrent.futures import ThreadPoolExecutor
 
-PORTS = [int(os.environ["PORT"]), int(os.environ["PORT"]) + 1]
-ADMIN = {"name": "root", "password": "the password of root"}
+from harness import PORTS, expect, send, servers
+
 PROTON = 1_007_276
 WATER = 18_010_565
 MAX_PEAKS = 200
 MAX_MZ = 100_000_000_000
-
-
-def send(port, method, path, body=None, token=None):
-    headers = {"content-type": "application/json"}
-    if token:
-        headers["authorization"] = f"Bearer {token}"
-    data = None if body is None else json.dumps(body).encode()
-    request = urllib.request.Request(f"http://127.0.0.1:{port}{path}", data, headers, method=method)
-    try:
-        with urllib.request.urlopen(request, timeout=60) as reply:
-            return reply.status, reply.read().decode("utf-8-sig")
-    except urllib.error.HTTPError as reply:
-        return reply.code, reply.read().decode()
-
-
-def expect(status, method, path, body=None, token=None):
-    got, text = send(PORTS[0], method, path, body, token)
-    assert got == status, (method, path, got, text)
-    return text if path.endswith(".csv") else json.loads(text)
-
-
-def wait_for(port):
-    for _ in range(600):
-        try:
-            if send(port, "GET", "/healthz")[0] == 200:
-                return
-        except OSError:
-            pass
-        time.sleep(0.1)
-    raise TimeoutError(f"no server on port {port}")
 
 
 def import_feature(name, mzs, token, batch=1):
@@ -261,14 +227,7 @@ def correct_largest_features(token):
     assert expect(200, "GET", f"/features/{feature}", token=token)["tolerance_ppm"] == 1
 
 
-settings = {**os.environ, "ADMIN_NAME": ADMIN["name"], "ADMIN_PASSWORD": ADMIN["password"]}
-servers = [
-    subprocess.Popen([os.environ["PROGRAM"]], env={**settings, "PORT": str(port)}) for port in PORTS
-]
-try:
-    for port in PORTS:
-        wait_for(port)
-    admin = expect(200, "POST", "/login", ADMIN)["token"]
+with servers(PORTS) as (admin, _):
     expect(201, "POST", "/batches", {"name": "plasma", "tolerance_ppm": 1000}, admin)
     race(admin)
     largest_feature(admin)
@@ -277,7 +236,3 @@ try:
     read_during_edits(admin)
     correct_during_work(admin)
     correct_largest_features(admin)
-finally:
-    for server in servers:
-        server.terminate()
-        server.wait()
