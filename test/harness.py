@@ -1,4 +1,6 @@
 """What the scripts share: running copies of the built server, and calling them."""
+import csv
+import io
 import json
 import os
 import subprocess
@@ -78,6 +80,23 @@ def add_approved(token, name, count, mzs, assignments):
         from feature, generate_series(2, {count}) n where id = {first} order by n"""
     sql(";".join([*drops, features, *copies, *adds, f"analyze feature, {', '.join(columns)}"]))
     return batch, first
+
+
+def open_sheet(token, batch):
+    url = f"http://127.0.0.1:{PORTS[0]}/batches/{batch}/approved.csv"
+    request = urllib.request.Request(url, headers={"authorization": f"Bearer {token}"})
+    return urllib.request.urlopen(request, timeout=600)
+
+
+def expect_sheet(token, batch, first, count, cells):
+    """Checks the sheet of a batch from `add_approved`. `cells` are a row's, from the mass on."""
+    with open_sheet(token, batch) as reply:
+        assert reply.headers.get_filename() == f"batch-{batch}-approved.csv"
+        rows = csv.reader(io.TextIOWrapper(reply, "utf-8", newline=""))
+        assert next(rows)[:2] == ["\ufefffeature_id", "name"]
+        for at in range(count):
+            assert next(rows) == [str(first + at), f"f{at + 1}", "3", *cells]
+        assert next(rows, None) is None
 
 
 @contextmanager
