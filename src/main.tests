@@ -1115,6 +1115,17 @@ test "a sheet that's exported during an edit has the assignments that were appro
   })
 }
 
+test "whatever fails, an export is whole or doesn't look it, and the next is whole" {
+  set_time_limit(5m)
+  with_server(() => {
+    (_, ann) = set_up_reviewed()
+    whole = ann.get("/batches/1/approved.csv").body
+    first = simulate(() => ann.get("/batches/1/approved.csv"))
+    expect first.end is not :status(200) or first.body == whole
+    expect sheet_rows(ann) == [glucose_row]
+  })
+}
+
 test "a feature's name can't run as a formula in the sheet" {
   with_server(() => {
     (admin, ann) = set_up()
