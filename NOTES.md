@@ -14,6 +14,7 @@
 11. Every feature has its own batch's tolerance, even one that's imported while it's being corrected.
 12. A refused narrowing changes nothing, and counts exactly the features that don't fit.
 13. Callers who wait for one batch's correction never hold up another batch. No call is turned away for a correction unless it's of its own batch.
+14. An export that fails never looks like a complete sheet.
 
 ## Other rules
 - An isotope's spacing is the sum of what its heavy atoms add, and carbon-13 adds 1.003355 Da. It's measured from the peak that it's an isotope of, and divided by the charge of that peak's adduct, or by 1 if that peak has none.

@@ -7,7 +7,7 @@ An HTTP service in which curators review the adduct and isotope assignments of m
     export ADMIN_NAME=root ADMIN_PASSWORD='choose a long password'
     stet run
 
-That builds it, and serves it at http://127.0.0.1:8080 on a development database. `stet release` builds a program to deploy, which also reads DATABASE_URL, HOST, PORT and HOSTS (the names that it answers to).
+That builds it, and serves it at http://127.0.0.1:8080 on a development database. `stet release` builds a program to deploy, which also reads DATABASE_URL, HOST, PORT, HOSTS (the names that it answers to) and TMPDIR (a folder for sheets, or else /tmp).
 
     token=$(curl -s 127.0.0.1:8080/login --json "{\"name\": \"$ADMIN_NAME\", \"password\": \"$ADMIN_PASSWORD\"}" |
       sed 's/.*"token":"\([^"]*\)".*/\1/')
@@ -48,6 +48,12 @@ While a batch is being corrected:
 - Other batches and signing in carry on, however many callers wait. Only the correction keeps one of its server's connections, of which 14 are for such work unless SQL_POOL says otherwise. During an upgrade, that holds once every copy is upgraded.
 
 Narrowing took 4 s for 100,000 features with seven adducts each, 2.5 s for 5,000 with 200 each, and 22 s for a million with two each. Widening is quicker, and a correction has two minutes.
+
+## Large sheets
+A sheet is written to a temporary file, and its download begins once that's whole. So an export that fails gets an error status, or a download that's shorter than its `Content-Length`. One of 12,000 features with 198 long isotope labels each was 189 MB and took 10 s, and one of 400,000 with four adducts and six isotopes each took 16 s. Memory sets no limit, but these do:
+- **Disk space.** TMPDIR needs room for all the sheets that are being written or downloaded, or an export gets 507. Each one's space is given back when it ends, however it ends.
+- **Time.** A sheet has ten minutes to be written, and an hour in all with its download. A download that stalls for a minute is cut off. Any proxy has to wait long enough for the first byte.
+- **Sheets at once.** A server writes four at a time, or a quarter of SQL_POOL, and others wait their turn within their ten minutes. Any number can be downloading.
 
 ## The API
 Every mass and m/z is a whole number of microdaltons, except in the sheet, which has daltons to six places.
@@ -151,13 +157,11 @@ These are only tested:
 - **Signing in.** Finding out who the caller is, and whether they're an admin.
 - **Ranks.** That an admin disables or enables only accounts of a lower rank, and that a start gives its rank only to a new account.
 - **Blame.** Which of two disagreeing peaks is named, and which of an edit's several faults. The named peak may be the right one, and the other the mistake.
-- **Reading.** Opening a feature, searching, paging and the sheet. That includes the rule that the sheet has only approved features, with the assignments that were approved, and shows each of their isotopes once, with its ion.
+- **Reading.** Opening a feature, searching, paging and the sheet. That includes the rule that the sheet has only approved features, with the assignments that were approved, and shows each of their isotopes once, with its ion. It also includes that a failed export never looks complete.
 
 Only this service should write to its tables. In case another program does, these are checked as it runs:
 - Each save checks the rules about assignments again. A feature whose rows break one gets 500 for any change of status, until an edit repairs it. Reads and the sheet don't check them, so if it was approved it stays on the sheet.
 - The database's keys refuse a second monoisotopic peak, any other assignment without one, an `of` that names a peak with no adduct, and a feature whose tolerance isn't its batch's.
-
-The sheet is built in memory. One of 100,000 features with five adducts and two isotopes each was 17 MB, and took 3.7 s. One of 3,000 features with 198 of the longest isotope labels each was 59 MB, and took 2.1 s.
 
 `stet test --scripts` runs the tests, and those in test/ on the built server. The scripts in slow/ take longer, so run each by hand, on an empty database:
 

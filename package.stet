@@ -4,6 +4,7 @@ stet 55 sha384:26ddffcae810c9e652173bd82c143449b901fbec22662ef3d37be99e9c436ea6b
 limits src/main.stet
   may listen on ($HOST or 127.0.0.1):($PORT or 8080)
   may connect to $DATABASE_URL
+  may edit $TMPDIR, /tmp
 
   // Features have no owner, and the key of a group that has none is an opt-out.
   only src/feature_store may use db.unchecked, server/db_group

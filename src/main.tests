@@ -7,7 +7,7 @@ import sql
 import tasks
 import server/db { Schema }
 import server/scenarios {
-  Reply, TestClient, anonymous, as_user, start, start_command, wait, wait_for,
+  Reply, TestClient, anonymous, as_user, set_disk_fault, start, start_command, wait, wait_for,
 }
 import server/test_db
 import ./feature
@@ -1112,6 +1112,16 @@ test "a sheet that's exported during an edit has the assignments that were appro
 
     expect edited.status() == 200
     expect sheet == [glucose_row] or sheet == []
+  })
+}
+
+test "an export that finds the disk full is refused, and the next is whole" {
+  with_server(() => {
+    (_, ann) = set_up_reviewed()
+    set_disk_fault(:full)
+    expect ann.get("/batches/1/approved.csv").status() == 507
+    set_disk_fault(:ok)
+    expect sheet_rows(ann) == [glucose_row]
   })
 }
 

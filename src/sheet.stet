@@ -1,10 +1,15 @@
 // The sheet of a batch's approved features, for the people who build the compound library.
 import csv
+import io
+import system
+import tasks
 import time
 import server/db
+import server/exports
 import server/http { Request, SignedIn }
 import server/row_ids { Id }
 import server/sheets
+import server/temp_files
 import server/verbs { Verbs }
 import ./batches { Batches }
 import ./chemistry { Ion }
@@ -12,10 +17,14 @@ import ./feature_store { AdductPeak, Approved, IsotopePeak }
 import ./query_names
 
 pub fn add_routes(edit router: http.Router<Text>) {
-  router.with(http.Options { time_limit: 2m, priority: :low }, group => {
-    group.read("GET /batches/:batch_id/approved.csv", export_approved)
+  router.with(http.Options { time_limit: 1h, priority: :low }, group => {
+    group.stream("GET /batches/:batch_id/approved.csv", export_approved)
   })
 }
+
+// The rest of the route's hour is for the download. Without this, a caller would wait that long for
+// a database that has stopped answering.
+const time_to_write = 10m
 
 // The sheet has daltons, as a chemist expects. Six places hold a microdalton exactly.
 type Daltons = Decimal(6)
@@ -25,19 +34,45 @@ const headings: List<Text> = [
   "isotopes", "other_adducts", "other_isotopes",
 ]
 
-fn export_approved(_: SignedIn<Text>, batch_id: Id<Batches>, request: Request) -> http.Response {
+// The sheet is written to a temporary file, and sent once it's whole. So it needn't fit in memory,
+// a failure gets its own status, and a slow download keeps no connection to the database.
+fn export_approved(
+  caller: SignedIn<Text>,
+  edit out: http.Stream,
+  batch_id: Id<Batches>,
+  request: Request,
+) {
   if query_names.refusal(request, [], "the sheet takes no filters") is some(refusal) {
-    return refusal
+    return out.send(refusal)
   }
 
+  // The pool already limits how many are written at once, and makes the rest wait.
+  file = exports.File {
+    name: "batch-{batch_id.value}-approved.csv",
+    content_type: sheets.content_type,
+    max_per_caller: system.no_limit,
+    max_concurrent: system.no_limit,
+  }
+
+  exports.send_with(
+    io.temp_folder(),
+    caller.id,
+    file,
+    spool => tasks.limit_waits(time_to_write, () => write_sheet(edit spool, batch_id)),
+    () => true,  // Every curator may export every batch.
+    edit out,
+  )
+}
+
+fn write_sheet(edit spool: temp_files.Writer, batch_id: Id<Batches>) {
   batch = db.snapshot(tx => batches.find(edit tx, batch_id))
   var sheet = csv.Writer.for_people(',')
   sheet.write_row(headings)
+  sheets.add(edit spool, edit sheet)
   db.each_batch(feature_store.select_approved(batch), features => {
     for approved in features { write_feature(edit sheet, approved) }
+    sheets.add(edit spool, edit sheet)
   })
-
-  sheets.download("batch-{batch_id.value}-approved.csv", sheet)
 }
 
 fn write_feature(edit sheet: csv.Writer, approved: Approved) {
