@@ -1960,7 +1960,7 @@ type Busy = plasma | serum | saliva | liver
 
 fn Busy.id(self) -> Int { Int(self) + 2 }
 
-type Work = importing | editing | rejecting | correcting
+type Work = importing | editing | rejecting | correcting | reusing_name
 
 // One call in a batch that's being corrected. It has a feature to itself.
 data Waiter { batch: Busy, work: Work, feature_id: Int }
@@ -1971,6 +1971,7 @@ fn Waiter.send(self, admin: TestClient) -> Reply {
     :editing => assign(admin, 1, two_adducts(), @feature_id)
     :rejecting => set_status(admin, 1, "rejected", @feature_id)
     :correcting => correct(admin, 5, @batch.id())
+    :reusing_name => add_batch(admin, @batch.name)
   }
 }
 
@@ -2022,14 +2023,15 @@ fn expect_only_own_batch_waits(calls: [(Busy, Work)], is_corrected_elsewhere: Bo
       var sent = 0, saved = 0
       for at, waiter in waiters {
         if waiter.batch != batch { continue }
-        if waiter.work == :correcting {
-          expect replies[at].status() == 200
-          continue
+        match waiter.work {
+          :correcting => expect replies[at].status() == 200
+          :reusing_name => expect replies[at].text_at("error") == "name_taken"
+          :importing | :editing | :rejecting => {
+            expect (replies[at].status(), waiter.is_saved()) is (200 | 201, true) | (503, false)
+            sent += 1
+            if waiter.is_saved() { saved += 1 }
+          }
         }
-
-        expect (replies[at].status(), waiter.is_saved()) is (200 | 201, true) | (503, false)
-        sent += 1
-        if waiter.is_saved() { saved += 1 }
       }
 
       expect saved >= min(sent, 4)
