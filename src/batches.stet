@@ -89,10 +89,19 @@ fn list_batches(_: SignedIn<Text>, paging: owned.Wanted<100>) -> Page<Batch> {
 data NewBatch is Json { name: Name, tolerance_ppm: Ppm }
 
 fn add_batch(_: Staff<Text>, edit tx: Tx, new: NewBatch) -> Created<Batch> {
+  // The insert would find this too, but only after waiting for any correction of that batch.
+  if tx.one<Int>("select id from {Batches.rows()} where name = {new.name}") is not none {
+    fail name_taken()
+  }
+
   batch = tx.execute_one<Batch>("""
     insert into {Batches.rows()} (name, tolerance_ppm) values ({new.name}, {new.tolerance_ppm})
     on conflict (name) do nothing returning *
     """)
-    else fail error.conflict("another batch has that name", code: "name_taken")
+    else fail name_taken()
   Created(batch)
+}
+
+fn name_taken() -> error.Error {
+  error.conflict("another batch has that name", code: "name_taken")
 }
