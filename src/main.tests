@@ -1894,9 +1894,14 @@ test "whatever fails, a correction reaches the batch and all of its features, or
     (admin, ann) = set_up()
     _ = import_feature(admin, "twin", glucose)
     first = simulate(() => correct(admin, 2))
-    stored = listed_tolerances(ann) + [tolerance_of(ann, 1), tolerance_of(ann, 2)]
-    expect stored == [2, 2, 2] or (stored == [5, 5, 5] and first.end is not :status(200))
+
+    // A correction whose caller was cut off may still be running, so this is one read.
+    stored =
+      test_db.rows("select tolerance_ppm from batch union all select tolerance_ppm from feature")
+    expect stored == [["2"], ["2"], ["2"]]
+      or (stored == [["5"], ["5"], ["5"]] and first.end is not :status(200))
     expect correct(admin, 2).status() == 200
+    expect listed_tolerances(ann) + [tolerance_of(ann, 1), tolerance_of(ann, 2)] == [2, 2, 2]
   })
 }
 
