@@ -1,5 +1,8 @@
 # Notes
 
+## Open questions
+- **May a correction be saved after its admin has been shut out?** For now it can't, which keeps rule 8. So a logout, a new password or a disabling that ends the session of a running correction waits for it, and so do that admin's writes under a session that's being ended. Those do keep connections, so about 13 at once on one server would hold up other batches until the correction ends, despite rule 13. The alternative is to end the session at once, and let the correction finish anyway.
+
 ## What must always hold
 1. A saved feature with any assignments has exactly one monoisotopic peak.
 2. Each saved isotope sits at its spacing, within tolerance, above the monoisotopic peak or a peak with an adduct. No isotope belongs to another isotope, and the monoisotopic peak is never one.
@@ -13,7 +16,7 @@
 10. Nobody disables or enables an account whose rank is as high as their own.
 11. Every feature has its own batch's tolerance, even one that's imported while it's being corrected.
 12. A refused narrowing changes nothing, and counts exactly the features that don't fit.
-13. Callers who wait for one batch's correction never hold up another batch. No call is turned away for a correction unless it's of its own batch.
+13. Callers who wait for one batch's correction never hold up another batch, except as the open question says. No call is turned away for a correction unless it's of its own batch.
 14. An export that fails never looks like a complete sheet.
 
 ## Other rules

@@ -46,6 +46,7 @@ While a batch is being corrected:
 - **Up to four of its imports and changes wait on each server,** and then go through. Any more get 503 `being_corrected` with a `Retry-After` header, and so does one that has waited 30 s. They've changed nothing, so send them again.
 - Other corrections of it wait their turn, within their own two minutes. Opening its features, searching it and exporting it don't wait.
 - Other batches and signing in carry on, however many callers wait. Only the correction keeps one of its server's connections, of which 14 are for such work unless SQL_POOL says otherwise. During an upgrade, that holds once every copy is upgraded.
+- Ending the session that sent the correction waits for it, whether by a logout, a new password or a disabling. Stop that admin's other imports and edits first, since they'd wait too, and each would keep a connection.
 
 Narrowing took 4 s for 100,000 features with seven adducts each, 2.5 s for 5,000 with 200 each, and 22 s for a million with two each. Widening is quicker, and a correction has two minutes.
 

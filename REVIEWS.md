@@ -27,7 +27,7 @@ Each was tried, and none breaks SPEC.md. The most serious come first. The owner 
 - Odd bodies, ids, queries, account names and feature names, repeated idempotency keys, and corrections by a curator and a stranger.
 
 ### For the owner to decide
-Each was tried, and none breaks SPEC.md. The most serious come first.
+Each was tried, and none breaks SPEC.md. The most serious come first. The owner has since had 1 and 2 changed.
 1. **A long correction can stall every other batch.** It takes about 14 imports or edits that are waiting for it on one server. With 16 importers on the batch being narrowed, opening a feature of another batch took 0.5 s if the first had 10,000 features, 7 s if it had 100,000, and 30 s if it had a million. With 12 importers it took 0.02 s. No answer was wrong, but the ticket says that other batches aren't affected, and README.md warns only of waits in the same batch. Also, a million features with three labels each took 41 to 60 s to narrow, where README.md gives 22 s for two each, and calls in that batch got 503 after 30 s. The alternative is to refuse those calls at once during a correction.
 2. **Correcting 50 ppm to 5 can take a try for each feature that doesn't fit.** This is the open question in NOTES.md. Save `proton_gain` on 181070664 and `sodium_gain` on 203054049 at 50 ppm, and the correction gets 409, even once that feature is rejected. The refusal names one feature, and no search finds the others. A curator's repair is still judged at 50 ppm, so the same labels are saved again, and only the admin's next try shows that they don't fit. Meanwhile those that are approved stay on the sheet. The alternative is to list them all in the refusal, or to clear them.
 3. **Labels that are wrong can reach the sheet, if their masses fit.** README.md or NOTES.md names each of these gaps, and all were approved at 5 ppm:
@@ -48,7 +48,7 @@ Each was tried, and none breaks SPEC.md. The most serious come first.
 - 87 odd names in the sheet, and an edit of 200 labelled peaks in indented JSON.
 
 ### For the owner to decide
-Each was tried, and none breaks SPEC.md. The most serious come first.
+Each was tried, and none breaks SPEC.md. The most serious come first. The owner has since had 1, 2 and 3 changed.
 1. **A sheet of about 100 MB can't be exported at all.** With four adducts and six isotopes each, 200,000 approved features gave 61 MB in 14 s, but 300,000 and 400,000 got 500 `over_cpu`. With 198 of the longest isotope labels each, 5,500 features gave 107 MB, 6,000 got 500 `over_cpu`, and 7,000 got 507 `over_memory`. The first of those limits is on time, so a slower machine may meet it sooner. Both refusals say to ask for less, but the route has no filter or paging. README.md says that the sheet is built in memory, and gives no limit. It isn't counted as a bug, since the ticket speaks of thousands of features, and no partial sheet is sent. The alternative is to stream the sheet, or to state its limit.
 2. **The sheet ignores a search's filters.** `approved.csv?min_mass=999999999999` returns every approved feature, as NOTES.md allows. A curator who copies a search's query could hand on more than they meant to. The alternative is a 400, as for a misspelt search.
 3. **A feature that's imported wrongly keeps its name for good.** Import an m/z of `181`, meaning daltons. It can be approved as an unknown ion, and the sheet has 0.000181. Even once it's rejected, importing the right peaks under that name gets 409 `name_taken`. The alternative is to let a rejected feature give up its name, or to refuse an m/z that's lighter than a proton.
