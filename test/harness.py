@@ -65,8 +65,9 @@ def add_approved(token, name, count, mzs, assignments):
         "isotope": "peak, neutrons, of_peak, heavy",
     }
     copies = [
-        f"""insert into {table} (feature_id, {names}) select id, {names} from feature, {table}
-        where batch_id = {batch} and id > {first} and feature_id = {first} order by id"""
+        f"""with original as materialized (select * from {table} where feature_id = {first})
+        insert into {table} (feature_id, {names}) select id, {names} from feature, original
+        where batch_id = {batch} and id > {first} order by id"""
         for table, names in columns.items()
     ]
 
