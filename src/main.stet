@@ -33,8 +33,8 @@ spec fn entry_for(route: Str) -> http.Entry {
   match route {
     "POST /login" | "GET /healthz" => :nothing
     "POST /logout" | "PUT /password" => :credential
-    "GET /batches" | "GET /batches/:batch_id/features" | "GET /batches/:batch_id/approved.csv" =>
-      :credential
+    "GET /batches" | "GET /batches/:batch_id/features"
+      | "GET HEAD /batches/:batch_id/approved.csv" => :credential
     "GET /features/:id" | "PUT /features/:id/assignments" | "PUT /features/:id/status" =>
       :credential
     else => :staff

@@ -1115,6 +1115,19 @@ test "a sheet that's exported during an edit has the assignments that were appro
   })
 }
 
+test "the sheet is a download with a name and a length, which HEAD also gives" {
+  with_server(() => {
+    (_, ann) = set_up_reviewed()
+    sheet = ann.get("/batches/1/approved.csv")
+    expect sheet.body.starts_with("\u{feff}feature_id,")
+    for reply in [copy sheet, ann.call("HEAD", "/batches/1/approved.csv", "")] {
+      expect reply.status() == 200 and reply.header("content-length") == "{sheet.body.size}"
+      expect reply.header("content-disposition")
+        .starts_with(`attachment; filename="batch-1-approved.csv"`)
+    }
+  })
+}
+
 test "an export that finds the disk full is refused, and the next is whole" {
   with_server(() => {
     (_, ann) = set_up_reviewed()

@@ -1,15 +1,13 @@
 // The sheet of a batch's approved features, for the people who build the compound library.
 import csv
+import file_changes
 import io
-import system
 import tasks
 import time
 import server/db
-import server/exports
 import server/http { Request, SignedIn }
 import server/row_ids { Id }
 import server/sheets
-import server/temp_files
 import server/verbs { Verbs }
 import ./batches { Batches }
 import ./chemistry { Ion }
@@ -18,7 +16,8 @@ import ./query_names
 
 pub fn add_routes(edit router: http.Router<Text>) {
   router.with(http.Options { time_limit: 1h, priority: :low }, group => {
-    group.stream("GET /batches/:batch_id/approved.csv", export_approved)
+    // Its temporary file counts as a write, so HEAD has to be named.
+    group.write_stream("GET HEAD /batches/:batch_id/approved.csv", export_approved)
   })
 }
 
@@ -37,7 +36,7 @@ const headings: List<Text> = [
 // The sheet is written to a temporary file, and sent once it's whole. So it needn't fit in memory,
 // a failure gets its own status, and a slow download keeps no connection to the database.
 fn export_approved(
-  caller: SignedIn<Text>,
+  _: SignedIn<Text>,
   edit out: http.Stream,
   batch_id: Id<Batches>,
   request: Request,
@@ -46,33 +45,27 @@ fn export_approved(
     return out.send(refusal)
   }
 
-  // The pool already limits how many are written at once, and makes the rest wait.
-  file = exports.File {
-    name: "batch-{batch_id.value}-approved.csv",
-    content_type: sheets.content_type,
-    max_per_caller: system.no_limit,
-    max_concurrent: system.no_limit,
-  }
-
-  exports.send_with(
-    io.temp_folder(),
-    caller.id,
-    file,
-    spool => tasks.limit_waits(time_to_write, () => write_sheet(edit spool, batch_id)),
-    () => true,  // Every curator may export every batch.
-    edit out,
-  )
+  file = tasks.limit_waits(time_to_write, () => write_sheet(batch_id))
+  head = http.user_file_download(sheets.content_type, "batch-{batch_id.value}-approved.csv", [])
+  out.send_with(head, body => {
+    body.set_length(file.size())
+    file.read_with(chunk => body.add(chunk))
+  })
 }
 
-fn write_sheet(edit spool: temp_files.Writer, batch_id: Id<Batches>) {
+// The file has no name, so its space is given back once it's dropped, or if the server is killed.
+fn write_sheet(batch_id: Id<Batches>) -> io.File {
   batch = db.snapshot(tx => batches.find(edit tx, batch_id))
+  file = file_changes.create_unnamed(io.temp_folder())
   var sheet = csv.Writer.for_people(',')
   sheet.write_row(headings)
-  sheets.add(edit spool, edit sheet)
+  file.add("\u{feff}{sheet.take_text()}")  // Excel needs this mark to read it as UTF-8.
   db.each_batch(feature_store.select_approved(batch), features => {
     for approved in features { write_feature(edit sheet, approved) }
-    sheets.add(edit spool, edit sheet)
+    file.add(sheet.take_text())
   })
+
+  file
 }
 
 fn write_feature(edit sheet: csv.Writer, approved: Approved) {
