@@ -54,7 +54,7 @@ Narrowing took 4 s for 100,000 features with seven adducts each, 2.5 s for 5,000
 A sheet is written to a temporary file, and its download begins once that's whole. So an export that fails gets an error status, or a download that's shorter than its `Content-Length`. One of 12,000 features with 198 long isotope labels each was 189 MB and took 10 s, and one of 400,000 with four adducts and six isotopes each took 16 s. Memory sets no limit, but these do:
 - **Disk space.** TMPDIR needs room for all the sheets that are being written or downloaded, or an export gets 507. Each one's space is given back when it ends, however it ends.
 - **Time.** A sheet has ten minutes to be written, and an hour in all with its download. A download that stalls for a minute is cut off. Any proxy has to wait long enough for the first byte.
-- **Sheets at once.** A server writes four at a time, or a quarter of SQL_POOL, and others wait their turn within their ten minutes. Any number can be downloading.
+- **Sheets at once.** A server writes four at a time, or a quarter of SQL_POOL, and others wait their turn within their ten minutes. Downloads don't count toward those four.
 
 ## The API
 Every mass and m/z is a whole number of microdaltons, except in the sheet, which has daltons to six places.
