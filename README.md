@@ -23,10 +23,10 @@ That builds it, and serves it at http://127.0.0.1:8080 on a development database
     api '/batches/1/features?status=approved&min_mass=180000000&max_mass=181000000'
     api /batches/1/approved.csv
 
-To upgrade from a release that had no cluster labels, stop its copies before you start this one. They'd show a dimer as one molecule. Stored features stay as they are, but the older release won't start on the database again.
+To upgrade from a release that had no cluster labels, stop its copies before you start this one. They'd show a dimer as one molecule. Stored features stay as they are, but the older release won't start on the database again. A feature that an earlier release imported with an m/z under a dalton works like any other.
 
 ## Replacing an admin
-A start adds the admin in ADMIN_NAME, unless an account has that name already. Their rank is ADMIN_RANK, a whole number from 1 to 100, or 1 if that's unset. Any other value stops the service from starting. Curators have rank 0, and no account's rank ever changes.
+A start adds the admin in ADMIN_NAME, unless an account has that name already. Their rank is ADMIN_RANK, a whole number from 1 to 100, or 1 if that's unset or empty. Any other value stops the service from starting, even if that start would add nobody. Curators have rank 0. A rank never changes, and only decides whom an admin may disable or enable.
 
 To shut out an admin who has left, or whose password is stolen:
 1. Restart the service with an ADMIN_NAME that no account has, a new ADMIN_PASSWORD, and an ADMIN_RANK above theirs. Go up by one, since nobody can shut out an admin of rank 100.
@@ -72,7 +72,7 @@ Every mass and m/z is a whole number of microdaltons, except in the sheet, which
 | `POST /batches/:id/features` | admin | Imports a feature, with a `name` that's unique in the batch, and 1 to 200 `peaks`, each with an `mz` of 1,000,000 to 100,000,000,000 microdaltons. They're numbered from 1 |
 | `GET /batches/:id/features` | curator | Searches by `status`, by neutral mass (`min_mass`, `max_mass`) and by any one peak's m/z (`min_mz`, `max_mz`). Bounds are inclusive. Any name but those, `after` and `limit` is refused |
 | `GET /features/:id` | curator | Returns the feature, with its peaks, assignments and `revision` |
-| `PUT /features/:id/assignments` | curator | Replaces the assignments, and sets the status to `pending`. It needs all of `revision`, `monoisotopic`, `isotopes` and `adducts`. To clear them, send a null and two empty lists |
+| `PUT /features/:id/assignments` | curator | Replaces the assignments, makes a new revision and sets the status to `pending`, even if they're the same as before. It needs all of `revision`, `monoisotopic`, `isotopes` and `adducts`. To clear them, send a null and two empty lists |
 | `PUT /features/:id/status` | curator | Sets `pending`, `approved` or `rejected`. Approval needs a monoisotopic peak, which has to have an adduct if any peak does |
 | `GET /batches/:id/approved.csv` | curator | Returns the sheet, with a row for each approved feature. It takes no filters, so any name in its query is refused |
 
@@ -97,7 +97,7 @@ A refusal has an `error` and a `message`:
 | 503 | `being_corrected`, for a call that can't wait for its batch's correction | |
 
 ## Labels
-An adduct is `proton_gain`, `sodium_gain`, `potassium_gain`, `ammonium_gain`, `proton_loss`, `chloride_gain`, `formate_gain` or `acetate_gain`. Its `charge` is 1 to 20 with no sign, and the ion has the adduct that many times, so `proton_loss` with 2 is [M-2H]2-. It may have 1 to 3 `molecules` and 0 to 3 `water_losses`. It implies the neutral mass ((m/z − the adduct's shift) × charge + 18010565 × `water_losses`) ÷ `molecules`, to the nearest microdalton, and a half goes up.
+An adduct is `proton_gain`, `sodium_gain`, `potassium_gain`, `ammonium_gain`, `proton_loss`, `chloride_gain`, `formate_gain` or `acetate_gain`. Its `charge` is 1 to 20 with no sign, and the ion has the adduct that many times, so `proton_loss` with 2 is [M-2H]2-. It may have 1 to 3 `molecules` and 0 to 3 `water_losses`. It implies the neutral mass ((m/z − the adduct's shift) × charge + 18010565 × `water_losses`) ÷ `molecules`, to the nearest microdalton, and a half goes up. Every check and search goes by that rounded mass.
 
 An isotope has 1 to 100 `neutrons` in all. It's an isotope of the monoisotopic peak, unless `of` names another peak, which has to have an adduct. `heavy` counts its heavy atoms other than carbon, 1 to 100 of each, and any other neutrons are carbon-13's. NOTES.md says how spacing and tolerance are measured.
 
