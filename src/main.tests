@@ -2,47 +2,21 @@
 import csv
 import error
 import json { Json }
-import keys { FakeKeys }
 import sql
 import tasks
 import server/db { Schema }
 import server/scenarios {
-  Reply, TestClient, anonymous, as_user, set_disk_fault, start, start_command, wait, wait_for,
+  Reply, TestClient, anonymous, set_disk_fault, start, start_command, wait, wait_for,
 }
 import server/test_db
 import ./feature
-
-with scenarios
-
-// The test database accepts any client, so its password is empty.
-with Keys, KeyChecks = FakeKeys.with_keys([("DATABASE_URL", "".bytes)])
-
-const root_settings: List<Str> = ["ADMIN_NAME=root", "ADMIN_PASSWORD=the password of root"]
-
-fn with_server(scene: fn()) {
-  test_db.run(main, database.Migrations.steps, settings: root_settings, scene)
+import ./scenes/helpers {
+  add_batch, add_curator, approve_as_before, assign, correct, credentials, found_ids, ids_in,
+  import_feature, listed_tolerances, log_in, new_curator, refusal_of, refused_edit, root_settings,
+  save_and_approve, set_status, sheet_rows, signed_in, tolerance_of, with_server, write_directly,
 }
 
-fn credentials(name: Str, password: Str) -> Text {
-  json.object().put("name", name).put("password", password).finish()
-}
-
-fn log_in(name: Str, password: Str) -> Reply {
-  anonymous().post("/login", credentials(name, password))
-}
-
-fn signed_in(name: Str) -> TestClient {
-  as_user(name).with_login(log_in(name, "the password of {name}"))
-}
-
-fn add_curator(admin: TestClient, name: Str) -> Reply {
-  admin.post("/curators", credentials(name, "the password of {name}"))
-}
-
-fn new_curator(admin: TestClient, name: Str) -> TestClient {
-  expect add_curator(admin, name).status() == 201
-  signed_in(name)
-}
+with main
 
 // ## Accounts
 
@@ -264,11 +238,6 @@ test "no request sets a rank" {
 
 // ## Batches
 
-fn add_batch(client: TestClient, name: Str, tolerance_ppm: Int = 5) -> Reply {
-  body = json.object().put("name", name).put("tolerance_ppm", tolerance_ppm).finish()
-  client.post("/batches", body)
-}
-
 test "an admin adds batches, and curators list them" {
   with_server(() => {
     admin = signed_in("root")
@@ -285,11 +254,6 @@ test "an admin adds batches, and curators list them" {
 
 // Peak 1 is [M+H]+, 2 and 3 are its isotopes, and 4 is [M+Na]+.
 const glucose: List<Int> = [181_070_664, 182_074_019, 183_077_374, 203_052_609]
-
-fn import_feature(client: TestClient, name: Str, mzs: [Int], batch_id: Int = 1) -> Reply {
-  peaks = mzs.map(mz => "\{\"mz\":{mz},\"intensity\":100}").join(",")
-  client.post("/batches/{batch_id}/features", "\{\"name\":{json.quote(name)},\"peaks\":[{peaks}]}")
-}
 
 // Adds batch 1, at 5 ppm, with glucose as feature 1. Returns the admin and a curator.
 fn set_up() -> (TestClient, TestClient) {
@@ -381,10 +345,6 @@ test "a feature that an earlier release stored with a lower m/z still works" {
   })
 }
 
-fn tolerance_of(client: TestClient, id: Int) -> Int {
-  client.get("/features/{id}").int_at("tolerance_ppm")
-}
-
 test "an import that meets a change of its batch's tolerance is saved, and ends with the new one" {
   with_server(() => {
     (admin, ann) = set_up()
@@ -422,10 +382,6 @@ const right_assignments: Str = """
 const no_assignments: Str = `"monoisotopic":null,"isotopes":[],"adducts":[]`
 
 fn only_monoisotopic(peak: Int) -> Text { no_assignments.replace("null", "{peak}") }
-
-fn assign(client: TestClient, revision: Int, fields: Str, id: Int = 1) -> Reply {
-  client.put("/features/{id}/assignments", "\{\"revision\":{revision},{fields}}")
-}
 
 test "an edit replaces all of a feature's assignments" {
   with_server(() => {
@@ -598,11 +554,6 @@ test "whatever fails, an edit is saved whole or not at all, and a retry saves it
 
 // ## Approving
 
-fn set_status(client: TestClient, revision: Int, status: Str, id: Int = 1) -> Reply {
-  body = json.object().put("revision", revision).put("status", status).finish()
-  client.put("/features/{id}/status", body)
-}
-
 test "a feature with no assignments can be rejected, but not approved" {
   with_server(() => {
     (_, ann) = set_up()
@@ -700,11 +651,6 @@ test "the right monoisotopic peak needs an adduct too, and can then be approved"
   })
 }
 
-// Approves a feature as releases did before its monoisotopic peak needed an adduct.
-fn approve_as_before(id: Int) {
-  write_directly("update feature set status = 'approved', revision = revision + 1 where id = {id}")
-}
-
 test "an earlier approval with no adduct on the monoisotopic peak stands until it's changed" {
   next = each("pending", "rejected", "edited")
   with_server(() => {
@@ -726,10 +672,6 @@ test "an earlier approval with no adduct on the monoisotopic peak stands until i
 }
 
 // ## Rows that another program wrote
-
-fn write_directly(statement: sql.Statement) {
-  with db.Pool = db.new_pool(), db.Db = test_db.of_scene() { _ = db.execute(statement) }
-}
 
 test "the database refuses a second monoisotopic peak, and other assignments without one" {
   with_server(() => {
@@ -814,14 +756,6 @@ fn set_up_reviewed() -> (TestClient, TestClient) {
   for id in [1, 5] { expect set_status(ann, 2, "approved", id).status() == 200 }
   expect set_status(ann, 2, "rejected", id: 4).status() == 200
   (admin, ann)
-}
-
-fn ids_in(page: Reply) -> List<Int> {
-  List.filled_by(Size(page.int_at("items.size")), at => page.int_at("items.{at}.id"))
-}
-
-fn found_ids(client: TestClient, query: Str) -> List<Int> {
-  ids_in(client.get("/batches/1/features?{query}"))
 }
 
 // Follows `next` until there's none, and returns each page's ids.
@@ -999,17 +933,6 @@ test "a search or the sheet names the first name that it doesn't take, whatever 
 }
 
 // ## Exporting
-
-// Returns the rows below the heading, each with its cells joined by |.
-fn sheet_rows(client: TestClient) -> List<Text> {
-  sheet = client.get("/batches/1/approved.csv")
-  expect sheet.status() == 200 and sheet.header("content-type") == "text/csv; charset=utf-8"
-  rows = csv.rows(sheet.body.trim_prefix("\u{feff}"), ',').map(cells => cells.join("|"))
-  expect rows[0]
-    == "feature_id|name|revision|neutral_mass|monoisotopic_mz|monoisotopic_adduct|"
-      + "isotopes|other_adducts|other_isotopes"
-  copy rows[1..]
-}
 
 const glucose_row: Str =
   "1|glucose|3|180.063388|181.070664|[M+H]+|M+1 182.074019; M+2 183.077374|[M+Na]+ 203.052609|"
@@ -1222,29 +1145,6 @@ fn set_up_cluster(name: Str, mzs: [Int], tolerance_ppm: Int = 5) -> TestClient {
 // Returns an edit's fields, with peak 1 as monoisotopic.
 fn labels(isotopes: [Str], adducts: [Str]) -> Text {
   "\"monoisotopic\":1,\"isotopes\":[{isotopes.join(",")}],\"adducts\":[{adducts.join(",")}]"
-}
-
-// Sends the edit at feature 1's current revision, and checks that it changes nothing.
-fn refused_edit(client: TestClient, fields: Str) -> Reply {
-  (before, sheet) = (client.get("/features/1"), sheet_rows(client))
-  refused = assign(client, before.int_at("revision"), fields)
-  expect client.get("/features/1").body == before.body and sheet_rows(client) == sheet
-  refused
-}
-
-// Returns the error, the peak and any other peak of an edit that gets 422.
-fn refusal_of(client: TestClient, fields: Str) -> (Text, Int, Int?) {
-  refused = refused_edit(client, fields)
-  expect refused.status() == 422
-  other_peak = json.parse(refused.body).at("other_peak").opt_int()
-  (refused.text_at("error"), refused.int_at("peak"), other_peak)
-}
-
-// Saves the first edit of feature 1, which has to come back as it was sent, and approves it.
-fn save_and_approve(client: TestClient, fields: Str) {
-  saved = assign(client, 1, fields)
-  expect saved.body.ends_with("{fields}}") and client.get("/features/1").body == saved.body
-  expect set_status(client, 2, "approved").status() == 200
 }
 
 test "a dimer's rounded mass is the one that's compared, searched and exported" {
@@ -1578,18 +1478,6 @@ test "a feature from before clusters opens as it did, and its row only gains an 
 }
 
 // ## Correcting a tolerance
-
-fn correct(client: TestClient, tolerance_ppm: Int, batch_id: Int = 1) -> Reply {
-  body = json.object().put("tolerance_ppm", tolerance_ppm).finish()
-  client.put("/batches/{batch_id}/tolerance", body)
-}
-
-fn listed_tolerances(client: TestClient) -> List<Int> {
-  json.parse(client.get("/batches").body)
-    .at("items")
-    .items()
-    .map(item => item.at("tolerance_ppm").int())
-}
 
 // Glucose's [M+H]+ and [M+Na]+. The second of `drifted` implies a mass that's almost 8 ppm too
 // high.

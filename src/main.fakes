@@ -1,0 +1,8 @@
+// The providers that the server needs in a scene. A file of tests gets them by `with main`.
+import keys { FakeKeys }
+import server/scenarios
+
+with scenarios
+
+// The test database accepts any client, so its password is empty.
+with Keys, KeyChecks = FakeKeys.with_keys([("DATABASE_URL", "".bytes)])
