@@ -12,8 +12,13 @@ import server/test_db
 import ./feature
 import ./scenes/helpers {
   add_batch, add_curator, approve_as_before, assign, correct, credentials, found_ids, ids_in,
-  import_feature, listed_tolerances, log_in, new_curator, refusal_of, refused_edit, root_settings,
-  save_and_approve, set_status, sheet_rows, signed_in, tolerance_of, with_server, write_directly,
+  import_feature, listed_tolerances, log_in, new_curator, refusal_of, refused_body, refused_edit,
+  root_settings, save_and_approve, set_status, sheet_rows, shows, signed_in, tolerance_of,
+  with_server, write_directly,
+}
+import ./scenes/samples {
+  Adduct, Atoms, Isotope, Labels, atoms, edit_body, glucose, glucose_labels, no_labels,
+  one_neutron_on_2, potassium_on_4, proton_on_1, protonated, sodium_on_4,
 }
 
 with main
@@ -252,9 +257,6 @@ test "an admin adds batches, and curators list them" {
 
 // ## Importing
 
-// Peak 1 is [M+H]+, 2 and 3 are its isotopes, and 4 is [M+Na]+.
-const glucose: List<Int> = [181_070_664, 182_074_019, 183_077_374, 203_052_609]
-
 // Adds batch 1, at 5 ppm, with glucose as feature 1. Returns the admin and a curator.
 fn set_up() -> (TestClient, TestClient) {
   admin = signed_in("root")
@@ -270,7 +272,7 @@ test "a curator opens a feature that an admin has imported" {
     expect opened.text_at("name") == "glucose" and opened.int_at("tolerance_ppm") == 5
     expect opened.text_at("status") == "pending" and opened.int_at("revision") == 1
     expect opened.json_at("peaks.3") == `{"peak":4,"mz":203052609,"intensity":100}`
-    expect opened.contains(no_assignments) and opened.contains(`"neutral_mass":null`)
+    expect shows(opened, no_labels) and opened.contains(`"neutral_mass":null`)
     expect ann.get("/features/2").status() == 404
   })
 }
@@ -341,7 +343,7 @@ test "a feature that an earlier release stored with a lower m/z still works" {
     expect sheet_rows(admin) == ["1|glucose|3||0.000181||||"]
     expect correct(admin, 5).status() == 200
     expect set_status(admin, 3, "rejected").status() == 200
-    expect assign(admin, 4, only_monoisotopic(1)).status() == 200
+    expect assign(admin, 4, Labels { monoisotopic: 1 }).status() == 200
   })
 }
 
@@ -374,49 +376,69 @@ test "a name that's empty, too long or has a NUL is refused, and the refusal say
 
 // ## Editing
 
-const right_assignments: Str = """
-  "monoisotopic":1,"isotopes":[\{"peak":2,"neutrons":1},\{"peak":3,"neutrons":2}],"adducts":[
-  \{"peak":1,"adduct":"proton_gain","charge":1},\{"peak":4,"adduct":"sodium_gain","charge":1}]
-  """
-
-const no_assignments: Str = `"monoisotopic":null,"isotopes":[],"adducts":[]`
-
-fn only_monoisotopic(peak: Int) -> Text { no_assignments.replace("null", "{peak}") }
-
 test "an edit replaces all of a feature's assignments" {
   with_server(() => {
     (admin, ann) = set_up()
-    saved = assign(ann, 1, right_assignments)
+    saved = assign(ann, 1, glucose_labels)
     expect saved.int_at("revision") == 2 and saved.int_at("monoisotopic") == 1
     expect saved.json_at("isotopes") == `[{"peak":2,"neutrons":1},{"peak":3,"neutrons":2}]`
     expect saved.json_at("adducts.1") == `{"peak":4,"adduct":"sodium_gain","charge":1}`
     expect saved.int_at("neutral_mass") == 180_063_388
     expect admin.get("/features/1").body == saved.body
 
-    moved = `"monoisotopic":2,"isotopes":[{"peak":3,"neutrons":1}],"adducts":[]`
-    expect assign(ann, 2, moved).status() == 200 and ann.get("/features/1").contains(moved)
+    moved = Labels { monoisotopic: 2, isotopes: [Isotope { peak: 3, neutrons: 1 }] }
+    expect assign(ann, 2, moved).status() == 200 and shows(ann.get("/features/1"), moved)
     expect ann.get("/features/1").contains(`"neutral_mass":null`)
-    expect assign(ann, 3, no_assignments).status() == 200
-    expect ann.get("/features/1").contains(no_assignments)
-    expect assign(ann, 1, no_assignments, id: 2).status() == 404
+    expect assign(ann, 3, no_labels).status() == 200
+    expect shows(ann.get("/features/1"), no_labels)
+    expect assign(ann, 1, no_labels, id: 2).status() == 404
   })
 }
 
 test "a rejected edit names the peak, and changes nothing" {
   with_server(() => {
     (_, ann) = set_up()
-    before = assign(ann, 1, right_assignments).body
-    mistakes: List<(Str, Str, Str, Int)> = [
-      (`"monoisotopic":1`, `"monoisotopic":null`, "no_monoisotopic_peak", 1),
-      (`"peak":4`, `"peak":5`, "unknown_peak", 5),
-      (`"peak":3`, `"peak":2`, "repeated_peak", 2),
-      (`"peak":4`, `"peak":1`, "repeated_peak", 1),
-      (`"peak":4`, `"peak":3`, "isotope_has_adduct", 3),
-      (`"neutrons":2`, `"neutrons":3`, "isotope_off_spacing", 3),
-      ("sodium_gain", "potassium_gain", "adducts_disagree", 4),
+    before = assign(ann, 1, glucose_labels).body
+    mistakes: List<(Str, Int, Labels)> = [
+      ("no_monoisotopic_peak", 1, Labels { ..glucose_labels, monoisotopic: none }),
+      (
+        "unknown_peak",
+        5,
+        Labels {
+          ..glucose_labels,
+          adducts: [proton_on_1, Adduct { peak: 5, adduct: "sodium_gain" }],
+        },
+      ),
+      (
+        "repeated_peak",
+        2,
+        Labels { ..glucose_labels, isotopes: [one_neutron_on_2, Isotope { peak: 2, neutrons: 2 }] },
+      ),
+      (
+        "repeated_peak",
+        1,
+        Labels {
+          ..glucose_labels,
+          adducts: [proton_on_1, Adduct { peak: 1, adduct: "sodium_gain" }],
+        },
+      ),
+      (
+        "isotope_has_adduct",
+        3,
+        Labels {
+          ..glucose_labels,
+          adducts: [proton_on_1, Adduct { peak: 3, adduct: "sodium_gain" }],
+        },
+      ),
+      (
+        "isotope_off_spacing",
+        3,
+        Labels { ..glucose_labels, isotopes: [one_neutron_on_2, Isotope { peak: 3, neutrons: 3 }] },
+      ),
+      ("adducts_disagree", 4, Labels { ..glucose_labels, adducts: [proton_on_1, potassium_on_4] }),
     ]
-    for (right, wrong, code, peak) in mistakes {
-      refused = assign(ann, 2, right_assignments.replace(right, wrong))
+    for (code, peak, labels) in mistakes {
+      refused = assign(ann, 2, labels)
       expect refused.status() == 422
       expect refused.text_at("error") == code and refused.int_at("peak") == peak
       expect ann.get("/features/1").body == before
@@ -427,14 +449,19 @@ test "a rejected edit names the peak, and changes nothing" {
 test "an edit that's malformed or incomplete gets 400" {
   with_server(() => {
     (_, ann) = set_up()
-    for fields in [
-      "\"monoisotopic\":2,{right_assignments}",
-      right_assignments.replace(`"neutrons":1`, `"neutrons":0`),
-      right_assignments.replace(`"charge":1`, `"charge":0`),
-      right_assignments.replace("sodium_gain", "gold_gain"),
-      only_monoisotopic(1).replace(`,"adducts":[]`, ""),
+    for labels in [
+      Labels { monoisotopic: 1, isotopes: [Isotope { peak: 2, neutrons: 0 }] },
+      Labels { monoisotopic: 1, adducts: [Adduct { ..proton_on_1, charge: 0 }] },
+      Labels { monoisotopic: 1, adducts: [proton_on_1, Adduct { peak: 4, adduct: "gold_gain" }] },
     ] {
-      expect assign(ann, 1, fields).status() == 400
+      expect assign(ann, 1, labels).status() == 400
+    }
+
+    for body in [
+      `{"revision":1,"monoisotopic":2,"monoisotopic":1,"isotopes":[],"adducts":[]}`,
+      `{"revision":1,"monoisotopic":1,"isotopes":[]}`,
+    ] {
+      expect refused_body(ann, body).status() == 400
     }
   })
 }
@@ -443,7 +470,7 @@ test "a peak that's listed twice is named, even if both entries agree or the rev
   with_server(() => {
     (_, ann) = set_up()
     before = ann.get("/features/1").body
-    twice = right_assignments.replace(`"peak":3,"neutrons":2`, `"peak":2,"neutrons":1`)
+    twice = Labels { ..glucose_labels, isotopes: [one_neutron_on_2, one_neutron_on_2] }
     for revision in [0, 1] {
       refused = assign(ann, revision, twice)
       expect refused.text_at("error") == "repeated_peak" and refused.int_at("peak") == 2
@@ -455,19 +482,19 @@ test "a peak that's listed twice is named, even if both entries agree or the rev
 test "an edit that leaves out the monoisotopic peak is refused, and null clears it" {
   with_server(() => {
     ann = set_up_three_peaks()
-    _ = assign(ann, 1, `"monoisotopic":1,"isotopes":[{"peak":2,"neutrons":1}],"adducts":[]`)
+    _ = assign(ann, 1, Labels { monoisotopic: 1, isotopes: [one_neutron_on_2] })
     approved = set_status(ann, 2, "approved")
     expect approved.int_at("revision") == 3
     expect sheet_rows(ann) == ["1|glucose|3||181.070664||M+1 182.074019||"]
 
-    refused = assign(ann, 3, `"isotopes":[],"adducts":[]`)
+    refused = refused_body(ann, `{"revision":3,"isotopes":[],"adducts":[]}`)
     expect refused.status() == 400
     expect refused.text_at("error") == "bad_request" and refused.text_at("field") == "monoisotopic"
     expect ann.get("/features/1").body == approved.body
-    expect assign(ann, 2, `"isotopes":[]`).body == refused.body
+    expect refused_body(ann, `{"revision":2,"isotopes":[]}`).body == refused.body
 
-    cleared = assign(ann, 3, no_assignments)
-    expect cleared.contains(no_assignments)
+    cleared = assign(ann, 3, no_labels)
+    expect shows(cleared, no_labels)
     expect cleared.text_at("status") == "pending" and cleared.int_at("revision") == 4
   })
 }
@@ -483,17 +510,17 @@ test "a feature is judged by its own batch's tolerance" {
       expect import_feature(admin, "off", mzs, batch_id).status() == 201
     }
 
-    expect assign(ann, 1, right_assignments, id: 2).int_at("other_peak") == 1
-    expect assign(ann, 1, right_assignments, id: 3).status() == 200
+    expect assign(ann, 1, glucose_labels, id: 2).int_at("other_peak") == 1
+    expect assign(ann, 1, glucose_labels, id: 3).status() == 200
   })
 }
 
 test "an edit against another revision is refused" {
   with_server(() => {
     (admin, ann) = set_up()
-    newer = assign(ann, 1, right_assignments).body
+    newer = assign(ann, 1, glucose_labels).body
     for revision in [1, 3] {
-      refused = assign(admin, revision, no_assignments)
+      refused = assign(admin, revision, no_labels)
       expect refused.status() == 409 and refused.text_at("error") == "stale_revision"
       expect refused.int_at("revision") == 2 and ann.get("/features/1").body == newer
     }
@@ -503,8 +530,8 @@ test "an edit against another revision is refused" {
 test "a rejected edit doesn't use up its idempotency key" {
   with_server(() => {
     ann = set_up().1.with_header("idempotency-key", "k")
-    expect assign(ann, 1, only_monoisotopic(9)).status() == 422
-    expect assign(ann, 1, only_monoisotopic(1)).status() == 200
+    expect assign(ann, 1, Labels { monoisotopic: 9 }).status() == 422
+    expect assign(ann, 1, Labels { monoisotopic: 1 }).status() == 200
   })
 }
 
@@ -513,7 +540,7 @@ test "when curators edit one revision at once, only one of them saves" {
     (admin, ann) = set_up()
     curators = [admin, ann, new_curator(admin, "bo"), new_curator(admin, "cy")]
     replies = simulate(only: [], () => {
-      tasks.map_index(4, at => assign(curators[at], 1, only_monoisotopic(at + 1)))
+      tasks.map_index(4, at => assign(curators[at], 1, Labels { monoisotopic: at + 1 }))
     })
 
     expect replies.map(reply => reply.status()).sorted() == [200, 409, 409, 409]
@@ -526,10 +553,13 @@ test "when curators edit one revision at once, only one of them saves" {
 test "a feature that's opened during an edit is all from one revision" {
   with_server(() => {
     (admin, ann) = set_up()
-    before = assign(ann, 1, right_assignments).body
+    before = assign(ann, 1, glucose_labels).body
     (opened, edited) = simulate(
       only: [],
-      () => tasks.all(() => admin.get("/features/1"), () => assign(ann, 2, only_monoisotopic(2))),
+      () => tasks.all(
+        () => admin.get("/features/1"),
+        () => assign(ann, 2, Labels { monoisotopic: 2 }),
+      ),
     )
 
     expect edited.status() == 200
@@ -541,11 +571,11 @@ test "whatever fails, an edit is saved whole or not at all, and a retry saves it
   set_time_limit(5m)
   with_server(() => {
     ann = set_up().1
-    before = assign(ann, 1, only_monoisotopic(2)).body
+    before = assign(ann, 1, Labels { monoisotopic: 2 }).body
     retrying = ann.with_header("idempotency-key", "k")
-    first = simulate(() => assign(retrying, 2, right_assignments))
+    first = simulate(() => assign(retrying, 2, glucose_labels))
     between = ann.get("/features/1").body
-    retried = assign(retrying, 2, right_assignments)
+    retried = assign(retrying, 2, glucose_labels)
     expect retried.status() == 200 and retried.int_at("revision") == 3
     expect ann.get("/features/1").body == retried.body
     expect between == retried.body or (between == before and first.end is not :status(200))
@@ -567,25 +597,25 @@ test "a feature with no assignments can be rejected, but not approved" {
 test "an approval covers only the assignments that the curator saw" {
   with_server(() => {
     (admin, ann) = set_up()
-    _ = assign(ann, 1, right_assignments)
-    _ = assign(admin, 2, only_monoisotopic(2))
+    _ = assign(ann, 1, glucose_labels)
+    _ = assign(admin, 2, Labels { monoisotopic: 2 })
     expect set_status(ann, 2, "approved").text_at("error") == "stale_revision"
     expect set_status(ann, 3, "approved").text_at("status") == "approved"
 
-    expect assign(admin, 4, only_monoisotopic(9)).status() == 422
+    expect assign(admin, 4, Labels { monoisotopic: 9 }).status() == 422
     expect ann.get("/features/1").text_at("status") == "approved"
-    expect assign(admin, 4, right_assignments).text_at("status") == "pending"
+    expect assign(admin, 4, glucose_labels).text_at("status") == "pending"
   })
 }
 
 test "an edit sends a feature of any status back to pending, even if it alters nothing" {
   status = each("pending", "approved", "rejected")
-  fields: Text = each(right_assignments, only_monoisotopic(2))
+  labels = each(glucose_labels, Labels { monoisotopic: 2 })
   with_server(() => {
     (_, ann) = set_up()
-    _ = assign(ann, 1, right_assignments)
+    _ = assign(ann, 1, glucose_labels)
     expect set_status(ann, 2, status).text_at("status") == status
-    expect assign(ann, 3, fields).status() == 200
+    expect assign(ann, 3, labels).status() == 200
 
     stored = ann.get("/features/1")
     expect stored.text_at("status") == "pending" and stored.int_at("revision") == 4
@@ -596,9 +626,13 @@ test "an edit sends a feature of any status back to pending, even if it alters n
 test "an approval and an edit that race don't both win" {
   with_server(() => {
     (admin, ann) = set_up()
-    _ = assign(ann, 1, right_assignments)
+    _ = assign(ann, 1, glucose_labels)
     replies = simulate(only: [], () => tasks.map_index(2, at => {
-      if at == 0 { set_status(ann, 2, "approved") } else { assign(admin, 2, only_monoisotopic(2)) }
+      if at == 0 {
+        set_status(ann, 2, "approved")
+      } else {
+        assign(admin, 2, Labels { monoisotopic: 2 })
+      }
     }))
 
     expect replies.map(reply => reply.status()).sorted() == [200, 409]
@@ -609,12 +643,7 @@ test "an approval and an edit that race don't both win" {
 // Peak 1 is [M+H]+, 2 is its carbon-13 peak, and 3 is [M+Na]+.
 const three_peaks: List<Int> = [181_070_664, 182_074_019, 203_052_609]
 
-const proton_on_1: Str = `{"peak":1,"adduct":"proton_gain","charge":1}`
-const sodium_on_3: Str = `{"peak":3,"adduct":"sodium_gain","charge":1}`
-
-fn with_adducts(monoisotopic: Int, adducts: [Str]) -> Text {
-  "\"monoisotopic\":{monoisotopic},\"isotopes\":[],\"adducts\":[{adducts.join(",")}]"
-}
+const sodium_on_3 = Adduct { peak: 3, adduct: "sodium_gain" }
 
 // Adds batch 1, at 5 ppm, whose feature 1 has those three peaks. Returns a curator.
 fn set_up_three_peaks() -> TestClient { set_up_cluster("glucose", three_peaks) }
@@ -630,7 +659,7 @@ fn expect_needs_adduct(client: TestClient, revision: Int, peak: Int) {
 test "a carbon-13 peak can't be approved as monoisotopic beside other peaks' adducts" {
   with_server(() => {
     ann = set_up_three_peaks()
-    saved = assign(ann, 1, with_adducts(2, [proton_on_1, sodium_on_3]))
+    saved = assign(ann, 1, Labels { monoisotopic: 2, adducts: [proton_on_1, sodium_on_3] })
     expect saved.int_at("revision") == 2 and saved.text_at("status") == "pending"
     expect set_status(ann, 1, "approved").status() == 409
     expect_needs_adduct(ann, revision: 2, peak: 2)
@@ -643,9 +672,10 @@ test "a carbon-13 peak can't be approved as monoisotopic beside other peaks' add
 test "the right monoisotopic peak needs an adduct too, and can then be approved" {
   with_server(() => {
     ann = set_up_three_peaks()
-    expect assign(ann, 1, with_adducts(1, [sodium_on_3])).status() == 200
+    expect assign(ann, 1, Labels { monoisotopic: 1, adducts: [sodium_on_3] }).status() == 200
     expect_needs_adduct(ann, revision: 2, peak: 1)
-    expect assign(ann, 2, with_adducts(1, [proton_on_1, sodium_on_3])).status() == 200
+    expect assign(ann, 2, Labels { monoisotopic: 1, adducts: [proton_on_1, sodium_on_3] }).status()
+      == 200
     expect set_status(ann, 3, "approved").int_at("revision") == 4
     expect sheet_rows(ann) == ["1|glucose|4|180.063388|181.070664|[M+H]+||[M+Na]+ 203.052609|"]
   })
@@ -655,8 +685,8 @@ test "an earlier approval with no adduct on the monoisotopic peak stands until i
   next = each("pending", "rejected", "edited")
   with_server(() => {
     ann = set_up_three_peaks()
-    fields = with_adducts(2, [proton_on_1, sodium_on_3])
-    _ = assign(ann, 1, fields)
+    labels = Labels { monoisotopic: 2, adducts: [proton_on_1, sodium_on_3] }
+    _ = assign(ann, 1, labels)
     approve_as_before(1)
     start([])
 
@@ -665,7 +695,7 @@ test "an earlier approval with no adduct on the monoisotopic peak stands until i
     expect sheet_rows(ann)
       == ["1|glucose|3|180.063388|182.074019|||[M+H]+ 181.070664; [M+Na]+ 203.052609|"]
 
-    changed = if next == "edited" { assign(ann, 3, fields) } else { set_status(ann, 3, next) }
+    changed = if next == "edited" { assign(ann, 3, labels) } else { set_status(ann, 3, next) }
     expect changed.status() == 200 and sheet_rows(ann) == []
     expect_needs_adduct(ann, revision: 4, peak: 2)
   })
@@ -697,7 +727,7 @@ test "the database refuses a second monoisotopic peak, and other assignments wit
       ..,
     }
 
-    expect ann.get("/features/1").contains(only_monoisotopic(1))
+    expect shows(ann.get("/features/1"), Labels { monoisotopic: 1 })
   })
 }
 
@@ -706,7 +736,7 @@ test "the database refuses an isotope of another peak that has no adduct" {
     each("update isotope set of_peak = 2 where peak = 3", "delete from adduct where peak = 4")
   with_server(() => {
     (_, ann) = set_up()
-    _ = assign(ann, 1, right_assignments)
+    _ = assign(ann, 1, glucose_labels)
     write_directly("update isotope set of_peak = 4 where peak = 2")
     expect write_directly(statement) fails error.Error { status: 409, .. }
   })
@@ -728,19 +758,16 @@ test "the database keeps a feature's tolerance equal to its batch's" {
 test "stored assignments that break a rule can't be approved, and an edit repairs them" {
   with_server(() => {
     (_, ann) = set_up()
-    _ = assign(ann, 1, right_assignments)
+    _ = assign(ann, 1, glucose_labels)
     write_directly("update isotope set neutrons = 7 where peak = 2")
     expect set_status(ann, 2, "approved").status() == 500
     expect ann.get("/features/1").text_at("status") == "pending"
-    expect assign(ann, 2, right_assignments).status() == 200
+    expect assign(ann, 2, glucose_labels).status() == 200
     expect set_status(ann, 3, "approved").status() == 200
   })
 }
 
 // ## Searching
-
-const protonated: Str =
-  `"monoisotopic":1,"isotopes":[],"adducts":[{"peak":1,"adduct":"proton_gain","charge":1}]`
 
 // Batch 1 has glucose, which is approved, caffeine, which is pending, a feature with no
 // assignments, and a rejected one. Batch 2 has an approved feature of its own.
@@ -751,7 +778,7 @@ fn set_up_reviewed() -> (TestClient, TestClient) {
   _ = import_feature(admin, "unknown", [100_000_000, 300_000_000])
   _ = import_feature(admin, "noise", [400_000_000])
   _ = import_feature(admin, "elsewhere", glucose, batch_id: 2)
-  expect assign(ann, 1, right_assignments).status() == 200
+  expect assign(ann, 1, glucose_labels).status() == 200
   for id in [2, 4, 5] { expect assign(ann, 1, protonated, id).status() == 200 }
   for id in [1, 5] { expect set_status(ann, 2, "approved", id).status() == 200 }
   expect set_status(ann, 2, "rejected", id: 4).status() == 200
@@ -941,7 +968,7 @@ test "the sheet has a batch's approved features, until they're edited" {
   with_server(() => {
     (_, ann) = set_up_reviewed()
     expect sheet_rows(ann) == [glucose_row]
-    _ = assign(ann, 3, only_monoisotopic(2))
+    _ = assign(ann, 3, Labels { monoisotopic: 2 })
     expect sheet_rows(ann) == []
     _ = set_status(ann, 4, "approved")
     expect sheet_rows(ann) == ["1|glucose|5||182.074019||||"]
@@ -952,7 +979,7 @@ test "the sheet has a batch's approved features, until they're edited" {
 test "the sheet refuses a search's filters, after signing in and before looking for the batch" {
   with_server(() => {
     ann = set_up_cluster("good", exact)
-    save_and_approve(ann, two_adducts())
+    save_and_approve(ann, two_adducts)
     sheet: Str = "/batches/1/approved.csv"
     for (query, name) in [
       ("min_mass=290000000&max_mass=300000000", "min_mass"),
@@ -979,26 +1006,33 @@ test "the sheet's rows are in order of id, and each lists its own peaks in order
     // Caffeine's [M+K]+, M+2, [M+H]+, [M+2H]2+, M+1 and [M+Na]+, and a peak that's left unassigned.
     mzs = [233_043_534, 197_094_362, 195_087_652, 98_047_464, 196_091_007, 217_069_597, 150_000_000]
     _ = import_feature(admin, "caffeine", mzs)
-    caffeine = """
-      "monoisotopic":3,"isotopes":[\{"peak":2,"neutrons":2},\{"peak":5,"neutrons":1}],"adducts":[
-      \{"peak":6,"adduct":"sodium_gain","charge":1},\{"peak":3,"adduct":"proton_gain","charge":1},
-      \{"peak":1,"adduct":"potassium_gain","charge":1},\{"peak":4,"adduct":"proton_gain","charge":2}]
-      """
+    caffeine = Labels {
+      monoisotopic: 3,
+      isotopes: [Isotope { peak: 2, neutrons: 2 }, Isotope { peak: 5, neutrons: 1 }],
+      adducts: [
+        Adduct { peak: 6, adduct: "sodium_gain" },
+        Adduct { peak: 3, adduct: "proton_gain" },
+        Adduct { peak: 1, adduct: "potassium_gain" },
+        Adduct { peak: 4, adduct: "proton_gain", charge: 2 },
+      ],
+    }
 
     // Alanine's monoisotopic peak has no adduct, and its two others imply slightly different
     // masses. Only an earlier release could have approved it.
     _ = import_feature(admin, "alanine", [124_016_980, 90_054_955, 88_040_403])
-    alanine = """
-      "monoisotopic":2,"isotopes":[],"adducts":[
-      \{"peak":1,"adduct":"chloride_gain","charge":1},\{"peak":3,"adduct":"proton_loss","charge":1}]
-      """
+    alanine = Labels {
+      monoisotopic: 2,
+      adducts: [
+        Adduct { peak: 1, adduct: "chloride_gain" },
+        Adduct { peak: 3, adduct: "proton_loss" },
+      ],
+    }
 
     expect assign(ann, 1, alanine, id: 3).status() == 200
     approve_as_before(3)
 
-    approvals: List<(Int, Text)> = [(1, right_assignments), (2, caffeine)]
-    for (id, fields) in approvals {
-      expect assign(ann, 1, fields, id).status() == 200
+    for (id, labels) in [(1, glucose_labels), (2, caffeine)] {
+      expect assign(ann, 1, labels, id).status() == 200
       expect set_status(ann, 2, "approved", id).status() == 200
     }
 
@@ -1014,7 +1048,7 @@ test "the sheet's rows are in order of id, and each lists its own peaks in order
 test "saving the same assignments again takes a feature off the sheet, and so does rejecting it" {
   with_server(() => {
     (_, ann) = set_up_reviewed()
-    expect assign(ann, 3, right_assignments).status() == 200
+    expect assign(ann, 3, glucose_labels).status() == 200
     expect sheet_rows(ann) == []
     expect set_status(ann, 4, "approved").status() == 200
     expect sheet_rows(ann) == [glucose_row.replace("glucose|3", "glucose|5")]
@@ -1026,11 +1060,11 @@ test "saving the same assignments again takes a feature off the sheet, and so do
 test "a sheet that's exported during an edit has the assignments that were approved, or no row" {
   with_server(() => {
     (admin, ann) = set_up()
-    _ = assign(ann, 1, right_assignments)
+    _ = assign(ann, 1, glucose_labels)
     _ = set_status(ann, 2, "approved")
     (sheet, edited) = simulate(
       only: [],
-      () => tasks.all(() => sheet_rows(admin), () => assign(ann, 3, only_monoisotopic(2))),
+      () => tasks.all(() => sheet_rows(admin), () => assign(ann, 3, Labels { monoisotopic: 2 })),
     )
 
     expect edited.status() == 200
@@ -1142,30 +1176,18 @@ fn set_up_cluster(name: Str, mzs: [Int], tolerance_ppm: Int = 5) -> TestClient {
   new_curator(admin, "ann")
 }
 
-// Returns an edit's fields, with peak 1 as monoisotopic.
-fn labels(isotopes: [Str], adducts: [Str]) -> Text {
-  "\"monoisotopic\":1,\"isotopes\":[{isotopes.join(",")}],\"adducts\":[{adducts.join(",")}]"
-}
-
 test "a dimer's rounded mass is the one that's compared, searched and exported" {
   with_server(() => {
     mzs = [361_134_053, 181_070_665, 181_070_664, 145_049_535]
     ann = set_up_cluster("glucose", mzs, tolerance_ppm: 0)
-    dimer = `{"peak":1,"adduct":"proton_gain","charge":1,"molecules":2}`
-    expect refusal_of(ann, labels([], [dimer, `{"peak":3,"adduct":"proton_gain","charge":1}`]))
+    dimer = Adduct { ..proton_on_1, molecules: 2 }
+    rounded_up = Adduct { peak: 2, adduct: "proton_gain" }
+    rounded_down = Adduct { peak: 3, adduct: "proton_gain" }
+    dehydrated = Adduct { peak: 4, adduct: "proton_gain", water_losses: 2 }
+    expect refusal_of(ann, Labels { monoisotopic: 1, adducts: [dimer, rounded_down] })
       is ("adducts_disagree", 3, some(1))
 
-    save_and_approve(
-      ann,
-      labels(
-        [],
-        [
-          dimer,
-          `{"peak":2,"adduct":"proton_gain","charge":1}`,
-          `{"peak":4,"adduct":"proton_gain","charge":1,"water_losses":2}`,
-        ],
-      ),
-    )
+    save_and_approve(ann, Labels { monoisotopic: 1, adducts: [dimer, rounded_up, dehydrated] })
     expect found_ids(ann, "min_mass=180063389&max_mass=180063389") == [1]
     expect sheet_rows(ann)
       == ["1|glucose|3|180.063389|361.134053|[2M+H]+||[M+H-2H2O]+ 145.049535; [M+H]+ 181.070665|"]
@@ -1175,27 +1197,40 @@ test "a dimer's rounded mass is the one that's compared, searched and exported" 
 test "a peak that's lighter than its adduct has no neutral mass, even if it has lost water" {
   with_server(() => {
     ann = set_up_cluster("noise", [10_000_000])
-    fields = labels([], [`{"peak":1,"adduct":"sodium_gain","charge":1,"water_losses":1}`])
-    expect refusal_of(ann, fields) is ("no_neutral_mass", 1, none)
+    labels = Labels {
+      monoisotopic: 1,
+      adducts: [Adduct { peak: 1, adduct: "sodium_gain", water_losses: 1 }],
+    }
+
+    expect refusal_of(ann, labels) is ("no_neutral_mass", 1, none)
   })
 }
-
-fn proton_on_1_with(fields: Str) -> Text { proton_on_1.replace("}", ",{fields}}") }
 
 test "molecules and water losses are refused out of range, and left out at their defaults" {
   with_server(() => {
     ann = set_up_three_peaks()
     for name in ["molecules", "water_losses"] {
       for count in [if name == "molecules" { "0" } else { "-1" }, "4", "1.5", "null"] {
-        refused = refused_edit(ann, labels([], [proton_on_1_with("\"{name}\":{count}")]))
+        refused = refused_body(ann, """
+          \{"revision":1,"monoisotopic":1,"isotopes":[],
+          "adducts":[\{"peak":1,"adduct":"proton_gain","charge":1,"{name}":{count}}]}
+          """)
         expect refused.status() == 400 and refused.text_at("field") == "adducts[0].{name}"
       }
     }
 
-    save_and_approve(ann, labels([], [proton_on_1_with(`"molecules":3,"water_losses":3`)]))
-    expect assign(ann, 3, protonated).body.ends_with("{protonated}}")
-    defaults = labels([], [proton_on_1_with(`"molecules":1,"water_losses":0`)])
-    expect assign(ann, 4, defaults).body.ends_with("{protonated}}")
+    save_and_approve(ann, Labels {
+      monoisotopic: 1,
+      adducts: [Adduct { ..proton_on_1, molecules: 3, water_losses: 3 }],
+    })
+
+    expect shows(assign(ann, 3, protonated), protonated)
+    defaults = Labels {
+      monoisotopic: 1,
+      adducts: [Adduct { ..proton_on_1, molecules: 1, water_losses: 0 }],
+    }
+
+    expect shows(assign(ann, 4, defaults), protonated)
   })
 }
 
@@ -1204,22 +1239,21 @@ const glucose_cluster: List<Int> = [
   181_070_664, 182_074_019, 203_052_609, 204_055_964, 361_134_052, 163_060_099,
 ]
 
-fn glucose_cluster_labels() -> Text {
-  labels(
-    [`{"peak":2,"neutrons":1,"of":1}`, `{"peak":4,"neutrons":1,"of":3}`],
-    [
-      proton_on_1,
-      sodium_on_3,
-      `{"peak":5,"adduct":"proton_gain","charge":1,"molecules":2}`,
-      `{"peak":6,"adduct":"proton_gain","charge":1,"water_losses":1}`,
-    ],
-  )
+const proton_isotope = Isotope { peak: 2, neutrons: 1, of: 1 }
+const sodium_isotope = Isotope { peak: 4, neutrons: 1, of: 3 }
+const glucose_dimer = Adduct { peak: 5, adduct: "proton_gain", molecules: 2 }
+const water_loss = Adduct { peak: 6, adduct: "proton_gain", water_losses: 1 }
+
+const cluster_labels = Labels {
+  monoisotopic: 1,
+  isotopes: [proton_isotope, sodium_isotope],
+  adducts: [proton_on_1, sodium_on_3, glucose_dimer, water_loss],
 }
 
 test "glucose's whole cluster is saved, and the sheet gives each isotope's ion" {
   with_server(() => {
     ann = set_up_cluster("glucose", glucose_cluster)
-    saved = assign(ann, 1, glucose_cluster_labels())
+    saved = assign(ann, 1, cluster_labels)
     expect saved.status() == 200 and saved.int_at("neutral_mass") == 180_063_388
     expect saved.json_at("isotopes") == `[{"peak":2,"neutrons":1},{"peak":4,"neutrons":1,"of":3}]`
     expect ann.get("/features/1").body == saved.body
@@ -1235,26 +1269,31 @@ test "glucose's whole cluster is saved, and the sheet gives each isotope's ion" 
 test "each mistake in a cluster is named, and leaves its approval alone" {
   with_server(() => {
     ann = set_up_cluster("glucose", glucose_cluster)
-    fields = glucose_cluster_labels()
-    _ = assign(ann, 1, fields)
+    _ = assign(ann, 1, cluster_labels)
     expect set_status(ann, 2, "approved").int_at("revision") == 3
 
-    mistakes: List<(Text, Str, (Text, Int, Int?))> = [
-      ("{sodium_on_3},", "", ("isotope_without_ion", 4, 3)),
-      (`"of":3`, `"of":2`, ("isotope_without_ion", 4, 2)),
-      (`"of":3`, `"of":4`, ("isotope_without_ion", 4, 4)),
-      (`"of":3`, `"of":9`, ("unknown_peak", 9, none)),
-      (`1,"of":3`, `2,"of":3`, ("isotope_off_spacing", 4, 3)),
-      (`,"of":3`, "", ("isotope_off_spacing", 4, 1)),
-      (`"molecules":2`, `"molecules":3`, ("adducts_disagree", 5, 1)),
+    no_sodium = Labels { ..cluster_labels, adducts: [proton_on_1, glucose_dimer, water_loss] }
+    expect refusal_of(ann, no_sodium) is ("isotope_without_ion", 4, some(3))
+
+    wrong_isotopes: List<(Isotope, (Text, Int, Int?))> = [
+      (Isotope { ..sodium_isotope, of: 2 }, ("isotope_without_ion", 4, 2)),
+      (Isotope { ..sodium_isotope, of: 4 }, ("isotope_without_ion", 4, 4)),
+      (Isotope { ..sodium_isotope, of: 9 }, ("unknown_peak", 9, none)),
+      (Isotope { ..sodium_isotope, neutrons: 2 }, ("isotope_off_spacing", 4, 3)),
+      (Isotope { ..sodium_isotope, of: none }, ("isotope_off_spacing", 4, 1)),
     ]
-    for (right, wrong, refusal) in mistakes {
-      expect refusal_of(ann, fields.replace(right, wrong)) == refusal
+    for (wrong, refusal) in wrong_isotopes {
+      labels = Labels { ..cluster_labels, isotopes: [proton_isotope, wrong] }
+      expect refusal_of(ann, labels) == refusal
     }
 
-    expect refused_edit(ann, fields.replace(`"molecules":2`, `"molecules":4`)).status() == 400
-    moved = labels([`{"peak":2,"neutrons":1,"of":1}`], [proton_on_1])
-      .replace(`"monoisotopic":1`, `"monoisotopic":2`)
+    var miscounted = copy cluster_labels
+    miscounted.adducts[2] = Adduct { ..glucose_dimer, molecules: 3 }
+    expect refusal_of(ann, miscounted) is ("adducts_disagree", 5, some(1))
+    miscounted.adducts[2] = Adduct { ..glucose_dimer, molecules: 4 }
+    expect refused_edit(ann, miscounted).status() == 400
+
+    moved = Labels { monoisotopic: 2, isotopes: [proton_isotope], adducts: [proton_on_1] }
     expect refusal_of(ann, moved) is ("monoisotopic_is_isotope", 2, some(1))
   })
 }
@@ -1262,10 +1301,20 @@ test "each mistake in a cluster is named, and leaves its approval alone" {
 test "a refusal's message speaks of the monoisotopic peak only if the isotope is that peak's" {
   with_server(() => {
     ann = set_up_cluster("glucose", glucose_cluster)
-    fields = glucose_cluster_labels()
-    expect refused_edit(ann, fields.replace(`1,"of":1`, "2")).text_at("message")
+    of_proton = Labels {
+      ..cluster_labels,
+      isotopes: [Isotope { peak: 2, neutrons: 2 }, sodium_isotope],
+    }
+
+    expect refused_edit(ann, of_proton).text_at("message")
       == "peak 2 isn't above the monoisotopic peak at its neutron count's spacing"
-    expect refused_edit(ann, fields.replace(`1,"of":3`, `2,"of":3`)).text_at("message")
+
+    of_sodium = Labels {
+      ..cluster_labels,
+      isotopes: [proton_isotope, Isotope { ..sodium_isotope, neutrons: 2 }],
+    }
+
+    expect refused_edit(ann, of_sodium).text_at("message")
       == "peak 4 isn't at its spacing above the peak that it's an isotope of"
   })
 }
@@ -1273,14 +1322,18 @@ test "a refusal's message speaks of the monoisotopic peak only if the isotope is
 test "an isotope is spaced by the charge of its own ion" {
   with_server(() => {
     ann = set_up_cluster("lipid", [801_007_276, 401_007_276, 401_508_954, 402_010_631])
-    fields = labels(
-      [`{"peak":3,"neutrons":1,"of":2}`, `{"peak":4,"neutrons":2,"of":2}`],
-      [proton_on_1, `{"peak":2,"adduct":"proton_gain","charge":2}`],
-    )
-    expect refusal_of(ann, fields.replace(`"neutrons":2`, `"neutrons":1`))
-      is ("isotope_off_spacing", 4, some(2))
+    first = Isotope { peak: 3, neutrons: 1, of: 2 }
+    second = Isotope { peak: 4, neutrons: 2, of: 2 }
+    labels = Labels {
+      monoisotopic: 1,
+      isotopes: [first, second],
+      adducts: [proton_on_1, Adduct { peak: 2, adduct: "proton_gain", charge: 2 }],
+    }
 
-    save_and_approve(ann, fields)
+    wrong = Labels { ..labels, isotopes: [first, Isotope { ..second, neutrons: 1 }] }
+    expect refusal_of(ann, wrong) is ("isotope_off_spacing", 4, some(2))
+
+    save_and_approve(ann, labels)
     expect sheet_rows(ann) == [
       "1|lipid|3|800.000000|801.007276|[M+H]+||[M+2H]2+ 401.007276|"
         + "M+1 401.508954 of [M+2H]2+ 401.007276; M+2 402.010631 of [M+2H]2+ 401.007276",
@@ -1292,7 +1345,12 @@ test "an unknown ion's isotope may name the monoisotopic peak, or give a null" {
   of = each("1", "null")
   with_server(() => {
     ann = set_up_three_peaks()
-    saved = assign(ann, 1, labels(["\{\"peak\":2,\"neutrons\":1,\"of\":{of}}"], []))
+    saved = ann.put(
+      "/features/1/assignments",
+      """
+        \{"revision":1,"monoisotopic":1,"isotopes":[\{"peak":2,"neutrons":1,"of":{of}}],"adducts":[]}
+        """,
+    )
     expect saved.json_at("isotopes") == `[{"peak":2,"neutrons":1}]`
     expect set_status(ann, 2, "approved").status() == 200
     expect sheet_rows(ann) == ["1|glucose|3||181.070664||M+1 182.074019||"]
@@ -1301,33 +1359,39 @@ test "an unknown ion's isotope may name the monoisotopic peak, or give a null" {
 
 const methionine: List<Int> = [150_058_326, 151_055_361, 151_061_681, 152_054_122]
 
-fn methionine_labels() -> Text {
-  isotopes: List<Str> = [
-    `{"peak":2,"neutrons":1,"heavy":{"15N":1}}`,
-    `{"peak":3,"neutrons":1}`,
-    `{"peak":4,"neutrons":2,"heavy":{"34S":1}}`,
-  ]
-  labels(isotopes, [proton_on_1])
+const methionine_labels = Labels {
+  monoisotopic: 1,
+  isotopes: [
+    Isotope { peak: 2, neutrons: 1, heavy: atoms("15N", 1) },
+    Isotope { peak: 3, neutrons: 1 },
+    Isotope { peak: 4, neutrons: 2, heavy: atoms("34S", 1) },
+  ],
+  adducts: [proton_on_1],
 }
 
 test "methionine's nitrogen-15 and sulfur-34 are told from other atoms" {
   with_server(() => {
     ann = set_up_cluster("methionine", methionine)
-    fields = methionine_labels()
-    save_and_approve(ann, fields)
+    save_and_approve(ann, methionine_labels)
     expect sheet_rows(ann) == [
       "1|methionine|3|149.051050|150.058326|[M+H]+|"
         + "M+1 (15N) 151.055361; M+1 151.061681; M+2 (34S) 152.054122||",
     ]
 
-    for wrong in [fields.replace("34S", "37Cl"), fields.replace(`,"heavy":{"34S":1}`, "")] {
+    var wrong = copy methionine_labels
+    for isotope in [
+      Isotope { peak: 4, neutrons: 2, heavy: atoms("37Cl", 1) },
+      Isotope { peak: 4, neutrons: 2 },
+    ] {
+      wrong.isotopes[2] = isotope
       expect refusal_of(ann, wrong) is ("isotope_off_spacing", 4, some(1))
     }
 
-    for wrong in [
-      fields.replace(`"neutrons":2`, `"neutrons":1`),
-      fields.replace(`S":1`, `S":100`),
+    for isotope in [
+      Isotope { peak: 4, neutrons: 1, heavy: atoms("34S", 1) },
+      Isotope { peak: 4, neutrons: 2, heavy: atoms("34S", 100) },
     ] {
+      wrong.isotopes[2] = isotope
       expect refusal_of(ann, wrong) is ("too_few_neutrons", 4, none)
     }
   })
@@ -1349,7 +1413,12 @@ test "an atom that's unknown, repeated or out of range gets 400" {
       `[["34S",1]]`,
       "null",
     ] {
-      refused = refused_edit(ann, methionine_labels().replace(`{"34S":1}`, heavy))
+      refused = refused_body(ann, """
+        \{"revision":1,"monoisotopic":1,"adducts":[],"isotopes":[
+        \{"peak":2,"neutrons":1,"heavy":\{"15N":1}},
+        \{"peak":3,"neutrons":1},
+        \{"peak":4,"neutrons":2,"heavy":{heavy}}]}
+        """)
       expect refused.status() == 400 and refused.text_at("error") == "bad_request"
       expect refused.text_at("field").starts_with("isotopes[2].heavy")
     }
@@ -1359,12 +1428,16 @@ test "an atom that's unknown, repeated or out of range gets 400" {
 test "diclofenac's chlorine-37 peaks are labelled, with and without carbon-13" {
   with_server(() => {
     ann = set_up_cluster("diclofenac", [294_009_408, 296_006_458, 297_009_813, 298_003_508])
-    isotopes: List<Str> = [
-      `{"peak":2,"neutrons":2,"heavy":{"37Cl":1}}`,
-      `{"peak":3,"neutrons":3,"heavy":{"37Cl":1}}`,
-      `{"peak":4,"neutrons":4,"heavy":{"37Cl":2}}`,
-    ]
-    save_and_approve(ann, labels(isotopes, [`{"peak":1,"adduct":"proton_loss","charge":1}`]))
+    save_and_approve(ann, Labels {
+      monoisotopic: 1,
+      isotopes: [
+        Isotope { peak: 2, neutrons: 2, heavy: atoms("37Cl", 1) },
+        Isotope { peak: 3, neutrons: 3, heavy: atoms("37Cl", 1) },
+        Isotope { peak: 4, neutrons: 4, heavy: atoms("37Cl", 2) },
+      ],
+      adducts: [Adduct { peak: 1, adduct: "proton_loss" }],
+    })
+
     expect sheet_rows(ann) == [
       "1|diclofenac|3|295.016684|294.009408|[M-H]-|"
         + "M+2 (37Cl) 296.006458; M+3 (13C 37Cl) 297.009813; M+4 (37Cl2) 298.003508||",
@@ -1375,16 +1448,17 @@ test "diclofenac's chlorine-37 peaks are labelled, with and without carbon-13" {
 test "at a wide tolerance one peak passes for several atoms, and each edit replaces the last's" {
   with_server(() => {
     ann = set_up_cluster("methionine", methionine, tolerance_ppm: 100)
-    sent_and_shown: List<(Str, Str)> = [
-      (`,"heavy":{"34S":1}`, `,"heavy":{"34S":1}`),
-      ("", ""),
-      (`,"heavy":{"15N":2}`, `,"heavy":{"15N":2}`),
-      (`,"heavy":{"37Cl":1}`, `,"heavy":{"37Cl":1}`),
-      (`,"heavy":{}`, ""),
+    sent_and_shown: List<(Atoms?, Str)> = [
+      (atoms("34S", 1), `[{"peak":4,"neutrons":2,"heavy":{"34S":1}}]`),
+      (none, `[{"peak":4,"neutrons":2}]`),
+      (atoms("15N", 2), `[{"peak":4,"neutrons":2,"heavy":{"15N":2}}]`),
+      (atoms("37Cl", 1), `[{"peak":4,"neutrons":2,"heavy":{"37Cl":1}}]`),
+      (Atoms(), `[{"peak":4,"neutrons":2}]`),
     ]
-    for at, (sent, shown) in sent_and_shown {
-      saved = assign(ann, at + 1, labels(["\{\"peak\":4,\"neutrons\":2{sent}}"], []))
-      expect saved.json_at("isotopes") == "[\{\"peak\":4,\"neutrons\":2{shown}}]"
+    for at, (heavy, shown) in sent_and_shown {
+      labels = Labels { monoisotopic: 1, isotopes: [Isotope { peak: 4, neutrons: 2, heavy }] }
+      saved = assign(ann, at + 1, labels)
+      expect saved.json_at("isotopes") == shown
       expect ann.get("/features/1").body == saved.body
     }
   })
@@ -1399,11 +1473,20 @@ table Parent   | mz: Int     | adduct: Str   | charge: Int | label: Str {
   sodium_again | 203_052_609 | "sodium_gain" | 1           | "[M+Na]+ 203.052609"
 }
 
-table Heavier | spacing: Int | fields: Str                               | label: Str {
-  carbon      | 1_003_355    | `"neutrons":1`                            | "M+1"
-  nitrogen    | 997_035      | `"neutrons":1,"heavy":{"15N":1}`          | "M+1 (15N)"
-  mixed       | 4_997_455    | `"neutrons":5,"heavy":{"37Cl":2}`         | "M+5 (13C 37Cl2)"
-  reordered   | 3_996_071    | `"neutrons":4,"heavy":{"81Br":1,"41K":1}` | "M+4 (41K 81Br)"
+table Heavier | spacing: Int | neutrons: Int | label: Str {
+  carbon      | 1_003_355    | 1             | "M+1"
+  nitrogen    | 997_035      | 1             | "M+1 (15N)"
+  mixed       | 4_997_455    | 5             | "M+5 (13C 37Cl2)"
+  reordered   | 3_996_071    | 4             | "M+4 (41K 81Br)"
+}
+
+fn Heavier.heavy(self) -> Atoms? {
+  match self {
+    :carbon => none
+    :nitrogen => atoms("15N", 1)
+    :mixed => atoms("37Cl", 2)
+    :reordered => Map.of_pairs([("81Br", 1), ("41K", 1)])
+  }
 }
 
 type Daltons = Decimal(6)
@@ -1411,25 +1494,31 @@ type Isotopes = List<(Parent, Heavier)> where it.size <= 12
 
 // The isotopes are peaks 5 and up. Their m/z are coarse, so that the two sodium ions' tie.
 fn expect_each_isotope_once(isotopes: [(Parent, Heavier)]) {
-  var mzs = Parent.all.map(ion => ion.mz), entries = List<Text>()
+  var mzs = Parent.all.map(ion => ion.mz), entries = List<Isotope>()
   var cells = List<(Int, Int, Parent, Text)>()
   for (ion, heavier) in isotopes {
     mz = (ion.mz + heavier.spacing / ion.charge) / 100 * 100
     mzs.push(mz)
-    entries.push("\{\"peak\":{mzs.size},{heavier.fields},\"of\":{Int(ion) + 1}}")
+    entries.push(Isotope {
+      peak: mzs.size,
+      neutrons: heavier.neutrons,
+      of: Int(ion) + 1,
+      heavy: heavier.heavy(),
+    })
+
     cells.push((mz, mzs.size, ion, "{heavier.label} {Daltons.units(mz)}"))
   }
 
   cells.sort_by(((mz, peak, _, _)) => (mz, peak))
   own = cells.filter(cell => cell.2 == :proton).map(cell => cell.3)
   others = cells.filter(cell => cell.2 != :proton).map(cell => "{cell.3} of {cell.2.label}")
-  adducts = Parent.all.map(
-    ion => "\{\"peak\":{Int(ion) + 1},\"adduct\":\"{ion.adduct}\",\"charge\":{ion.charge}}"
-  )
+  adducts =
+    Parent.all.map(ion => Adduct { peak: Int(ion) + 1, adduct: ion.adduct, charge: ion.charge })
 
   with_server(() => {
     ann = set_up_cluster("glucose", mzs)
-    expect assign(ann, 1, labels(entries.reversed(), adducts)).status() == 200
+    labels = Labels { monoisotopic: 1, isotopes: entries.reversed(), adducts }
+    expect assign(ann, 1, labels).status() == 200
     expect set_status(ann, 2, "approved").status() == 200
     expect sheet_rows(ann) == [
       "1|glucose|3|180.063388|181.070664|[M+H]+|{own.join("; ")}|"
@@ -1470,7 +1559,8 @@ test "a feature from before clusters opens as it did, and its row only gains an 
         + `"revision":3,"neutral_mass":180063388,"peaks":[{"peak":1,"mz":181070664,"intensity":9},`
         + `{"peak":2,"mz":182074019,"intensity":6},{"peak":3,"mz":203052609,"intensity":4}],`
         + `"monoisotopic":1,"isotopes":[{"peak":2,"neutrons":1}],`
-        + "\"adducts\":[{proton_on_1},{sodium_on_3}]}"
+        + `"adducts":[{"peak":1,"adduct":"proton_gain","charge":1},`
+        + `{"peak":3,"adduct":"sodium_gain","charge":1}]}`
     expect sheet_rows(admin)
       == ["1|glucose|3|180.063388|181.070664|[M+H]+|M+1 182.074019|[M+Na]+ 203.052609|"]
     expect set_status(admin, 3, "approved").int_at("revision") == 4
@@ -1484,23 +1574,24 @@ test "a feature from before clusters opens as it did, and its row only gains an 
 const exact: List<Int> = [181_070_664, 203_052_609]
 const drifted: List<Int> = [181_070_664, 203_054_049]
 
-fn two_adducts() -> Text {
-  labels([], [proton_on_1, `{"peak":2,"adduct":"sodium_gain","charge":1}`])
+const two_adducts = Labels {
+  monoisotopic: 1,
+  adducts: [proton_on_1, Adduct { peak: 2, adduct: "sodium_gain" }],
 }
 
 test "edits are judged by a corrected tolerance, and nothing else changes" {
   with_server(() => {
     ann = set_up_cluster("drifted", drifted)
     admin = signed_in("root")
-    expect refusal_of(ann, two_adducts()) is ("adducts_disagree", 2, some(1))
+    expect refusal_of(ann, two_adducts) is ("adducts_disagree", 2, some(1))
 
     corrected = correct(admin, 7)
     expect corrected.status() == 200
     expect corrected.body == `{"id":1,"name":"plasma","tolerance_ppm":7}`
-    expect refusal_of(ann, two_adducts()) is ("adducts_disagree", 2, some(1))
+    expect refusal_of(ann, two_adducts) is ("adducts_disagree", 2, some(1))
 
     expect correct(admin, 8).status() == 200
-    saved = assign(ann, 1, two_adducts())
+    saved = assign(ann, 1, two_adducts)
     expect saved.status() == 200 and saved.int_at("tolerance_ppm") == 8
     expect saved.int_at("revision") == 2 and saved.int_at("neutral_mass") == 180_063_388
 
@@ -1518,7 +1609,7 @@ test "edits are judged by a corrected tolerance, and nothing else changes" {
     _ = add_batch(admin, "urine", 50)
     _ = import_feature(admin, "drifted", drifted, batch_id: 2)
     expect correct(admin, 5, batch_id: 2).status() == 200
-    refused = assign(ann, 1, two_adducts(), id: 2)
+    refused = assign(ann, 1, two_adducts, id: 2)
     expect refused.text_at("error") == "adducts_disagree" and refused.int_at("peak") == 2
     expect import_feature(admin, "next", exact, batch_id: 2).int_at("tolerance_ppm") == 5
     expect listed_tolerances(ann) == [20, 5] and ann.get("/features/1").body == widened
@@ -1528,7 +1619,7 @@ test "edits are judged by a corrected tolerance, and nothing else changes" {
 test "a feature that fits a narrower tolerance stays approved, and on the sheet" {
   with_server(() => {
     ann = set_up_cluster("exact", exact, tolerance_ppm: 50)
-    save_and_approve(ann, two_adducts())
+    save_and_approve(ann, two_adducts)
     expect correct(signed_in("root"), 5).status() == 200
 
     opened = ann.get("/features/1")
@@ -1540,15 +1631,15 @@ test "a feature that fits a narrower tolerance stays approved, and on the sheet"
 
 test "a correction is refused while a feature of any status doesn't fit it" {
   status = each("pending", "approved", "rejected")
-  (mzs, fields): (List<Int>, Text) = each(
-    (drifted, two_adducts()),
-    ([181_070_664, 182_075_419], labels([`{"peak":2,"neutrons":1}`], [])),
+  (mzs, labels): (List<Int>, Labels) = each(
+    (drifted, two_adducts),
+    ([181_070_664, 182_075_419], Labels { monoisotopic: 1, isotopes: [one_neutron_on_2] }),
   )
 
   with_server(() => {
     ann = set_up_cluster("drifted", mzs, tolerance_ppm: 50)
     admin = signed_in("root")
-    _ = assign(ann, 1, fields)
+    _ = assign(ann, 1, labels)
     before = set_status(ann, 2, status).body
     sheet = sheet_rows(ann)
 
@@ -1560,7 +1651,7 @@ test "a correction is refused while a feature of any status doesn't fit it" {
     expect ann.get("/features/1").body == before and sheet_rows(ann) == sheet
 
     expect correct(admin, 8).status() == 200
-    expect assign(ann, 3, no_assignments).status() == 200
+    expect assign(ann, 3, no_labels).status() == 200
     expect correct(admin, 7).status() == 200
   })
 }
@@ -1585,7 +1676,7 @@ test "a correction checks every feature of a long batch, and names the first tha
   with_server(() => {
     admin = set_up_drifted(301)
     misfits = [1, 100, 101, 301]
-    for id in reverse misfits { expect assign(admin, 1, two_adducts(), id).status() == 200 }
+    for id in reverse misfits { expect assign(admin, 1, two_adducts, id).status() == 200 }
     for id in misfits {
       expect correct(admin, 5).int_at("feature_id") == id
       expect assign(admin, 2, protonated, id).status() == 200
@@ -1614,16 +1705,16 @@ test "a refused narrowing lists each feature that doesn't fit, and changes nothi
   with_server(() => {
     admin = signed_in("root")
     _ = add_batch(admin, "plasma", 50)
-    features: List<(Str, List<Int>, Text?)> = [
-      ("A", exact, two_adducts()),
-      ("B", drifted, two_adducts()),
+    features: List<(Str, List<Int>, Labels?)> = [
+      ("A", exact, two_adducts),
+      ("B", drifted, two_adducts),
       ("C", drifted, none),
-      ("D", [181_070_664, 182_076_019], labels([`{"peak":2,"neutrons":1}`], [])),
-      ("E", drifted, two_adducts()),
+      ("D", [181_070_664, 182_076_019], Labels { monoisotopic: 1, isotopes: [one_neutron_on_2] }),
+      ("E", drifted, two_adducts),
     ]
-    for (name, mzs, fields) in features {
+    for (name, mzs, labels) in features {
       id = import_feature(admin, name, mzs).int_at("id")
-      if fields is some(sent) { expect assign(admin, 1, sent, id).status() == 200 }
+      if labels is some(sent) { expect assign(admin, 1, sent, id).status() == 200 }
     }
 
     expect set_status(admin, 2, "approved", id: 2).status() == 200
@@ -1650,7 +1741,7 @@ test "a refused narrowing counts all that don't fit, and lists the first 1,000" 
 
     ids = List.filled_by(1_001, at => at + 1)
     expect_misfits(correct(admin, 5), at_peak_2(ids))
-    expect assign(admin, 1, no_assignments).status() == 200
+    expect assign(admin, 1, no_labels).status() == 200
     expect_misfits(correct(admin, 5), at_peak_2(ids[1..]))
   })
 }
@@ -1667,14 +1758,19 @@ test "any narrowing names just the features whose edit that tolerance would refu
   narrower: NarrowPpm,
 ) {
   set_time_limit(120s)
-  fields = labels([`{"peak":2,"neutrons":1}`], [proton_on_1, sodium_on_3])
+  labels = Labels {
+    monoisotopic: 1,
+    isotopes: [one_neutron_on_2],
+    adducts: [proton_on_1, sodium_on_3],
+  }
+
   with_server(() => {
     admin = signed_in("root")
     _ = add_batch(admin, "plasma", 50)
     _ = add_batch(admin, "already narrow", narrower)
     _ = add_batch(admin, "no concern of plasma's", 50)
     expect import_feature(admin, "drifted", drifted, batch_id: 3).status() == 201
-    expect assign(admin, 1, two_adducts()).status() == 200
+    expect assign(admin, 1, two_adducts).status() == 200
 
     var ids = List<Int>(), misfits = List<Listed>()
     for at, Drifting { isotope, sodium, is_labelled, status } in features {
@@ -1683,9 +1779,9 @@ test "any narrowing names just the features whose edit that tolerance would refu
       ids.push(id)
       if not is_labelled { continue }
 
-      expect assign(admin, 1, fields, id).status() == 200
+      expect assign(admin, 1, labels, id).status() == 200
       expect set_status(admin, 2, status.name, id).status() == 200
-      twin = assign(admin, 1, fields, import_feature(admin, "{at}", mzs, batch_id: 2).int_at("id"))
+      twin = assign(admin, 1, labels, import_feature(admin, "{at}", mzs, batch_id: 2).int_at("id"))
       if twin.status() != 200 {
         misfits.push(Listed {
           feature_id: id,
@@ -1761,7 +1857,7 @@ test "an edit and a correction that it doesn't fit never both succeed" {
         () => correct(admin, 5),
         () => {
           wait(delay)
-          assign(ann, 1, two_adducts())
+          assign(ann, 1, two_adducts)
         },
       ),
     )
@@ -1780,11 +1876,11 @@ test "an edit and a correction that it fits both succeed, and neither undoes the
     admin = signed_in("root")
     (corrected, edited) = simulate(
       only: [],
-      () => tasks.all(() => correct(admin, tolerance_ppm), () => assign(ann, 1, two_adducts())),
+      () => tasks.all(() => correct(admin, tolerance_ppm), () => assign(ann, 1, two_adducts)),
     )
 
     expect corrected.status() == 200 and edited.status() == 200
-    expect ann.get("/features/1").body.ends_with("{two_adducts()}}")
+    expect shows(ann.get("/features/1"), two_adducts)
     expect tolerance_of(ann, 1) == tolerance_ppm
   })
 }
@@ -1819,7 +1915,7 @@ test "a batch from before corrections can be corrected, and stays so after a res
     expect correct(admin, 8).status() == 200
     start([])
     expect listed_tolerances(admin) == [8] and tolerance_of(admin, 1) == 8
-    expect assign(admin, 1, two_adducts()).status() == 200
+    expect assign(admin, 1, two_adducts).status() == 200
   })
 }
 
@@ -1854,7 +1950,7 @@ fn expect_quick(call: fn() -> Reply) {
 // Urine is batch 1, and its only feature is feature 1.
 fn expect_urine_is_quick(admin: TestClient) {
   expect_quick(() => admin.get("/features/1"))
-  expect_quick(() => assign(admin, 1, two_adducts()))
+  expect_quick(() => assign(admin, 1, two_adducts))
   expect_quick(() => set_status(admin, 2, "approved"))
   expect_quick(() => import_feature(admin, "new", exact))
   expect_quick(() => admin.get("/batches/1/features?status=approved"))
@@ -1874,7 +1970,7 @@ data Waiter { batch: Busy, work: Work, feature_id: Int }
 fn Waiter.send(self, admin: TestClient) -> Reply {
   match @work {
     :importing => import_feature(admin, "after {@feature_id}", exact, @batch.id())
-    :editing => assign(admin, 1, two_adducts(), @feature_id)
+    :editing => assign(admin, 1, two_adducts, @feature_id)
     :rejecting => set_status(admin, 1, "rejected", @feature_id)
     :correcting => correct(admin, 5, @batch.id())
     :reusing_name => add_batch(admin, @batch.name)
@@ -1980,13 +2076,13 @@ test "a call that outlasts its time behind a correction is told to retry, and it
     (_, corrected, turned_away) = tasks.all(
       () => prolong_corrections(40s),
       () => after(500ms, () => correct(admin.with_timeout(1m), 2)),
-      () => after(1s, () => assign(retrying, 1, right_assignments)),
+      () => after(1s, () => assign(retrying, 1, glucose_labels)),
     )
 
     expect corrected.status() == 200 and ann.get("/features/1").int_at("revision") == 1
     expect turned_away.status() == 503 and turned_away.text_at("error") == "being_corrected"
     expect turned_away.header("retry-after") != ""
-    expect assign(retrying, 1, right_assignments).int_at("revision") == 2
+    expect assign(retrying, 1, glucose_labels).int_at("revision") == 2
   })
 }
 
@@ -2011,7 +2107,7 @@ test "an edit that waits for one correction goes ahead of the next" {
     (_, _, edited, next) = tasks.all(
       () => prolong_corrections(2s),
       () => after(500ms, () => correct(admin, 2)),
-      () => after(1s, () => assign(ann, 1, right_assignments)),
+      () => after(1s, () => assign(ann, 1, glucose_labels)),
       () => after(1500ms, () => correct(admin, 8)),
     )
 
@@ -2071,23 +2167,35 @@ fn Draft.cells(self) -> Text {
   }
 }
 
-fn Draft.fields(self) -> Text {
-  full = right_assignments.replace("\n", "")
+fn Draft.labels(self) -> Labels {
   match self {
-    :cleared => no_assignments
-    :full => full
-    :moved => `"monoisotopic":2,"isotopes":[{"peak":3,"neutrons":1}],"adducts":[]`
-    :potassium => protonated.replace(`"peak":1,"adduct":"proton`, `"peak":4,"adduct":"potassium`)
-    :two_charges => protonated.replace(`gain","charge":1`, `loss","charge":2`)
-    :dimer => labels([], [proton_on_1_with(`"molecules":2,"water_losses":1`)])
-    :other_ion => full
-      .replace(`"monoisotopic":1`, `"monoisotopic":4`)
-      .replace(`"neutrons":1`, `"neutrons":1,"of":1`)
-      .replace(`"neutrons":2`, `"neutrons":2,"of":1`)
-    :heavy => labels([`{"peak":4,"neutrons":22,"heavy":{"18O":2,"37Cl":9}}`], [])
-    :without_ion => Draft.other_ion.fields().replace("{proton_on_1},", "")
-    :off_spacing => full.replace(`"neutrons":2`, `"neutrons":3`)
-    :disagreeing => full.replace("sodium", "potassium")
+    :cleared => no_labels
+    :full => glucose_labels
+    :moved => Labels { monoisotopic: 2, isotopes: [Isotope { peak: 3, neutrons: 1 }] }
+    :potassium => Labels { monoisotopic: 1, adducts: [potassium_on_4] }
+    :two_charges => Labels {
+      monoisotopic: 1,
+      adducts: [Adduct { peak: 1, adduct: "proton_loss", charge: 2 }],
+    }
+    :dimer => Labels {
+      monoisotopic: 1,
+      adducts: [Adduct { ..proton_on_1, molecules: 2, water_losses: 1 }],
+    }
+    :other_ion => Labels {
+      monoisotopic: 4,
+      isotopes: [Isotope { peak: 2, neutrons: 1, of: 1 }, Isotope { peak: 3, neutrons: 2, of: 1 }],
+      adducts: [proton_on_1, sodium_on_4],
+    }
+    :heavy => Labels {
+      monoisotopic: 1,
+      isotopes: [Isotope { peak: 4, neutrons: 22, heavy: Map.of_pairs([("18O", 2), ("37Cl", 9)]) }],
+    }
+    :without_ion => Labels { ..Draft.other_ion.labels(), adducts: [sodium_on_4] }
+    :off_spacing => Labels {
+      ..glucose_labels,
+      isotopes: [one_neutron_on_2, Isotope { peak: 3, neutrons: 3 }],
+    }
+    :disagreeing => Labels { ..glucose_labels, adducts: [proton_on_1, potassium_on_4] }
   }
 }
 
@@ -2111,7 +2219,7 @@ data Expected {
 }
 
 fn Expected.save(edit self, client: TestClient, draft: Draft) {
-  expect assign(client, @revision, draft.fields(), @id).status()
+  expect assign(client, @revision, draft.labels(), @id).status()
     == if draft.is_right { 200 } else { 422 }
   if draft.is_right {
     self = Expected { ..self, revision: @revision + 1, status: :pending, draft }
@@ -2127,11 +2235,11 @@ fn Expected.mark(edit self, client: TestClient, status: feature.Status) {
 
 fn expect_stored(client: TestClient, features: [Expected]) {
   for Expected { id, revision, status, draft, .. } in features {
-    body = client.get("/features/{id}").body
-    expect body.contains(
+    opened = client.get("/features/{id}")
+    expect opened.contains(
       "\"status\":\"{status.name}\",\"revision\":{revision},\"neutral_mass\":{draft.mass},"
     )
-    expect body.ends_with("{draft.fields()}}")
+    expect shows(opened, draft.labels())
   }
 
   approved = features.filter(expected => expected.status == :approved)
@@ -2155,7 +2263,7 @@ fn compare_with_list(steps: [(Which, Action)]) {
           expected.mark(ann, :approved)
         }
         :mark(status) => expected.mark(ann, status)
-        :save_stale(draft) => expect assign(ann, stale, draft.fields(), id).status() == 409
+        :save_stale(draft) => expect assign(ann, stale, draft.labels(), id).status() == 409
         :mark_stale(status) => expect set_status(ann, stale, status.name, id).status() == 409
       }
 
@@ -2203,8 +2311,8 @@ fn without_each_field(whole: json.Tree) -> List<(Text, json.Tree)> {
 
 test "a body that lacks any one field is refused by naming it, and changes nothing" {
   (method, path, body): (Str, Str, Text) = each(
-    ("PUT", "/features/1/assignments", "\{\"revision\":3,{right_assignments}}"),
-    ("PUT", "/features/1/assignments", "\{\"revision\":3,{no_assignments}}"),
+    ("PUT", "/features/1/assignments", edit_body(3, glucose_labels)),
+    ("PUT", "/features/1/assignments", edit_body(3, no_labels)),
     ("PUT", "/features/1/status", `{"revision":3,"status":"rejected"}`),
     ("POST", "/batches", `{"name":"serum","tolerance_ppm":5}`),
     ("PUT", "/batches/1/tolerance", `{"tolerance_ppm":8}`),
@@ -2248,7 +2356,7 @@ test "without a session, nobody reads or changes anything" {
         expect client.get(path).status() == 401
       }
 
-      expect assign(client, 3, no_assignments).status() == 401
+      expect assign(client, 3, no_labels).status() == 401
       expect set_status(client, 3, "rejected").status() == 401
       expect add_batch(client, "serum").status() == 401
       expect correct(client, 8).status() == 401

@@ -8,6 +8,7 @@ import server/scenarios { Reply, TestClient, anonymous, as_user }
 import server/test_db
 import /src/database
 import /src/main
+import ./samples { Labels, edit_body }
 
 // ## Running the server
 
@@ -74,8 +75,13 @@ pub fn tolerance_of(client: TestClient, id: Int) -> Int {
   client.get("/features/{id}").int_at("tolerance_ppm")
 }
 
-pub fn assign(client: TestClient, revision: Int, fields: Str, id: Int = 1) -> Reply {
-  client.put("/features/{id}/assignments", "\{\"revision\":{revision},{fields}}")
+pub fn assign(client: TestClient, revision: Int, labels: Labels, id: Int = 1) -> Reply {
+  client.put("/features/{id}/assignments", edit_body(revision, labels))
+}
+
+// Whether the feature in this reply has these labels, written just as they'd be sent.
+pub fn shows(reply: Reply, labels: Labels) -> Bool {
+  reply.body.ends_with(json.encode(labels).trim_prefix("\{"))
 }
 
 pub fn set_status(client: TestClient, revision: Int, status: Str, id: Int = 1) -> Reply {
@@ -89,23 +95,28 @@ pub fn approve_as_before(id: Int) {
 }
 
 // Saves the first edit of feature 1, which has to come back as it was sent, and approves it.
-pub fn save_and_approve(client: TestClient, fields: Str) {
-  saved = assign(client, 1, fields)
-  expect saved.body.ends_with("{fields}}") and client.get("/features/1").body == saved.body
+pub fn save_and_approve(client: TestClient, labels: Labels) {
+  saved = assign(client, 1, labels)
+  expect shows(saved, labels) and client.get("/features/1").body == saved.body
   expect set_status(client, 2, "approved").status() == 200
 }
 
-// Sends the edit at feature 1's current revision, and checks that it changes nothing.
-pub fn refused_edit(client: TestClient, fields: Str) -> Reply {
-  (before, sheet) = (client.get("/features/1"), sheet_rows(client))
-  refused = assign(client, before.int_at("revision"), fields)
-  expect client.get("/features/1").body == before.body and sheet_rows(client) == sheet
+// Sends this body as an edit of feature 1, and checks that it changes nothing.
+pub fn refused_body(client: TestClient, body: Str) -> Reply {
+  (before, sheet) = (client.get("/features/1").body, sheet_rows(client))
+  refused = client.put("/features/1/assignments", body)
+  expect client.get("/features/1").body == before and sheet_rows(client) == sheet
   refused
 }
 
+// Like `refused_body`, for these labels at the feature's current revision.
+pub fn refused_edit(client: TestClient, labels: Labels) -> Reply {
+  refused_body(client, edit_body(client.get("/features/1").int_at("revision"), labels))
+}
+
 // Returns the error, the peak and any other peak of an edit that gets 422.
-pub fn refusal_of(client: TestClient, fields: Str) -> (Text, Int, Int?) {
-  refused = refused_edit(client, fields)
+pub fn refusal_of(client: TestClient, labels: Labels) -> (Text, Int, Int?) {
+  refused = refused_edit(client, labels)
   expect refused.status() == 422
   other_peak = json.parse(refused.body).at("other_peak").opt_int()
   (refused.text_at("error"), refused.int_at("peak"), other_peak)
