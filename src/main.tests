@@ -13,12 +13,13 @@ import ./feature
 import ./scenes/helpers {
   add_batch, add_curator, approve_as_before, assign, correct, credentials, found_ids, ids_in,
   import_feature, listed_tolerances, log_in, new_curator, refusal_of, refused_body, refused_edit,
-  root_settings, save_and_approve, set_status, sheet_rows, shows, signed_in, tolerance_of,
-  with_server, write_directly,
+  root_settings, save_and_approve, set_status, set_up, set_up_reviewed, sheet_rows, shows,
+  signed_in, tolerance_of, with_server, write_directly,
 }
 import ./scenes/samples {
-  Adduct, Atoms, Isotope, Labels, atoms, edit_body, glucose, glucose_labels, no_labels,
-  one_neutron_on_2, potassium_on_4, proton_on_1, protonated, sodium_on_4,
+  Adduct, Atoms, Isotope, Labels, atoms, drifted, edit_body, glucose, glucose_labels,
+  glucose_off_by, glucose_row, no_labels, one_neutron_on_2, potassium_on_4, proton_on_1, protonated,
+  sodium_on_4, two_adducts,
 }
 
 with main
@@ -257,14 +258,6 @@ test "an admin adds batches, and curators list them" {
 
 // ## Importing
 
-// Adds batch 1, at 5 ppm, with glucose as feature 1. Returns the admin and a curator.
-fn set_up() -> (TestClient, TestClient) {
-  admin = signed_in("root")
-  expect add_batch(admin, "plasma").status() == 201
-  expect import_feature(admin, "glucose", glucose).status() == 201
-  (admin, new_curator(admin, "ann"))
-}
-
 test "a curator opens a feature that an admin has imported" {
   with_server(() => {
     (_, ann) = set_up()
@@ -320,7 +313,7 @@ test "an m/z in daltons is refused, and doesn't use up the feature's name" {
       expect refused.text_at("error") == "bad_request" and refused.text_at("field") == field
     }
 
-    expect import_feature(admin, "glucose", [181_070_664, 203_052_609]).status() == 201
+    expect import_feature(admin, "glucose", glucose).status() == 201
     expect import_feature(admin, "widest", [1_000_000, 100_000_000_000]).status() == 201
   })
 }
@@ -481,7 +474,7 @@ test "a peak that's listed twice is named, even if both entries agree or the rev
 
 test "an edit that leaves out the monoisotopic peak is refused, and null clears it" {
   with_server(() => {
-    ann = set_up_three_peaks()
+    (_, ann) = set_up()
     _ = assign(ann, 1, Labels { monoisotopic: 1, isotopes: [one_neutron_on_2] })
     approved = set_status(ann, 2, "approved")
     expect approved.int_at("revision") == 3
@@ -505,7 +498,7 @@ test "a feature is judged by its own batch's tolerance" {
     expect add_batch(admin, "urine", 10).status() == 201
 
     // The sodium adduct implies a mass that's 7 ppm too high.
-    mzs = glucose[..3] + [glucose[3] + 1_260]
+    mzs = glucose_off_by(sodium: 1_260)
     for batch_id in [1, 2] {
       expect import_feature(admin, "off", mzs, batch_id).status() == 201
     }
@@ -570,7 +563,7 @@ test "a feature that's opened during an edit is all from one revision" {
 test "whatever fails, an edit is saved whole or not at all, and a retry saves it once" {
   set_time_limit(5m)
   with_server(() => {
-    ann = set_up().1
+    (_, ann) = set_up()
     before = assign(ann, 1, Labels { monoisotopic: 2 }).body
     retrying = ann.with_header("idempotency-key", "k")
     first = simulate(() => assign(retrying, 2, glucose_labels))
@@ -640,14 +633,6 @@ test "an approval and an edit that race don't both win" {
   })
 }
 
-// Peak 1 is [M+H]+, 2 is its carbon-13 peak, and 3 is [M+Na]+.
-const three_peaks: List<Int> = [181_070_664, 182_074_019, 203_052_609]
-
-const sodium_on_3 = Adduct { peak: 3, adduct: "sodium_gain" }
-
-// Adds batch 1, at 5 ppm, whose feature 1 has those three peaks. Returns a curator.
-fn set_up_three_peaks() -> TestClient { set_up_cluster("glucose", three_peaks) }
-
 fn expect_needs_adduct(client: TestClient, revision: Int, peak: Int) {
   before = client.get("/features/1").body
   refused = set_status(client, revision, "approved")
@@ -658,8 +643,8 @@ fn expect_needs_adduct(client: TestClient, revision: Int, peak: Int) {
 
 test "a carbon-13 peak can't be approved as monoisotopic beside other peaks' adducts" {
   with_server(() => {
-    ann = set_up_three_peaks()
-    saved = assign(ann, 1, Labels { monoisotopic: 2, adducts: [proton_on_1, sodium_on_3] })
+    (_, ann) = set_up()
+    saved = assign(ann, 1, Labels { monoisotopic: 2, adducts: [proton_on_1, sodium_on_4] })
     expect saved.int_at("revision") == 2 and saved.text_at("status") == "pending"
     expect set_status(ann, 1, "approved").status() == 409
     expect_needs_adduct(ann, revision: 2, peak: 2)
@@ -671,10 +656,10 @@ test "a carbon-13 peak can't be approved as monoisotopic beside other peaks' add
 
 test "the right monoisotopic peak needs an adduct too, and can then be approved" {
   with_server(() => {
-    ann = set_up_three_peaks()
-    expect assign(ann, 1, Labels { monoisotopic: 1, adducts: [sodium_on_3] }).status() == 200
+    (_, ann) = set_up()
+    expect assign(ann, 1, Labels { monoisotopic: 1, adducts: [sodium_on_4] }).status() == 200
     expect_needs_adduct(ann, revision: 2, peak: 1)
-    expect assign(ann, 2, Labels { monoisotopic: 1, adducts: [proton_on_1, sodium_on_3] }).status()
+    expect assign(ann, 2, Labels { monoisotopic: 1, adducts: [proton_on_1, sodium_on_4] }).status()
       == 200
     expect set_status(ann, 3, "approved").int_at("revision") == 4
     expect sheet_rows(ann) == ["1|glucose|4|180.063388|181.070664|[M+H]+||[M+Na]+ 203.052609|"]
@@ -684,8 +669,8 @@ test "the right monoisotopic peak needs an adduct too, and can then be approved"
 test "an earlier approval with no adduct on the monoisotopic peak stands until it's changed" {
   next = each("pending", "rejected", "edited")
   with_server(() => {
-    ann = set_up_three_peaks()
-    labels = Labels { monoisotopic: 2, adducts: [proton_on_1, sodium_on_3] }
+    (_, ann) = set_up()
+    labels = Labels { monoisotopic: 2, adducts: [proton_on_1, sodium_on_4] }
     _ = assign(ann, 1, labels)
     approve_as_before(1)
     start([])
@@ -768,22 +753,6 @@ test "stored assignments that break a rule can't be approved, and an edit repair
 }
 
 // ## Searching
-
-// Batch 1 has glucose, which is approved, caffeine, which is pending, a feature with no
-// assignments, and a rejected one. Batch 2 has an approved feature of its own.
-fn set_up_reviewed() -> (TestClient, TestClient) {
-  (admin, ann) = set_up()
-  _ = add_batch(admin, "urine")
-  _ = import_feature(admin, "caffeine", [195_087_652])
-  _ = import_feature(admin, "unknown", [100_000_000, 300_000_000])
-  _ = import_feature(admin, "noise", [400_000_000])
-  _ = import_feature(admin, "elsewhere", glucose, batch_id: 2)
-  expect assign(ann, 1, glucose_labels).status() == 200
-  for id in [2, 4, 5] { expect assign(ann, 1, protonated, id).status() == 200 }
-  for id in [1, 5] { expect set_status(ann, 2, "approved", id).status() == 200 }
-  expect set_status(ann, 2, "rejected", id: 4).status() == 200
-  (admin, ann)
-}
 
 // Follows `next` until there's none, and returns each page's ids.
 fn pages(client: TestClient, path: Str) -> List<List<Int>> {
@@ -961,9 +930,6 @@ test "a search or the sheet names the first name that it doesn't take, whatever 
 
 // ## Exporting
 
-const glucose_row: Str =
-  "1|glucose|3|180.063388|181.070664|[M+H]+|M+1 182.074019; M+2 183.077374|[M+Na]+ 203.052609|"
-
 test "the sheet has a batch's approved features, until they're edited" {
   with_server(() => {
     (_, ann) = set_up_reviewed()
@@ -978,7 +944,7 @@ test "the sheet has a batch's approved features, until they're edited" {
 
 test "the sheet refuses a search's filters, after signing in and before looking for the batch" {
   with_server(() => {
-    ann = set_up_cluster("good", exact)
+    (_, ann) = set_up()
     save_and_approve(ann, two_adducts)
     sheet: Str = "/batches/1/approved.csv"
     for (query, name) in [
@@ -1168,18 +1134,10 @@ test "any name can be read back from the sheet" (name: batches.Name) {
 
 // ## Whole clusters
 
-// Adds batch 1, whose feature 1 has these peaks. Returns a curator.
-fn set_up_cluster(name: Str, mzs: [Int], tolerance_ppm: Int = 5) -> TestClient {
-  admin = signed_in("root")
-  expect add_batch(admin, "plasma", tolerance_ppm).status() == 201
-  expect import_feature(admin, name, mzs).status() == 201
-  new_curator(admin, "ann")
-}
-
 test "a dimer's rounded mass is the one that's compared, searched and exported" {
   with_server(() => {
     mzs = [361_134_053, 181_070_665, 181_070_664, 145_049_535]
-    ann = set_up_cluster("glucose", mzs, tolerance_ppm: 0)
+    (_, ann) = set_up("glucose", mzs, tolerance_ppm: 0)
     dimer = Adduct { ..proton_on_1, molecules: 2 }
     rounded_up = Adduct { peak: 2, adduct: "proton_gain" }
     rounded_down = Adduct { peak: 3, adduct: "proton_gain" }
@@ -1196,7 +1154,7 @@ test "a dimer's rounded mass is the one that's compared, searched and exported" 
 
 test "a peak that's lighter than its adduct has no neutral mass, even if it has lost water" {
   with_server(() => {
-    ann = set_up_cluster("noise", [10_000_000])
+    (_, ann) = set_up("noise", [10_000_000])
     labels = Labels {
       monoisotopic: 1,
       adducts: [Adduct { peak: 1, adduct: "sodium_gain", water_losses: 1 }],
@@ -1208,7 +1166,7 @@ test "a peak that's lighter than its adduct has no neutral mass, even if it has 
 
 test "molecules and water losses are refused out of range, and left out at their defaults" {
   with_server(() => {
-    ann = set_up_three_peaks()
+    (_, ann) = set_up()
     for name in ["molecules", "water_losses"] {
       for count in [if name == "molecules" { "0" } else { "-1" }, "4", "1.5", "null"] {
         refused = refused_body(ann, """
@@ -1234,28 +1192,26 @@ test "molecules and water losses are refused out of range, and left out at their
   })
 }
 
-// Glucose's [M+H]+ and its M+1, [M+Na]+ and its M+1, [2M+H]+ and [M+H-H2O]+.
-const glucose_cluster: List<Int> = [
-  181_070_664, 182_074_019, 203_052_609, 204_055_964, 361_134_052, 163_060_099,
-]
+// After glucose's usual peaks, 5 is the isotope of [M+Na]+, 6 is [2M+H]+ and 7 is [M+H-H2O]+.
+const cluster = glucose + [204_055_964, 361_134_052, 163_060_099]
 
 const proton_isotope = Isotope { peak: 2, neutrons: 1, of: 1 }
-const sodium_isotope = Isotope { peak: 4, neutrons: 1, of: 3 }
-const glucose_dimer = Adduct { peak: 5, adduct: "proton_gain", molecules: 2 }
-const water_loss = Adduct { peak: 6, adduct: "proton_gain", water_losses: 1 }
+const sodium_isotope = Isotope { peak: 5, neutrons: 1, of: 4 }
+const glucose_dimer = Adduct { peak: 6, adduct: "proton_gain", molecules: 2 }
+const water_loss = Adduct { peak: 7, adduct: "proton_gain", water_losses: 1 }
 
 const cluster_labels = Labels {
   monoisotopic: 1,
   isotopes: [proton_isotope, sodium_isotope],
-  adducts: [proton_on_1, sodium_on_3, glucose_dimer, water_loss],
+  adducts: [proton_on_1, sodium_on_4, glucose_dimer, water_loss],
 }
 
 test "glucose's whole cluster is saved, and the sheet gives each isotope's ion" {
   with_server(() => {
-    ann = set_up_cluster("glucose", glucose_cluster)
+    (_, ann) = set_up(mzs: cluster)
     saved = assign(ann, 1, cluster_labels)
     expect saved.status() == 200 and saved.int_at("neutral_mass") == 180_063_388
-    expect saved.json_at("isotopes") == `[{"peak":2,"neutrons":1},{"peak":4,"neutrons":1,"of":3}]`
+    expect saved.json_at("isotopes") == `[{"peak":2,"neutrons":1},{"peak":5,"neutrons":1,"of":4}]`
     expect ann.get("/features/1").body == saved.body
     expect set_status(ann, 2, "approved").status() == 200
     expect sheet_rows(ann) == [
@@ -1268,19 +1224,19 @@ test "glucose's whole cluster is saved, and the sheet gives each isotope's ion" 
 
 test "each mistake in a cluster is named, and leaves its approval alone" {
   with_server(() => {
-    ann = set_up_cluster("glucose", glucose_cluster)
+    (_, ann) = set_up(mzs: cluster)
     _ = assign(ann, 1, cluster_labels)
     expect set_status(ann, 2, "approved").int_at("revision") == 3
 
     no_sodium = Labels { ..cluster_labels, adducts: [proton_on_1, glucose_dimer, water_loss] }
-    expect refusal_of(ann, no_sodium) is ("isotope_without_ion", 4, some(3))
+    expect refusal_of(ann, no_sodium) is ("isotope_without_ion", 5, some(4))
 
     wrong_isotopes: List<(Isotope, (Text, Int, Int?))> = [
-      (Isotope { ..sodium_isotope, of: 2 }, ("isotope_without_ion", 4, 2)),
-      (Isotope { ..sodium_isotope, of: 4 }, ("isotope_without_ion", 4, 4)),
+      (Isotope { ..sodium_isotope, of: 2 }, ("isotope_without_ion", 5, 2)),
+      (Isotope { ..sodium_isotope, of: 5 }, ("isotope_without_ion", 5, 5)),
       (Isotope { ..sodium_isotope, of: 9 }, ("unknown_peak", 9, none)),
-      (Isotope { ..sodium_isotope, neutrons: 2 }, ("isotope_off_spacing", 4, 3)),
-      (Isotope { ..sodium_isotope, of: none }, ("isotope_off_spacing", 4, 1)),
+      (Isotope { ..sodium_isotope, neutrons: 2 }, ("isotope_off_spacing", 5, 4)),
+      (Isotope { ..sodium_isotope, of: none }, ("isotope_off_spacing", 5, 1)),
     ]
     for (wrong, refusal) in wrong_isotopes {
       labels = Labels { ..cluster_labels, isotopes: [proton_isotope, wrong] }
@@ -1289,7 +1245,7 @@ test "each mistake in a cluster is named, and leaves its approval alone" {
 
     var miscounted = copy cluster_labels
     miscounted.adducts[2] = Adduct { ..glucose_dimer, molecules: 3 }
-    expect refusal_of(ann, miscounted) is ("adducts_disagree", 5, some(1))
+    expect refusal_of(ann, miscounted) is ("adducts_disagree", 6, some(1))
     miscounted.adducts[2] = Adduct { ..glucose_dimer, molecules: 4 }
     expect refused_edit(ann, miscounted).status() == 400
 
@@ -1300,7 +1256,7 @@ test "each mistake in a cluster is named, and leaves its approval alone" {
 
 test "a refusal's message speaks of the monoisotopic peak only if the isotope is that peak's" {
   with_server(() => {
-    ann = set_up_cluster("glucose", glucose_cluster)
+    (_, ann) = set_up(mzs: cluster)
     of_proton = Labels {
       ..cluster_labels,
       isotopes: [Isotope { peak: 2, neutrons: 2 }, sodium_isotope],
@@ -1315,13 +1271,13 @@ test "a refusal's message speaks of the monoisotopic peak only if the isotope is
     }
 
     expect refused_edit(ann, of_sodium).text_at("message")
-      == "peak 4 isn't at its spacing above the peak that it's an isotope of"
+      == "peak 5 isn't at its spacing above the peak that it's an isotope of"
   })
 }
 
 test "an isotope is spaced by the charge of its own ion" {
   with_server(() => {
-    ann = set_up_cluster("lipid", [801_007_276, 401_007_276, 401_508_954, 402_010_631])
+    (_, ann) = set_up("lipid", [801_007_276, 401_007_276, 401_508_954, 402_010_631])
     first = Isotope { peak: 3, neutrons: 1, of: 2 }
     second = Isotope { peak: 4, neutrons: 2, of: 2 }
     labels = Labels {
@@ -1344,7 +1300,7 @@ test "an isotope is spaced by the charge of its own ion" {
 test "an unknown ion's isotope may name the monoisotopic peak, or give a null" {
   of = each("1", "null")
   with_server(() => {
-    ann = set_up_three_peaks()
+    (_, ann) = set_up()
     saved = ann.put(
       "/features/1/assignments",
       """
@@ -1371,7 +1327,7 @@ const methionine_labels = Labels {
 
 test "methionine's nitrogen-15 and sulfur-34 are told from other atoms" {
   with_server(() => {
-    ann = set_up_cluster("methionine", methionine)
+    (_, ann) = set_up("methionine", methionine)
     save_and_approve(ann, methionine_labels)
     expect sheet_rows(ann) == [
       "1|methionine|3|149.051050|150.058326|[M+H]+|"
@@ -1399,7 +1355,7 @@ test "methionine's nitrogen-15 and sulfur-34 are told from other atoms" {
 
 test "an atom that's unknown, repeated or out of range gets 400" {
   with_server(() => {
-    ann = set_up_cluster("methionine", methionine)
+    (_, ann) = set_up("methionine", methionine)
     for heavy in [
       `{"33S":1}`,
       `{"34S":0}`,
@@ -1427,7 +1383,7 @@ test "an atom that's unknown, repeated or out of range gets 400" {
 
 test "diclofenac's chlorine-37 peaks are labelled, with and without carbon-13" {
   with_server(() => {
-    ann = set_up_cluster("diclofenac", [294_009_408, 296_006_458, 297_009_813, 298_003_508])
+    (_, ann) = set_up("diclofenac", [294_009_408, 296_006_458, 297_009_813, 298_003_508])
     save_and_approve(ann, Labels {
       monoisotopic: 1,
       isotopes: [
@@ -1447,7 +1403,7 @@ test "diclofenac's chlorine-37 peaks are labelled, with and without carbon-13" {
 
 test "at a wide tolerance one peak passes for several atoms, and each edit replaces the last's" {
   with_server(() => {
-    ann = set_up_cluster("methionine", methionine, tolerance_ppm: 100)
+    (_, ann) = set_up("methionine", methionine, tolerance_ppm: 100)
     sent_and_shown: List<(Atoms?, Str)> = [
       (atoms("34S", 1), `[{"peak":4,"neutrons":2,"heavy":{"34S":1}}]`),
       (none, `[{"peak":4,"neutrons":2}]`),
@@ -1516,7 +1472,7 @@ fn expect_each_isotope_once(isotopes: [(Parent, Heavier)]) {
     Parent.all.map(ion => Adduct { peak: Int(ion) + 1, adduct: ion.adduct, charge: ion.charge })
 
   with_server(() => {
-    ann = set_up_cluster("glucose", mzs)
+    (_, ann) = set_up("glucose", mzs)
     labels = Labels { monoisotopic: 1, isotopes: entries.reversed(), adducts }
     expect assign(ann, 1, labels).status() == 200
     expect set_status(ann, 2, "approved").status() == 200
@@ -1546,10 +1502,13 @@ test "a feature from before clusters opens as it did, and its row only gains an 
       insert into feature (batch_id, name, tolerance_ppm, status, revision, neutral_mass)
       values (1, 'glucose', 5, 'approved', 3, 180063388)
       """,
-    "insert into peak values (1, 1, 181070664, 9), (1, 2, 182074019, 6), (1, 3, 203052609, 4)",
+    """
+      insert into peak
+      values (1, 1, 181070664, 9), (1, 2, 182074019, 6), (1, 3, 183077374, 1), (1, 4, 203052609, 4)
+      """,
     "insert into monoisotopic values (1, 1)",
     "insert into isotope values (1, 2, 1)",
-    "insert into adduct values (1, 1, 'proton_gain', 1), (1, 3, 'sodium_gain', 1)",
+    "insert into adduct values (1, 1, 'proton_gain', 1), (1, 4, 'sodium_gain', 1)",
   ]
 
   test_db.run(main, old_steps, settings: root_settings, inserts: old_rows, () => {
@@ -1557,10 +1516,11 @@ test "a feature from before clusters opens as it did, and its row only gains an 
     expect admin.get("/features/1").body
       == `{"id":1,"batch_id":1,"name":"glucose","tolerance_ppm":5,"status":"approved",`
         + `"revision":3,"neutral_mass":180063388,"peaks":[{"peak":1,"mz":181070664,"intensity":9},`
-        + `{"peak":2,"mz":182074019,"intensity":6},{"peak":3,"mz":203052609,"intensity":4}],`
+        + `{"peak":2,"mz":182074019,"intensity":6},{"peak":3,"mz":183077374,"intensity":1},`
+        + `{"peak":4,"mz":203052609,"intensity":4}],`
         + `"monoisotopic":1,"isotopes":[{"peak":2,"neutrons":1}],`
         + `"adducts":[{"peak":1,"adduct":"proton_gain","charge":1},`
-        + `{"peak":3,"adduct":"sodium_gain","charge":1}]}`
+        + `{"peak":4,"adduct":"sodium_gain","charge":1}]}`
     expect sheet_rows(admin)
       == ["1|glucose|3|180.063388|181.070664|[M+H]+|M+1 182.074019|[M+Na]+ 203.052609|"]
     expect set_status(admin, 3, "approved").int_at("revision") == 4
@@ -1569,26 +1529,15 @@ test "a feature from before clusters opens as it did, and its row only gains an 
 
 // ## Correcting a tolerance
 
-// Glucose's [M+H]+ and [M+Na]+. The second of `drifted` implies a mass that's almost 8 ppm too
-// high.
-const exact: List<Int> = [181_070_664, 203_052_609]
-const drifted: List<Int> = [181_070_664, 203_054_049]
-
-const two_adducts = Labels {
-  monoisotopic: 1,
-  adducts: [proton_on_1, Adduct { peak: 2, adduct: "sodium_gain" }],
-}
-
 test "edits are judged by a corrected tolerance, and nothing else changes" {
   with_server(() => {
-    ann = set_up_cluster("drifted", drifted)
-    admin = signed_in("root")
-    expect refusal_of(ann, two_adducts) is ("adducts_disagree", 2, some(1))
+    (admin, ann) = set_up("drifted", drifted)
+    expect refusal_of(ann, two_adducts) is ("adducts_disagree", 4, some(1))
 
     corrected = correct(admin, 7)
     expect corrected.status() == 200
     expect corrected.body == `{"id":1,"name":"plasma","tolerance_ppm":7}`
-    expect refusal_of(ann, two_adducts) is ("adducts_disagree", 2, some(1))
+    expect refusal_of(ann, two_adducts) is ("adducts_disagree", 4, some(1))
 
     expect correct(admin, 8).status() == 200
     saved = assign(ann, 1, two_adducts)
@@ -1610,35 +1559,34 @@ test "edits are judged by a corrected tolerance, and nothing else changes" {
     _ = import_feature(admin, "drifted", drifted, batch_id: 2)
     expect correct(admin, 5, batch_id: 2).status() == 200
     refused = assign(ann, 1, two_adducts, id: 2)
-    expect refused.text_at("error") == "adducts_disagree" and refused.int_at("peak") == 2
-    expect import_feature(admin, "next", exact, batch_id: 2).int_at("tolerance_ppm") == 5
+    expect refused.text_at("error") == "adducts_disagree" and refused.int_at("peak") == 4
+    expect import_feature(admin, "next", glucose, batch_id: 2).int_at("tolerance_ppm") == 5
     expect listed_tolerances(ann) == [20, 5] and ann.get("/features/1").body == widened
   })
 }
 
 test "a feature that fits a narrower tolerance stays approved, and on the sheet" {
   with_server(() => {
-    ann = set_up_cluster("exact", exact, tolerance_ppm: 50)
+    (admin, ann) = set_up(tolerance_ppm: 50)
     save_and_approve(ann, two_adducts)
-    expect correct(signed_in("root"), 5).status() == 200
+    expect correct(admin, 5).status() == 200
 
     opened = ann.get("/features/1")
     expect opened.int_at("tolerance_ppm") == 5
     expect opened.text_at("status") == "approved" and opened.int_at("revision") == 3
-    expect sheet_rows(ann) == ["1|exact|3|180.063388|181.070664|[M+H]+||[M+Na]+ 203.052609|"]
+    expect sheet_rows(ann) == ["1|glucose|3|180.063388|181.070664|[M+H]+||[M+Na]+ 203.052609|"]
   })
 }
 
 test "a correction is refused while a feature of any status doesn't fit it" {
   status = each("pending", "approved", "rejected")
-  (mzs, labels): (List<Int>, Labels) = each(
-    (drifted, two_adducts),
-    ([181_070_664, 182_075_419], Labels { monoisotopic: 1, isotopes: [one_neutron_on_2] }),
+  (mzs, labels, peak) = each(
+    (drifted, two_adducts, 4),
+    (glucose_off_by(isotope: 1_400), Labels { monoisotopic: 1, isotopes: [one_neutron_on_2] }, 2),
   )
 
   with_server(() => {
-    ann = set_up_cluster("drifted", mzs, tolerance_ppm: 50)
-    admin = signed_in("root")
+    (admin, ann) = set_up("drifted", mzs, tolerance_ppm: 50)
     _ = assign(ann, 1, labels)
     before = set_status(ann, 2, status).body
     sheet = sheet_rows(ann)
@@ -1646,7 +1594,7 @@ test "a correction is refused while a feature of any status doesn't fit it" {
     refused = correct(admin, 7)
     expect refused.status() == 409 and refused.text_at("error") == "feature_out_of_tolerance"
     expect refused.int_at("feature_id") == 1
-    expect refused.int_at("peak") == 2 and refused.int_at("other_peak") == 1
+    expect refused.int_at("peak") == peak and refused.int_at("other_peak") == 1
     expect listed_tolerances(ann) == [50]
     expect ann.get("/features/1").body == before and sheet_rows(ann) == sheet
 
@@ -1665,10 +1613,10 @@ fn set_up_drifted(count: Int) -> TestClient {
     insert into feature (batch_id, name, tolerance_ppm)
     select 1, n, 50 from generate_series(1, {count}::int) n
     """)
-  write_directly("""
-    insert into peak select id, 1, {drifted[0]}, 1 from feature
-    union all select id, 2, {drifted[1]}, 1 from feature
-    """)
+  for at, mz in drifted {
+    write_directly("insert into peak select id, {at + 1}, {mz}, 1 from feature")
+  }
+
   admin
 }
 
@@ -1697,8 +1645,9 @@ fn expect_misfits(refused: Reply, misfits: [Listed]) {
   expect json.decode_strict<List<Listed>>(refused.json_at("misfits")) == misfits.first_items(1_000)
 }
 
-fn at_peak_2(ids: [Int]) -> List<Listed> {
-  ids.map(feature_id => Listed { feature_id, peak: 2, other_peak: 1 })
+// In each of these features, this peak disagrees with the first.
+fn at_peak(peak: Int, ids: [Int]) -> List<Listed> {
+  ids.map(feature_id => Listed { feature_id, peak, other_peak: 1 })
 }
 
 test "a refused narrowing lists each feature that doesn't fit, and changes nothing" {
@@ -1706,10 +1655,14 @@ test "a refused narrowing lists each feature that doesn't fit, and changes nothi
     admin = signed_in("root")
     _ = add_batch(admin, "plasma", 50)
     features: List<(Str, List<Int>, Labels?)> = [
-      ("A", exact, two_adducts),
+      ("A", glucose, two_adducts),
       ("B", drifted, two_adducts),
       ("C", drifted, none),
-      ("D", [181_070_664, 182_076_019], Labels { monoisotopic: 1, isotopes: [one_neutron_on_2] }),
+      (
+        "D",
+        glucose_off_by(isotope: 2_000),
+        Labels { monoisotopic: 1, isotopes: [one_neutron_on_2] },
+      ),
       ("E", drifted, two_adducts),
     ]
     for (name, mzs, labels) in features {
@@ -1721,8 +1674,11 @@ test "a refused narrowing lists each feature that doesn't fit, and changes nothi
     expect set_status(admin, 2, "rejected", id: 5).status() == 200
     before = List.filled_by(5, at => admin.get("/features/{at + 1}").body)
 
-    expect_misfits(correct(admin, 5), at_peak_2([2, 4, 5]))
-    expect_misfits(correct(admin, 10), at_peak_2([4]))
+    expect_misfits(
+      correct(admin, 5),
+      at_peak(4, ids: [2]) + at_peak(2, ids: [4]) + at_peak(4, ids: [5]),
+    )
+    expect_misfits(correct(admin, 10), at_peak(2, ids: [4]))
     expect listed_tolerances(admin) == [50]
     expect List.filled_by(5, at => admin.get("/features/{at + 1}").body) == before
     expect correct(admin, 11).status() == 200
@@ -1735,14 +1691,14 @@ test "a refused narrowing counts all that don't fit, and lists the first 1,000" 
     write_directly("insert into monoisotopic select id, 1 from feature")
     write_directly("""
       insert into adduct select id, 1, 'proton_gain', 1 from feature
-      union all select id, 2, 'sodium_gain', 1 from feature
+      union all select id, 4, 'sodium_gain', 1 from feature
       """)
     write_directly("update feature set neutral_mass = 180063388")
 
     ids = List.filled_by(1_001, at => at + 1)
-    expect_misfits(correct(admin, 5), at_peak_2(ids))
+    expect_misfits(correct(admin, 5), at_peak(4, ids))
     expect assign(admin, 1, no_labels).status() == 200
-    expect_misfits(correct(admin, 5), at_peak_2(ids[1..]))
+    expect_misfits(correct(admin, 5), at_peak(4, ids[1..]))
   })
 }
 
@@ -1761,7 +1717,7 @@ test "any narrowing names just the features whose edit that tolerance would refu
   labels = Labels {
     monoisotopic: 1,
     isotopes: [one_neutron_on_2],
-    adducts: [proton_on_1, sodium_on_3],
+    adducts: [proton_on_1, sodium_on_4],
   }
 
   with_server(() => {
@@ -1774,7 +1730,7 @@ test "any narrowing names just the features whose edit that tolerance would refu
 
     var ids = List<Int>(), misfits = List<Listed>()
     for at, Drifting { isotope, sodium, is_labelled, status } in features {
-      mzs = [three_peaks[0], three_peaks[1] + 180 * isotope, three_peaks[2] + 180 * sodium]
+      mzs = glucose_off_by(isotope: 180 * isotope, sodium: 180 * sodium)
       id = import_feature(admin, "{at}", mzs).int_at("id")
       ids.push(id)
       if not is_labelled { continue }
@@ -1849,8 +1805,7 @@ test "an edit and a correction that it doesn't fit never both succeed" {
   set_time_limit(120s)
   delay = each(0ms, 10ms, 20ms)
   with_server(() => {
-    ann = set_up_cluster("drifted", drifted, tolerance_ppm: 50)
-    admin = signed_in("root")
+    (admin, ann) = set_up("drifted", drifted, tolerance_ppm: 50)
     (corrected, edited) = simulate(
       only: [],
       () => tasks.all(
@@ -1872,8 +1827,7 @@ test "an edit and a correction that it fits both succeed, and neither undoes the
   set_time_limit(120s)
   tolerance_ppm = each(8, 100)
   with_server(() => {
-    ann = set_up_cluster("drifted", drifted, tolerance_ppm: 50)
-    admin = signed_in("root")
+    (admin, ann) = set_up("drifted", drifted, tolerance_ppm: 50)
     (corrected, edited) = simulate(
       only: [],
       () => tasks.all(() => correct(admin, tolerance_ppm), () => assign(ann, 1, two_adducts)),
@@ -1907,7 +1861,10 @@ test "a batch from before corrections can be corrected, and stays so after a res
   old_rows: List<Sql> = [
     "insert into batch (name, tolerance_ppm) values ('plasma', 5)",
     "insert into feature (batch_id, name, tolerance_ppm) values (1, 'drifted', 5)",
-    "insert into peak values (1, 1, 181070664, 9), (1, 2, 203054049, 4)",
+    """
+      insert into peak
+      values (1, 1, 181070664, 9), (1, 2, 182074019, 6), (1, 3, 183077374, 1), (1, 4, 203054049, 4)
+      """,
   ]
 
   test_db.run(main, old_steps, settings: root_settings, inserts: old_rows, () => {
@@ -1952,7 +1909,7 @@ fn expect_urine_is_quick(admin: TestClient) {
   expect_quick(() => admin.get("/features/1"))
   expect_quick(() => assign(admin, 1, two_adducts))
   expect_quick(() => set_status(admin, 2, "approved"))
-  expect_quick(() => import_feature(admin, "new", exact))
+  expect_quick(() => import_feature(admin, "new", glucose))
   expect_quick(() => admin.get("/batches/1/features?status=approved"))
   expect_quick(() => admin.get("/batches/1/approved.csv"))
   expect_quick(() => log_in("root", "the password of root"))
@@ -1969,7 +1926,7 @@ data Waiter { batch: Busy, work: Work, feature_id: Int }
 
 fn Waiter.send(self, admin: TestClient) -> Reply {
   match @work {
-    :importing => import_feature(admin, "after {@feature_id}", exact, @batch.id())
+    :importing => import_feature(admin, "after {@feature_id}", glucose, @batch.id())
     :editing => assign(admin, 1, two_adducts, @feature_id)
     :rejecting => set_status(admin, 1, "rejected", @feature_id)
     :correcting => correct(admin, 5, @batch.id())
@@ -1993,14 +1950,14 @@ fn expect_only_own_batch_waits(calls: [(Busy, Work)], is_corrected_elsewhere: Bo
   with_server(() => {
     admin = signed_in("root")
     _ = add_batch(admin, "urine")
-    _ = import_feature(admin, "glucose", exact)
+    _ = import_feature(admin, "glucose", glucose)
     for batch in Busy.all { _ = add_batch(admin, batch.name, 50) }
     waiters = List.filled_by(calls.size, at => {
       (batch, work) = calls[at]
       Waiter {
         batch,
         work,
-        feature_id: import_feature(admin, "{at}", exact, batch.id()).int_at("id"),
+        feature_id: import_feature(admin, "{at}", glucose, batch.id()).int_at("id"),
       }
     })
 
@@ -2126,7 +2083,7 @@ test "nobody is turned away from a batch that isn't being corrected" {
       () => after(500ms, () => correct(admin, 2)),
       () => after(
         1s,
-        () => tasks.map_index(32, at => import_feature(admin, "{at}", exact, batch_id: 2)),
+        () => tasks.map_index(32, at => import_feature(admin, "{at}", glucose, batch_id: 2)),
       ),
     )
 

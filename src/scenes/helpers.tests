@@ -8,7 +8,7 @@ import server/scenarios { Reply, TestClient, anonymous, as_user }
 import server/test_db
 import /src/database
 import /src/main
-import ./samples { Labels, edit_body }
+import ./samples { Labels, edit_body, glucose, glucose_labels, protonated }
 
 // ## Running the server
 
@@ -141,4 +141,34 @@ pub fn sheet_rows(client: TestClient) -> List<Text> {
     == "feature_id|name|revision|neutral_mass|monoisotopic_mz|monoisotopic_adduct|"
       + "isotopes|other_adducts|other_isotopes"
   copy rows[1..]
+}
+
+// ## Setting a scene
+
+// Adds batch 1, plasma, with one feature. Returns the admin and a curator.
+pub fn set_up(
+  name: Str = "glucose",
+  mzs: [Int] = glucose,
+  tolerance_ppm: Int = 5,
+) -> (TestClient, TestClient) {
+  admin = signed_in("root")
+  expect add_batch(admin, "plasma", tolerance_ppm).status() == 201
+  expect import_feature(admin, name, mzs).status() == 201
+  (admin, new_curator(admin, "ann"))
+}
+
+// Batch 1 has glucose, which is approved, caffeine, which is pending, a feature with no
+// assignments, and a rejected one. Batch 2 has an approved feature of its own.
+pub fn set_up_reviewed() -> (TestClient, TestClient) {
+  (admin, ann) = set_up()
+  _ = add_batch(admin, "urine")
+  _ = import_feature(admin, "caffeine", [195_087_652])
+  _ = import_feature(admin, "unknown", [100_000_000, 300_000_000])
+  _ = import_feature(admin, "noise", [400_000_000])
+  _ = import_feature(admin, "elsewhere", glucose, batch_id: 2)
+  expect assign(ann, 1, glucose_labels).status() == 200
+  for id in [2, 4, 5] { expect assign(ann, 1, protonated, id).status() == 200 }
+  for id in [1, 5] { expect set_status(ann, 2, "approved", id).status() == 200 }
+  expect set_status(ann, 2, "rejected", id: 4).status() == 200
+  (admin, ann)
 }

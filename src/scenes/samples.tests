@@ -2,6 +2,8 @@
 import format
 import json { Json }
 
+// ## Edits
+
 // An edit, but for its revision. These share nothing with the server's types, and have no ranges,
 // so that a test can send what has to be refused.
 pub data Labels { monoisotopic: Int?, isotopes: List<Isotope> = [], adducts: List<Adduct> = [] }
@@ -31,8 +33,18 @@ pub fn edit_body(revision: Int, labels: Labels) -> Text {
 
 pub const no_labels = Labels { monoisotopic: none }
 
+// ## Glucose
+
 // Peak 1 is [M+H]+, 2 and 3 are its isotopes, and 4 is [M+Na]+.
 pub const glucose: List<Int> = [181_070_664, 182_074_019, 183_077_374, 203_052_609]
+
+// Returns those peaks, with the first isotope and [M+Na]+ this many microdaltons too high.
+pub fn glucose_off_by(isotope: Int = 0, sodium: Int = 0) -> List<Int> {
+  [glucose[0], glucose[1] + isotope, glucose[2], glucose[3] + sodium]
+}
+
+// Its [M+Na]+ implies a mass that's almost 8 ppm too high.
+pub const drifted = glucose_off_by(sodium: 1_440)
 
 pub const proton_on_1 = Adduct { peak: 1, adduct: "proton_gain" }
 pub const one_neutron_on_2 = Isotope { peak: 2, neutrons: 1 }
@@ -47,3 +59,8 @@ pub const glucose_labels = Labels {
 }
 
 pub const protonated = Labels { monoisotopic: 1, adducts: [proton_on_1] }
+pub const two_adducts = Labels { monoisotopic: 1, adducts: [proton_on_1, sodium_on_4] }
+
+// Its row in the sheet, once `glucose_labels` have been saved and approved.
+pub const glucose_row: Str =
+  "1|glucose|3|180.063388|181.070664|[M+H]+|M+1 182.074019; M+2 183.077374|[M+Na]+ 203.052609|"
