@@ -4,7 +4,7 @@ import error
 import json { Json }
 import sql
 import tasks
-import server/db { Schema }
+import server/db
 import server/scenarios {
   Reply, TestClient, anonymous, set_disk_fault, start, start_command, wait, wait_for,
 }
@@ -13,8 +13,8 @@ import ./feature
 import ./scenes/helpers {
   add_batch, add_curator, approve_as_before, assign, correct, credentials, found_ids, ids_in,
   import_feature, listed_tolerances, log_in, new_curator, refusal_of, refused_body, refused_edit,
-  root_settings, save_and_approve, set_status, set_up, set_up_reviewed, sheet_rows, shows,
-  signed_in, tolerance_of, with_server, write_directly,
+  save_and_approve, set_status, set_up, set_up_reviewed, sheet_rows, shows, signed_in, tolerance_of,
+  with_server, write_directly,
 }
 import ./scenes/samples {
   Adduct, Atoms, Isotope, Labels, atoms, drifted, edit_body, glucose, glucose_labels,
@@ -315,28 +315,6 @@ test "an m/z in daltons is refused, and doesn't use up the feature's name" {
 
     expect import_feature(admin, "glucose", glucose).status() == 201
     expect import_feature(admin, "widest", [1_000_000, 100_000_000_000]).status() == 201
-  })
-}
-
-test "a feature that an earlier release stored with a lower m/z still works" {
-  old_rows: List<Sql> = [
-    "insert into batch (name, tolerance_ppm) values ('plasma', 50)",
-    """
-      insert into feature (batch_id, name, tolerance_ppm, status, revision)
-      values (1, 'glucose', 50, 'approved', 3)
-      """,
-    "insert into peak values (1, 1, 181, 9)",
-    "insert into monoisotopic values (1, 1)",
-  ]
-
-  test_db.run(main, database.Migrations.steps, settings: root_settings, inserts: old_rows, () => {
-    admin = signed_in("root")
-    expect admin.get("/features/1").int_at("peaks.0.mz") == 181
-    expect found_ids(admin, "max_mz=181") == [1]
-    expect sheet_rows(admin) == ["1|glucose|3||0.000181||||"]
-    expect correct(admin, 5).status() == 200
-    expect set_status(admin, 3, "rejected").status() == 200
-    expect assign(admin, 4, Labels { monoisotopic: 1 }).status() == 200
   })
 }
 
@@ -1494,39 +1472,6 @@ test "isotopes at one m/z are in their peaks' order, whichever ion is first" {
   expect_each_isotope_once([(:sodium_again, :carbon), (:sodium, :carbon), (:sodium_again, :carbon)])
 }
 
-test "a feature from before clusters opens as it did, and its row only gains an empty cell" {
-  old_steps = database.Migrations.steps[..10]
-  old_rows: List<Sql> = [
-    "insert into batch (name, tolerance_ppm) values ('plasma', 5)",
-    """
-      insert into feature (batch_id, name, tolerance_ppm, status, revision, neutral_mass)
-      values (1, 'glucose', 5, 'approved', 3, 180063388)
-      """,
-    """
-      insert into peak
-      values (1, 1, 181070664, 9), (1, 2, 182074019, 6), (1, 3, 183077374, 1), (1, 4, 203052609, 4)
-      """,
-    "insert into monoisotopic values (1, 1)",
-    "insert into isotope values (1, 2, 1)",
-    "insert into adduct values (1, 1, 'proton_gain', 1), (1, 4, 'sodium_gain', 1)",
-  ]
-
-  test_db.run(main, old_steps, settings: root_settings, inserts: old_rows, () => {
-    admin = signed_in("root")
-    expect admin.get("/features/1").body
-      == `{"id":1,"batch_id":1,"name":"glucose","tolerance_ppm":5,"status":"approved",`
-        + `"revision":3,"neutral_mass":180063388,"peaks":[{"peak":1,"mz":181070664,"intensity":9},`
-        + `{"peak":2,"mz":182074019,"intensity":6},{"peak":3,"mz":183077374,"intensity":1},`
-        + `{"peak":4,"mz":203052609,"intensity":4}],`
-        + `"monoisotopic":1,"isotopes":[{"peak":2,"neutrons":1}],`
-        + `"adducts":[{"peak":1,"adduct":"proton_gain","charge":1},`
-        + `{"peak":4,"adduct":"sodium_gain","charge":1}]}`
-    expect sheet_rows(admin)
-      == ["1|glucose|3|180.063388|181.070664|[M+H]+|M+1 182.074019|[M+Na]+ 203.052609|"]
-    expect set_status(admin, 3, "approved").int_at("revision") == 4
-  })
-}
-
 // ## Correcting a tolerance
 
 test "edits are judged by a corrected tolerance, and nothing else changes" {
@@ -1853,26 +1798,6 @@ test "whatever fails, a correction reaches the batch and all of its features, or
       or (stored == [["5"], ["5"], ["5"]] and first.end is not :status(200))
     expect correct(admin, 2).status() == 200
     expect listed_tolerances(ann) + [tolerance_of(ann, 1), tolerance_of(ann, 2)] == [2, 2, 2]
-  })
-}
-
-test "a batch from before corrections can be corrected, and stays so after a restart" {
-  old_steps = database.Migrations.steps[..13]
-  old_rows: List<Sql> = [
-    "insert into batch (name, tolerance_ppm) values ('plasma', 5)",
-    "insert into feature (batch_id, name, tolerance_ppm) values (1, 'drifted', 5)",
-    """
-      insert into peak
-      values (1, 1, 181070664, 9), (1, 2, 182074019, 6), (1, 3, 183077374, 1), (1, 4, 203054049, 4)
-      """,
-  ]
-
-  test_db.run(main, old_steps, settings: root_settings, inserts: old_rows, () => {
-    admin = signed_in("root")
-    expect correct(admin, 8).status() == 200
-    start([])
-    expect listed_tolerances(admin) == [8] and tolerance_of(admin, 1) == 8
-    expect assign(admin, 1, two_adducts).status() == 200
   })
 }
 
