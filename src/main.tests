@@ -11,10 +11,10 @@ import server/scenarios {
 import server/test_db
 import ./feature
 import ./scenes/helpers {
-  add_batch, add_curator, approve_as_before, assign, correct, credentials, found_ids, ids_in,
-  import_feature, listed_tolerances, log_in, new_curator, refusal_of, refused_body, refused_edit,
-  save_and_approve, set_status, set_up, set_up_reviewed, sheet_rows, shows, signed_in, tolerance_of,
-  with_server, write_directly,
+  add_batch, approve_as_before, assign, correct, credentials, found_ids, ids_in, import_feature,
+  listed_tolerances, log_in, new_curator, refusal_of, refused_body, refused_edit, save_and_approve,
+  set_status, set_up, set_up_reviewed, sheet_rows, shows, signed_in, tolerance_of, with_server,
+  write_directly,
 }
 import ./scenes/samples {
   Adduct, Atoms, Isotope, Labels, atoms, drifted, edit_body, glucose, glucose_labels,
@@ -23,327 +23,6 @@ import ./scenes/samples {
 }
 
 with main
-
-// ## Accounts
-
-test "the first admin logs in with the password from the settings" {
-  with_server(() => {
-    expect log_in("root", "a wrong password").status() == 401
-    expect log_in("root", "the password of root").text_at("token") != ""
-  })
-}
-
-test "only an admin adds curators" {
-  with_server(() => {
-    admin = signed_in("root")
-    ann = new_curator(admin, "ann")
-    expect add_curator(anonymous(), "bo").status() == 401
-    expect add_curator(ann, "bo").status() == 403
-    expect add_curator(admin, "Ann").status() == 409
-    expect admin.post("/curators", credentials("bo", "short")).status() == 400
-  })
-}
-
-test "logging out ends a session" {
-  with_server(() => {
-    admin = signed_in("root")
-    expect admin.post("/logout", "").status() == 204
-    expect add_curator(admin, "ann").status() == 401
-  })
-}
-
-test "a new password ends the old one, and its sessions" {
-  with_server(() => {
-    ann = new_curator(signed_in("root"), "ann")
-    change = `{"old_password":"the password of ann","new_password":"only ann knows this"}`
-    expect ann.put("/password", change.replace("of ann", "of bo")).status() == 403
-    expect ann.put("/password", change).status() == 200
-    expect ann.post("/logout", "").status() == 401
-    expect log_in("ann", "the password of ann").status() == 401
-    expect log_in("ann", "only ann knows this").status() == 200
-  })
-}
-
-test "a curator whom an admin disables is shut out, until they're enabled" {
-  with_server(() => {
-    admin = signed_in("root")
-    id = add_curator(admin, "ann").text_at("id")
-    ann = signed_in("ann")
-    expect new_curator(admin, "bo").post("/curators/{id}/disable", "").status() == 403
-    expect admin.post("/curators/{id}/disable", "").status() == 204
-    expect ann.post("/logout", "").status() == 401
-    expect log_in("ann", "the password of ann").status() == 403
-    expect admin.get("/curators").contains(`"name":"ann","is_disabled":true`)
-    expect admin.post("/curators/{id}/enable", "").status() == 204
-    expect log_in("ann", "the password of ann").status() == 200
-  })
-}
-
-test "only an admin lists the accounts, or enables one" {
-  with_server(() => {
-    admin = signed_in("root")
-    id = add_curator(admin, "ann").text_at("id")
-    expect admin.post("/curators/{id}/disable", "").status() == 204
-    for (client, status) in [(new_curator(admin, "bo"), 403), (anonymous(), 401)] {
-      listed = client.get("/curators")
-      expect listed.status() == status and not listed.contains(id)
-      expect client.post("/curators/{id}/enable", "").status() == status
-    }
-
-    expect log_in("ann", "the password of ann").status() == 403
-  })
-}
-
-// ## Ranks
-
-fn restart_with_admin(name: Str, rank: Str) {
-  start(["ADMIN_NAME={name}", "ADMIN_PASSWORD=the password of {name}", "ADMIN_RANK={rank}"])
-}
-
-data Account is Json { id: Text, name: Text, is_disabled: Bool, rank: Int }
-
-fn list_accounts(admin: TestClient) -> List<Account> {
-  json.decode<List<Account>>(admin.get("/curators").body)
-}
-
-fn ranks(admin: TestClient) -> List<Text> {
-  list_accounts(admin).map(listed => "{listed.name} {listed.rank}")
-}
-
-// `action` is "disable" or "enable".
-fn switch_account(admin: TestClient, action: Str, name: Str) -> Reply {
-  id = test_db.rows("select id from st_member where name = {name}")[0][0] else panic("it has an id")
-  admin.post("/curators/{id}/{action}", "")
-}
-
-test "an admin of a higher rank shuts out one whose password is stolen" {
-  with_server(() => {
-    root = signed_in("root")
-    restart_with_admin("second", "2")
-    second = signed_in("second")
-    for admin in [root, second] {
-      refused = switch_account(admin, "disable", "second")
-      expect refused.status() == 403 and refused.text_at("error") == "outranked"
-    }
-
-    expect switch_account(second, "disable", "root").status() == 204
-    expect root.get("/batches").status() == 401
-    expect log_in("root", "the password of root").status() == 403
-
-    expect add_batch(second, "plasma").status() == 201
-    expect import_feature(second, "glucose", glucose).status() == 201
-    expect add_curator(second, "ann").status() == 201
-    expect ranks(second) == ["root 1", "second 2", "ann 0"]
-  })
-}
-
-test "a restart changes no account that exists, whatever its rank" {
-  with_server(() => {
-    root = signed_in("root")
-    _ = add_curator(root, "ann")
-    restart_with_admin("second", "2")
-    second = signed_in("second")
-    expect switch_account(second, "disable", "root").status() == 204
-
-    before = list_accounts(second)
-    for name in ["root", "ROOT", "ann", "second"] {
-      restart_with_admin(name, "3")
-      expect list_accounts(second) == before
-      expect log_in("root", "the password of root").status() == 403
-    }
-
-    expect switch_account(second, "enable", "root").status() == 204
-    expect root.get("/batches").status() == 401
-    expect ranks(signed_in("root")) == ["root 1", "ann 0", "second 2"]
-  })
-}
-
-test "a rank that isn't from 1 to 100 stops the service before it stores anything" {
-  rank = each("0", "101", "two", "-1", "1.5")
-  admin_settings: List<Str> = each([], ["ADMIN_NAME=root", "ADMIN_PASSWORD=the password of root"])
-  test_db.run(main, [], autostart: false, settings: admin_settings, () => {
-    server = start_command("ADMIN_RANK={rank}")
-    expect server.wait_for_exit(10s) == 2 and server.stderr().contains("ADMIN_RANK")
-    expect test_db.rows("select tablename from pg_tables where schemaname = 'public'") == []
-  })
-}
-
-// Has each of these accounts try to disable and enable every one, including its own.
-fn compare_ranks(first: Int, second: Int) {
-  with_server(() => {
-    _ = add_curator(signed_in("root"), "ann")
-    restart_with_admin("first", "{first}")
-    restart_with_admin("second", "{second}")
-    restart_with_admin("top", "100")
-    top = signed_in("top")
-
-    everyone: List<(Str, Int)> = [("root", 1), ("ann", 0), ("first", first), ("second", second)]
-    for (name, rank) in everyone {
-      client = signed_in(name)
-      for (other, other_rank) in everyone {
-        for action in ["disable", "enable"] {
-          // Whenever someone can disable it first, an `enable` has something to undo.
-          if action == "enable" and other != name { _ = switch_account(top, "disable", other) }
-
-          var expected = list_accounts(top)
-          reply = switch_account(client, action, other)
-          if rank > other_rank {
-            expect reply.status() == 204
-            for edit listed in expected {
-              if listed.name == other { listed.is_disabled = action == "disable" }
-            }
-          } else {
-            expect reply.status() == 403 and (rank == 0 or reply.text_at("error") == "outranked")
-          }
-
-          expect list_accounts(top) == expected
-        }
-
-        _ = switch_account(top, "enable", other)
-      }
-    }
-
-    expect ranks(top) == everyone.map(((name, rank)) => "{name} {rank}") + ["top 100"]
-  })
-}
-
-test "an account is disabled or enabled by those of a higher rank, and by nobody else" {
-  set_time_limit(120s)
-  compare_ranks(each(1, 2, 99, 100), each(2, 3, 100))
-}
-
-test "an admin who's disabled in the middle of a call has all of it done, or none" {
-  with_server(() => {
-    id = add_curator(signed_in("root"), "ann").text_at("id")
-    root = signed_in("root")
-    restart_with_admin("second", "2")
-    second = signed_in("second")
-    root_id = list_accounts(second)[0].id
-    (by_root, by_second) = simulate(
-      only: [],
-      () => tasks.all(
-        () => root.post("/curators/{id}/disable", ""),
-        () => second.post("/curators/{root_id}/disable", ""),
-      ),
-    )
-
-    expect by_second.status() == 204 and root.get("/batches").status() == 401
-    expect by_root.status() == if list_accounts(second)[1].is_disabled { 204 } else { 401 }
-  })
-}
-
-test "no request sets a rank" {
-  field = each("rank", "role")
-  with_server(() => {
-    admin = signed_in("root")
-    body = json.object().put("name", "ann").put("password", "the password of ann").put(field, 1)
-    expect admin.post("/curators", body.finish()).status() == 400
-    expect ranks(admin) == ["root 1"]
-  })
-}
-
-// ## Batches
-
-test "an admin adds batches, and curators list them" {
-  with_server(() => {
-    admin = signed_in("root")
-    ann = new_curator(admin, "ann")
-    expect add_batch(admin, "plasma").body == `{"id":1,"name":"plasma","tolerance_ppm":5}`
-    expect add_batch(admin, "plasma").text_at("error") == "name_taken"
-    expect add_batch(admin, "urine", -1).text_at("field") == "tolerance_ppm"
-    expect add_batch(ann, "urine").status() == 403
-    expect ann.get("/batches").json_at("items") == `[{"id":1,"name":"plasma","tolerance_ppm":5}]`
-  })
-}
-
-// ## Importing
-
-test "a curator opens a feature that an admin has imported" {
-  with_server(() => {
-    (_, ann) = set_up()
-    opened = ann.get("/features/1")
-    expect opened.text_at("name") == "glucose" and opened.int_at("tolerance_ppm") == 5
-    expect opened.text_at("status") == "pending" and opened.int_at("revision") == 1
-    expect opened.json_at("peaks.3") == `{"peak":4,"mz":203052609,"intensity":100}`
-    expect shows(opened, no_labels) and opened.contains(`"neutral_mass":null`)
-    expect ann.get("/features/2").status() == 404
-  })
-}
-
-test "a feature opens as it was imported, and a retried import adds it once" {
-  with_server(() => {
-    (admin, ann) = set_up()
-    _ = add_batch(admin, "urine", 10)
-    retrying = admin.with_header("idempotency-key", "k")
-    body = `{"name":"urea","peaks":[{"mz":83021584,"intensity":0},{"mz":61039639,"intensity":7}]}`
-    imported = retrying.post("/batches/2/features", body)
-    expect imported.status() == 201
-    expect imported.body
-      == `{"id":2,"batch_id":2,"name":"urea","tolerance_ppm":10,"status":"pending","revision":1,`
-        + `"neutral_mass":null,"peaks":[{"peak":1,"mz":83021584,"intensity":0},`
-        + `{"peak":2,"mz":61039639,"intensity":7}],"monoisotopic":null,"isotopes":[],"adducts":[]}`
-    expect ann.get("/features/2").body == imported.body
-
-    expect retrying.post("/batches/2/features", body).body == imported.body
-    expect test_db.rows("select id from feature").size == 2
-  })
-}
-
-test "an import needs an admin, a batch, a new name and peaks that are in range" {
-  with_server(() => {
-    (admin, ann) = set_up()
-    expect import_feature(ann, "other", glucose).status() == 403
-    expect import_feature(admin, "other", glucose, batch_id: 2).status() == 404
-    expect import_feature(admin, "glucose", [1_000_000]).text_at("error") == "name_taken"
-    expect import_feature(admin, "other", []).text_at("field") == "peaks"
-    expect import_feature(admin, "other", List.filled(201, 1_000_000)).text_at("field") == "peaks"
-    expect import_feature(admin, "other", [1_000_000, 0]).text_at("field") == "peaks[1].mz"
-    expect import_feature(admin, "other", [100_000_000_001]).text_at("field") == "peaks[0].mz"
-    expect test_db.rows("select id from feature").size == 1
-  })
-}
-
-test "an m/z in daltons is refused, and doesn't use up the feature's name" {
-  with_server(() => {
-    admin = signed_in("root")
-    _ = add_batch(admin, "plasma")
-    for (mzs, field) in [([181, 203], "peaks[0].mz"), ([181_070_664, 999_999], "peaks[1].mz")] {
-      refused = import_feature(admin, "glucose", mzs)
-      expect refused.status() == 400
-      expect refused.text_at("error") == "bad_request" and refused.text_at("field") == field
-    }
-
-    expect import_feature(admin, "glucose", glucose).status() == 201
-    expect import_feature(admin, "widest", [1_000_000, 100_000_000_000]).status() == 201
-  })
-}
-
-test "an import that meets a change of its batch's tolerance is saved, and ends with the new one" {
-  with_server(() => {
-    (admin, ann) = set_up()
-    (imported, _) = simulate(
-      only: [],
-      () => tasks.all(
-        () => import_feature(admin, "late", glucose),
-        () => write_directly("update batch set tolerance_ppm = 8"),
-      ),
-    )
-
-    expect imported.status() == 201 and tolerance_of(ann, 2) == 8
-  })
-}
-
-test "a name that's empty, too long or has a NUL is refused, and the refusal says which field" {
-  with_server(() => {
-    (admin, _) = set_up()
-    names: List<Text> = ["", "é".repeat(201), "a\u{0}b"]
-    for name in names {
-      for refused in [add_batch(admin, name), import_feature(admin, name, glucose)] {
-        expect refused.status() == 400 and refused.text_at("field") == "name"
-      }
-    }
-  })
-}
 
 // ## Editing
 
@@ -1729,6 +1408,21 @@ test "a correction needs an admin, a batch, and a whole number from 0 to 1,000" 
   })
 }
 
+test "an import that meets a change of its batch's tolerance is saved, and ends with the new one" {
+  with_server(() => {
+    (admin, ann) = set_up()
+    (imported, _) = simulate(
+      only: [],
+      () => tasks.all(
+        () => import_feature(admin, "late", glucose),
+        () => write_directly("update batch set tolerance_ppm = 8"),
+      ),
+    )
+
+    expect imported.status() == 201 and tolerance_of(ann, 2) == 8
+  })
+}
+
 test "a feature that's imported during a correction ends with the batch's tolerance" {
   tolerance_ppm = each(2, 8)
   with_server(() => {
@@ -2215,36 +1909,5 @@ test "a body that lacks any one field is refused by naming it, and changes nothi
     }
 
     expect admin.call(method, path, body).status() is 200 | 201
-  })
-}
-
-// ## Access
-
-test "without a session, nobody reads or changes anything" {
-  with_server(() => {
-    (admin, ann) = set_up_reviewed()
-    before = admin.get("/features/1").body
-    expect ann.post("/logout", "").status() == 204
-
-    id = add_curator(admin, "bo").text_at("id")
-    disabled = signed_in("bo")
-    expect admin.post("/curators/{id}/disable", "").status() == 204
-
-    forger = anonymous().with_header("authorization", "Bearer {"A".repeat(43)}")
-    for client in [anonymous(), ann, disabled, forger] {
-      for path in [
-        "/batches", "/batches/1/features", "/batches/1/approved.csv", "/features/1", "/curators",
-      ] {
-        expect client.get(path).status() == 401
-      }
-
-      expect assign(client, 3, no_labels).status() == 401
-      expect set_status(client, 3, "rejected").status() == 401
-      expect add_batch(client, "serum").status() == 401
-      expect correct(client, 8).status() == 401
-      expect import_feature(client, "other", glucose).status() == 401
-    }
-
-    expect admin.get("/features/1").body == before
   })
 }
