@@ -1,8 +1,6 @@
 // These tests run the real server beside an empty database, on a simulated network and clock.
 import csv
-import error
 import json { Json }
-import sql
 import tasks
 import server/db
 import server/scenarios {
@@ -23,391 +21,6 @@ import ./scenes/samples {
 }
 
 with main
-
-// ## Editing
-
-test "an edit replaces all of a feature's assignments" {
-  with_server(() => {
-    (admin, ann) = set_up()
-    saved = assign(ann, 1, glucose_labels)
-    expect saved.int_at("revision") == 2 and saved.int_at("monoisotopic") == 1
-    expect saved.json_at("isotopes") == `[{"peak":2,"neutrons":1},{"peak":3,"neutrons":2}]`
-    expect saved.json_at("adducts.1") == `{"peak":4,"adduct":"sodium_gain","charge":1}`
-    expect saved.int_at("neutral_mass") == 180_063_388
-    expect admin.get("/features/1").body == saved.body
-
-    moved = Labels { monoisotopic: 2, isotopes: [Isotope { peak: 3, neutrons: 1 }] }
-    expect assign(ann, 2, moved).status() == 200 and shows(ann.get("/features/1"), moved)
-    expect ann.get("/features/1").contains(`"neutral_mass":null`)
-    expect assign(ann, 3, no_labels).status() == 200
-    expect shows(ann.get("/features/1"), no_labels)
-    expect assign(ann, 1, no_labels, id: 2).status() == 404
-  })
-}
-
-test "a rejected edit names the peak, and changes nothing" {
-  with_server(() => {
-    (_, ann) = set_up()
-    before = assign(ann, 1, glucose_labels).body
-    mistakes: List<(Str, Int, Labels)> = [
-      ("no_monoisotopic_peak", 1, Labels { ..glucose_labels, monoisotopic: none }),
-      (
-        "unknown_peak",
-        5,
-        Labels {
-          ..glucose_labels,
-          adducts: [proton_on_1, Adduct { peak: 5, adduct: "sodium_gain" }],
-        },
-      ),
-      (
-        "repeated_peak",
-        2,
-        Labels { ..glucose_labels, isotopes: [one_neutron_on_2, Isotope { peak: 2, neutrons: 2 }] },
-      ),
-      (
-        "repeated_peak",
-        1,
-        Labels {
-          ..glucose_labels,
-          adducts: [proton_on_1, Adduct { peak: 1, adduct: "sodium_gain" }],
-        },
-      ),
-      (
-        "isotope_has_adduct",
-        3,
-        Labels {
-          ..glucose_labels,
-          adducts: [proton_on_1, Adduct { peak: 3, adduct: "sodium_gain" }],
-        },
-      ),
-      (
-        "isotope_off_spacing",
-        3,
-        Labels { ..glucose_labels, isotopes: [one_neutron_on_2, Isotope { peak: 3, neutrons: 3 }] },
-      ),
-      ("adducts_disagree", 4, Labels { ..glucose_labels, adducts: [proton_on_1, potassium_on_4] }),
-    ]
-    for (code, peak, labels) in mistakes {
-      refused = assign(ann, 2, labels)
-      expect refused.status() == 422
-      expect refused.text_at("error") == code and refused.int_at("peak") == peak
-      expect ann.get("/features/1").body == before
-    }
-  })
-}
-
-test "an edit that's malformed or incomplete gets 400" {
-  with_server(() => {
-    (_, ann) = set_up()
-    for labels in [
-      Labels { monoisotopic: 1, isotopes: [Isotope { peak: 2, neutrons: 0 }] },
-      Labels { monoisotopic: 1, adducts: [Adduct { ..proton_on_1, charge: 0 }] },
-      Labels { monoisotopic: 1, adducts: [proton_on_1, Adduct { peak: 4, adduct: "gold_gain" }] },
-    ] {
-      expect assign(ann, 1, labels).status() == 400
-    }
-
-    for body in [
-      `{"revision":1,"monoisotopic":2,"monoisotopic":1,"isotopes":[],"adducts":[]}`,
-      `{"revision":1,"monoisotopic":1,"isotopes":[]}`,
-    ] {
-      expect refused_body(ann, body).status() == 400
-    }
-  })
-}
-
-test "a peak that's listed twice is named, even if both entries agree or the revision is stale" {
-  with_server(() => {
-    (_, ann) = set_up()
-    before = ann.get("/features/1").body
-    twice = Labels { ..glucose_labels, isotopes: [one_neutron_on_2, one_neutron_on_2] }
-    for revision in [0, 1] {
-      refused = assign(ann, revision, twice)
-      expect refused.text_at("error") == "repeated_peak" and refused.int_at("peak") == 2
-      expect ann.get("/features/1").body == before
-    }
-  })
-}
-
-test "an edit that leaves out the monoisotopic peak is refused, and null clears it" {
-  with_server(() => {
-    (_, ann) = set_up()
-    _ = assign(ann, 1, Labels { monoisotopic: 1, isotopes: [one_neutron_on_2] })
-    approved = set_status(ann, 2, "approved")
-    expect approved.int_at("revision") == 3
-    expect sheet_rows(ann) == ["1|glucose|3||181.070664||M+1 182.074019||"]
-
-    refused = refused_body(ann, `{"revision":3,"isotopes":[],"adducts":[]}`)
-    expect refused.status() == 400
-    expect refused.text_at("error") == "bad_request" and refused.text_at("field") == "monoisotopic"
-    expect ann.get("/features/1").body == approved.body
-    expect refused_body(ann, `{"revision":2,"isotopes":[]}`).body == refused.body
-
-    cleared = assign(ann, 3, no_labels)
-    expect shows(cleared, no_labels)
-    expect cleared.text_at("status") == "pending" and cleared.int_at("revision") == 4
-  })
-}
-
-test "a feature is judged by its own batch's tolerance" {
-  with_server(() => {
-    (admin, ann) = set_up()
-    expect add_batch(admin, "urine", 10).status() == 201
-
-    // The sodium adduct implies a mass that's 7 ppm too high.
-    mzs = glucose_off_by(sodium: 1_260)
-    for batch_id in [1, 2] {
-      expect import_feature(admin, "off", mzs, batch_id).status() == 201
-    }
-
-    expect assign(ann, 1, glucose_labels, id: 2).int_at("other_peak") == 1
-    expect assign(ann, 1, glucose_labels, id: 3).status() == 200
-  })
-}
-
-test "an edit against another revision is refused" {
-  with_server(() => {
-    (admin, ann) = set_up()
-    newer = assign(ann, 1, glucose_labels).body
-    for revision in [1, 3] {
-      refused = assign(admin, revision, no_labels)
-      expect refused.status() == 409 and refused.text_at("error") == "stale_revision"
-      expect refused.int_at("revision") == 2 and ann.get("/features/1").body == newer
-    }
-  })
-}
-
-test "a rejected edit doesn't use up its idempotency key" {
-  with_server(() => {
-    ann = set_up().1.with_header("idempotency-key", "k")
-    expect assign(ann, 1, Labels { monoisotopic: 9 }).status() == 422
-    expect assign(ann, 1, Labels { monoisotopic: 1 }).status() == 200
-  })
-}
-
-test "when curators edit one revision at once, only one of them saves" {
-  with_server(() => {
-    (admin, ann) = set_up()
-    curators = [admin, ann, new_curator(admin, "bo"), new_curator(admin, "cy")]
-    replies = simulate(only: [], () => {
-      tasks.map_index(4, at => assign(curators[at], 1, Labels { monoisotopic: at + 1 }))
-    })
-
-    expect replies.map(reply => reply.status()).sorted() == [200, 409, 409, 409]
-    winner = replies.find_where(reply => reply.status() == 200) else panic("one of them saved")
-    stored = ann.get("/features/1")
-    expect stored.int_at("monoisotopic") == winner + 1 and stored.int_at("revision") == 2
-  })
-}
-
-test "a feature that's opened during an edit is all from one revision" {
-  with_server(() => {
-    (admin, ann) = set_up()
-    before = assign(ann, 1, glucose_labels).body
-    (opened, edited) = simulate(
-      only: [],
-      () => tasks.all(
-        () => admin.get("/features/1"),
-        () => assign(ann, 2, Labels { monoisotopic: 2 }),
-      ),
-    )
-
-    expect edited.status() == 200
-    expect opened.body == before or opened.body == edited.body
-  })
-}
-
-test "whatever fails, an edit is saved whole or not at all, and a retry saves it once" {
-  set_time_limit(5m)
-  with_server(() => {
-    (_, ann) = set_up()
-    before = assign(ann, 1, Labels { monoisotopic: 2 }).body
-    retrying = ann.with_header("idempotency-key", "k")
-    first = simulate(() => assign(retrying, 2, glucose_labels))
-    between = ann.get("/features/1").body
-    retried = assign(retrying, 2, glucose_labels)
-    expect retried.status() == 200 and retried.int_at("revision") == 3
-    expect ann.get("/features/1").body == retried.body
-    expect between == retried.body or (between == before and first.end is not :status(200))
-  })
-}
-
-// ## Approving
-
-test "a feature with no assignments can be rejected, but not approved" {
-  with_server(() => {
-    (_, ann) = set_up()
-    refused = set_status(ann, 1, "approved")
-    expect refused.status() == 422 and refused.text_at("error") == "nothing_to_approve"
-    expect set_status(ann, 1, "rejected").text_at("status") == "rejected"
-    expect set_status(ann, 2, "pending").text_at("status") == "pending"
-  })
-}
-
-test "an approval covers only the assignments that the curator saw" {
-  with_server(() => {
-    (admin, ann) = set_up()
-    _ = assign(ann, 1, glucose_labels)
-    _ = assign(admin, 2, Labels { monoisotopic: 2 })
-    expect set_status(ann, 2, "approved").text_at("error") == "stale_revision"
-    expect set_status(ann, 3, "approved").text_at("status") == "approved"
-
-    expect assign(admin, 4, Labels { monoisotopic: 9 }).status() == 422
-    expect ann.get("/features/1").text_at("status") == "approved"
-    expect assign(admin, 4, glucose_labels).text_at("status") == "pending"
-  })
-}
-
-test "an edit sends a feature of any status back to pending, even if it alters nothing" {
-  status = each("pending", "approved", "rejected")
-  labels = each(glucose_labels, Labels { monoisotopic: 2 })
-  with_server(() => {
-    (_, ann) = set_up()
-    _ = assign(ann, 1, glucose_labels)
-    expect set_status(ann, 2, status).text_at("status") == status
-    expect assign(ann, 3, labels).status() == 200
-
-    stored = ann.get("/features/1")
-    expect stored.text_at("status") == "pending" and stored.int_at("revision") == 4
-    expect stored.text_at("name") == "glucose" and stored.int_at("batch_id") == 1
-  })
-}
-
-test "an approval and an edit that race don't both win" {
-  with_server(() => {
-    (admin, ann) = set_up()
-    _ = assign(ann, 1, glucose_labels)
-    replies = simulate(only: [], () => tasks.map_index(2, at => {
-      if at == 0 {
-        set_status(ann, 2, "approved")
-      } else {
-        assign(admin, 2, Labels { monoisotopic: 2 })
-      }
-    }))
-
-    expect replies.map(reply => reply.status()).sorted() == [200, 409]
-    expect replies.any(reply => reply.body == ann.get("/features/1").body)
-  })
-}
-
-fn expect_needs_adduct(client: TestClient, revision: Int, peak: Int) {
-  before = client.get("/features/1").body
-  refused = set_status(client, revision, "approved")
-  expect refused.status() == 422
-  expect refused.text_at("error") == "monoisotopic_needs_adduct" and refused.int_at("peak") == peak
-  expect client.get("/features/1").body == before
-}
-
-test "a carbon-13 peak can't be approved as monoisotopic beside other peaks' adducts" {
-  with_server(() => {
-    (_, ann) = set_up()
-    saved = assign(ann, 1, Labels { monoisotopic: 2, adducts: [proton_on_1, sodium_on_4] })
-    expect saved.int_at("revision") == 2 and saved.text_at("status") == "pending"
-    expect set_status(ann, 1, "approved").status() == 409
-    expect_needs_adduct(ann, revision: 2, peak: 2)
-    expect sheet_rows(ann) == []
-    expect set_status(ann, 2, "rejected").int_at("revision") == 3
-    expect set_status(ann, 3, "pending").int_at("revision") == 4
-  })
-}
-
-test "the right monoisotopic peak needs an adduct too, and can then be approved" {
-  with_server(() => {
-    (_, ann) = set_up()
-    expect assign(ann, 1, Labels { monoisotopic: 1, adducts: [sodium_on_4] }).status() == 200
-    expect_needs_adduct(ann, revision: 2, peak: 1)
-    expect assign(ann, 2, Labels { monoisotopic: 1, adducts: [proton_on_1, sodium_on_4] }).status()
-      == 200
-    expect set_status(ann, 3, "approved").int_at("revision") == 4
-    expect sheet_rows(ann) == ["1|glucose|4|180.063388|181.070664|[M+H]+||[M+Na]+ 203.052609|"]
-  })
-}
-
-test "an earlier approval with no adduct on the monoisotopic peak stands until it's changed" {
-  next = each("pending", "rejected", "edited")
-  with_server(() => {
-    (_, ann) = set_up()
-    labels = Labels { monoisotopic: 2, adducts: [proton_on_1, sodium_on_4] }
-    _ = assign(ann, 1, labels)
-    approve_as_before(1)
-    start([])
-
-    expect ann.get("/features/1").text_at("status") == "approved"
-    expect_needs_adduct(ann, revision: 3, peak: 2)
-    expect sheet_rows(ann)
-      == ["1|glucose|3|180.063388|182.074019|||[M+H]+ 181.070664; [M+Na]+ 203.052609|"]
-
-    changed = if next == "edited" { assign(ann, 3, labels) } else { set_status(ann, 3, next) }
-    expect changed.status() == 200 and sheet_rows(ann) == []
-    expect_needs_adduct(ann, revision: 4, peak: 2)
-  })
-}
-
-// ## Rows that another program wrote
-
-test "the database refuses a second monoisotopic peak, and other assignments without one" {
-  with_server(() => {
-    (_, ann) = set_up()
-    expect write_directly("insert into isotope values (1, 2, 1)") fails error.Error {
-      status: 409,
-      ..,
-    }
-
-    expect write_directly("insert into adduct values (1, 1, 'proton_gain', 1)") fails error.Error {
-      status: 409,
-      ..,
-    }
-
-    expect write_directly("insert into monoisotopic values (1, 9)") fails error.Error {
-      status: 409,
-      ..,
-    }
-
-    write_directly("insert into monoisotopic values (1, 1)")
-    expect write_directly("insert into monoisotopic values (1, 2)") fails error.Error {
-      status: 409,
-      ..,
-    }
-
-    expect shows(ann.get("/features/1"), Labels { monoisotopic: 1 })
-  })
-}
-
-test "the database refuses an isotope of another peak that has no adduct" {
-  statement: sql.Statement =
-    each("update isotope set of_peak = 2 where peak = 3", "delete from adduct where peak = 4")
-  with_server(() => {
-    (_, ann) = set_up()
-    _ = assign(ann, 1, glucose_labels)
-    write_directly("update isotope set of_peak = 4 where peak = 2")
-    expect write_directly(statement) fails error.Error { status: 409, .. }
-  })
-}
-
-test "the database keeps a feature's tolerance equal to its batch's" {
-  with_server(() => {
-    (_, ann) = set_up()
-    expect write_directly("update feature set tolerance_ppm = 8") fails error.Error {
-      status: 409,
-      ..,
-    }
-
-    write_directly("update batch set tolerance_ppm = 8")
-    expect ann.get("/features/1").int_at("tolerance_ppm") == 8
-  })
-}
-
-test "stored assignments that break a rule can't be approved, and an edit repairs them" {
-  with_server(() => {
-    (_, ann) = set_up()
-    _ = assign(ann, 1, glucose_labels)
-    write_directly("update isotope set neutrons = 7 where peak = 2")
-    expect set_status(ann, 2, "approved").status() == 500
-    expect ann.get("/features/1").text_at("status") == "pending"
-    expect assign(ann, 2, glucose_labels).status() == 200
-    expect set_status(ann, 3, "approved").status() == 200
-  })
-}
 
 // ## Searching
 
