@@ -1,406 +1,22 @@
 // These tests run the real server beside an empty database, on a simulated network and clock.
-import csv
 import json { Json }
 import tasks
 import server/db
-import server/scenarios {
-  Reply, TestClient, anonymous, set_disk_fault, start, start_command, wait, wait_for,
-}
+import server/scenarios { Reply, TestClient, anonymous, start, start_command, wait, wait_for }
 import server/test_db
 import ./feature
 import ./scenes/helpers {
-  add_batch, approve_as_before, assign, correct, credentials, found_ids, ids_in, import_feature,
-  listed_tolerances, log_in, new_curator, refusal_of, refused_body, refused_edit, save_and_approve,
-  set_status, set_up, set_up_reviewed, sheet_rows, shows, signed_in, tolerance_of, with_server,
-  write_directly,
+  add_batch, assign, correct, found_ids, import_feature, listed_tolerances, log_in, new_curator,
+  refusal_of, refused_body, refused_edit, save_and_approve, set_status, set_up, sheet_rows, shows,
+  signed_in, tolerance_of, with_server, write_directly,
 }
 import ./scenes/samples {
-  Adduct, Atoms, Isotope, Labels, atoms, drifted, edit_body, glucose, glucose_labels,
-  glucose_off_by, glucose_row, no_labels, one_neutron_on_2, potassium_on_4, proton_on_1, protonated,
-  sodium_on_4, two_adducts,
+  Adduct, Atoms, Isotope, Labels, atoms, drifted, glucose, glucose_labels, glucose_off_by,
+  glucose_row, no_labels, one_neutron_on_2, potassium_on_4, proton_on_1, protonated, sodium_on_4,
+  two_adducts,
 }
 
 with main
-
-// ## Searching
-
-// Follows `next` until there's none, and returns each page's ids.
-fn pages(client: TestClient, path: Str) -> List<List<Int>> {
-  var page = client.get(path)
-  var found: List<List<Int>> = [ids_in(page)]
-  while json.parse(page.body).at("next").opt_text() is some(next) {
-    page = client.get("{path}&after={next}")
-    found.push(ids_in(page))
-  }
-
-  found
-}
-
-test "a search goes by status, neutral mass and m/z, within one batch" {
-  with_server(() => {
-    (_, ann) = set_up_reviewed()
-    expect found_ids(ann, "") == [1, 2, 3, 4]
-    expect found_ids(ann, "status=pending") == [2, 3]
-    expect found_ids(ann, "status=rejected") == [4]
-    expect found_ids(ann, "min_mass=180063388&max_mass=194080376") == [1, 2]
-    expect found_ids(ann, "min_mass=180063389") == [2, 4]
-    expect found_ids(ann, "max_mass=194080375") == [1]
-    expect found_ids(ann, "status=pending&min_mass=0") == [2]
-    expect found_ids(ann, "min_mass=190000000&max_mass=170000000") == []
-    expect found_ids(ann, "min_mz=300000000&max_mz=300000000") == [3]
-    expect found_ids(ann, "min_mz=190000000&max_mz=200000000") == [2]
-    expect ann.get("/batches/1/features?status=approved").json_at("items")
-      == `[{"id":1,"name":"glucose","status":"approved","revision":3,"neutral_mass":180063388}]`
-  })
-}
-
-test "a search may give just one bound of m/z, which any of a feature's peaks can meet" {
-  with_server(() => {
-    (_, ann) = set_up_reviewed()
-    expect found_ids(ann, "min_mz=1") == [1, 2, 3, 4]
-    expect found_ids(ann, "min_mz=203052609") == [1, 3, 4]
-    expect found_ids(ann, "min_mz=203052610") == [3, 4]
-    expect found_ids(ann, "max_mz=181070664") == [1, 3]
-    expect found_ids(ann, "max_mz=181070663") == [3]
-    expect found_ids(ann, "max_mz=99999999") == []
-    expect found_ids(ann, "status=pending&min_mz=200000000") == [3]
-    expect found_ids(ann, "min_mass=190000000&max_mz=200000000") == [2]
-  })
-}
-
-test "every page of a search keeps to its filters and its batch" {
-  with_server(() => {
-    (admin, ann) = set_up_reviewed()
-    for name in ["sixth", "seventh"] { _ = import_feature(admin, name, glucose) }
-    _ = assign(ann, 1, protonated, id: 7)
-    _ = set_status(ann, 2, "approved", id: 7)
-
-    search = "/batches/1/features"
-    expect pages(ann, "{search}?limit=2&status=pending") == [[2, 3], [6]]
-    expect pages(ann, "{search}?limit=1&status=approved") == [[1], [7]]
-    expect pages(ann, "{search}?limit=2&max_mass=200000000") == [[1, 2], [7]]
-    expect pages(ann, "{search}?limit=2&min_mz=181000000&max_mz=184000000") == [[1, 6], [7]]
-    expect pages(ann, "{search}?limit=1&status=approved&min_mass=1&max_mz=182000000") == [[1], [7]]
-  })
-}
-
-test "a curator who reviews each page of pending features misses none on the next" {
-  with_server(() => {
-    (_, ann) = set_up_reviewed()
-    first = ann.get("/batches/1/features?status=pending&limit=1")
-    expect ids_in(first) == [2] and set_status(ann, 2, "approved", id: 2).status() == 200
-    expect found_ids(ann, "status=pending&limit=1&after={first.text_at("next")}") == [3]
-  })
-}
-
-test "batches and search results come 100 at a time" {
-  with_server(() => {
-    (_, ann) = set_up()
-    write_directly(
-      "insert into batch (name, tolerance_ppm) select n, 5 from generate_series(2, 101) n"
-    )
-    write_directly("""
-      insert into feature (batch_id, name, tolerance_ppm) select 1, n, 5 from generate_series(2, 101) n
-      """)
-    for path in ["/batches?", "/batches/1/features?status=pending"] {
-      expect pages(ann, path) == [List.filled_by(100, at => at + 1), [101]]
-    }
-  })
-}
-
-test "a search comes in pages, and refuses what it can't read" {
-  with_server(() => {
-    (_, ann) = set_up_reviewed()
-    expect found_ids(ann, "limit=3") == [1, 2, 3]
-    expect found_ids(ann, "after={ann.get("/batches/1/features?limit=3").text_at("next")}") == [4]
-    for query in ["status=done", "min_mass=180.06", "after=nonsense"] {
-      expect ann.get("/batches/1/features?{query}").status() == 400
-    }
-
-    expect ann.get("/batches/3/features").status() == 404
-  })
-}
-
-fn expect_unknown_name(
-  client: TestClient,
-  query: Str,
-  name: Str,
-  path: Str = "/batches/1/features",
-) {
-  refused = client.get("{path}?{query}")
-  expect refused.status() == 400
-  expect refused.text_at("error") == "unknown_name" and refused.text_at("field") == name
-}
-
-test "a misspelt filter is refused, and isn't taken for no filter" {
-  with_server(() => {
-    (_, ann) = set_up_reviewed()
-    expect_unknown_name(ann, "staus=approved", "staus")
-    expect_unknown_name(ann, "status=approved&min_mas=3&foo=", "min_mas")
-    expect_unknown_name(ann, "Status=", "Status")
-    expect_unknown_name(ann, "status=done&limit=0&foo", "foo")
-    expect_unknown_name(ann, "=approved", "")
-    expect found_ids(ann, "&&%73tatus=approved") == [1]
-    expect pages(ann, "/batches/1/features?status=&limit=1&") == [[1], [2], [3], [4]]
-    expect anonymous().get("/batches/1/features?staus=approved").status() == 401
-    for path in ["/batches", "/features/1"] {
-      expect ann.get("{path}?staus=approved").body == ann.get(path).body
-    }
-  })
-}
-
-type SearchName = status | min_mass | max_mass | min_mz | max_mz | after | limit
-
-type SentName =
-  | right(SearchName)
-  | upper_case(SearchName)
-  | cut_short(SearchName)
-  | with_suffix(SearchName, Text)
-  | other(Text)
-
-fn SentName.spelling(self) -> Text {
-  match self {
-    :right(known) => known.name
-    :upper_case(known) => known.name.upper_ascii()
-    :cut_short(known) => known.name[..known.name.size - 1]
-    :with_suffix(known, suffix) => "{known.name}{suffix}"
-    :other(name) => name
-  }
-}
-
-type SentPairs = List<(SentName, Text)> where it.size <= 6
-
-// The routes that hand out a batch's features, where an ignored filter would look like an answer.
-table Listing | path: Str                 | takes_filters: Bool {
-  search      | "/batches/1/features"     | true
-  sheet       | "/batches/1/approved.csv" | false
-}
-
-fn Listing.takes(self, name: Str) -> Bool {
-  @takes_filters and SearchName.from_name(name) is not none
-}
-
-test "a search or the sheet names the first name that it doesn't take, whatever the values" (
-  sent: SentPairs,
-) {
-  set_time_limit(120s)
-  pairs = sent.map(((name, value)) => (name.spelling(), value))
-  query = pairs.map(((name, value)) => "{name.percent_encode()}={value.percent_encode()}").join("&")
-  with_server(() => {
-    admin = signed_in("root")
-    _ = add_batch(admin, "plasma")
-    for listing in Listing.all {
-      match pairs.first_where(((name, _)) => not listing.takes(name)) {
-        some((name, _)) => expect_unknown_name(admin, query, name, listing.path)
-        none => expect not admin.get("{listing.path}?{query}").contains("unknown_name")
-      }
-    }
-  })
-}
-
-// ## Exporting
-
-test "the sheet has a batch's approved features, until they're edited" {
-  with_server(() => {
-    (_, ann) = set_up_reviewed()
-    expect sheet_rows(ann) == [glucose_row]
-    _ = assign(ann, 3, Labels { monoisotopic: 2 })
-    expect sheet_rows(ann) == []
-    _ = set_status(ann, 4, "approved")
-    expect sheet_rows(ann) == ["1|glucose|5||182.074019||||"]
-    expect ann.get("/batches/3/approved.csv").status() == 404
-  })
-}
-
-test "the sheet refuses a search's filters, after signing in and before looking for the batch" {
-  with_server(() => {
-    (_, ann) = set_up()
-    save_and_approve(ann, two_adducts)
-    sheet: Str = "/batches/1/approved.csv"
-    for (query, name) in [
-      ("min_mass=290000000&max_mass=300000000", "min_mass"),
-      ("status=approved", "status"),
-      ("limit", "limit"),
-      ("status=", "status"),
-      ("=approved", ""),
-      ("&&%73tatus=approved", "status"),
-    ] {
-      expect_unknown_name(ann, query, name, path: sheet)
-    }
-
-    expect sheet_rows(ann).size == 1
-    for stray in ["?", "?&"] { expect ann.get("{sheet}{stray}").body == ann.get(sheet).body }
-    expect_unknown_name(ann, "x=1", "x", path: "/batches/2/approved.csv")
-    expect anonymous().get("{sheet}?x=1").status() == 401
-  })
-}
-
-test "the sheet's rows are in order of id, and each lists its own peaks in order of m/z" {
-  with_server(() => {
-    (admin, ann) = set_up()
-
-    // Caffeine's [M+K]+, M+2, [M+H]+, [M+2H]2+, M+1 and [M+Na]+, and a peak that's left unassigned.
-    mzs = [233_043_534, 197_094_362, 195_087_652, 98_047_464, 196_091_007, 217_069_597, 150_000_000]
-    _ = import_feature(admin, "caffeine", mzs)
-    caffeine = Labels {
-      monoisotopic: 3,
-      isotopes: [Isotope { peak: 2, neutrons: 2 }, Isotope { peak: 5, neutrons: 1 }],
-      adducts: [
-        Adduct { peak: 6, adduct: "sodium_gain" },
-        Adduct { peak: 3, adduct: "proton_gain" },
-        Adduct { peak: 1, adduct: "potassium_gain" },
-        Adduct { peak: 4, adduct: "proton_gain", charge: 2 },
-      ],
-    }
-
-    // Alanine's monoisotopic peak has no adduct, and its two others imply slightly different
-    // masses. Only an earlier release could have approved it.
-    _ = import_feature(admin, "alanine", [124_016_980, 90_054_955, 88_040_403])
-    alanine = Labels {
-      monoisotopic: 2,
-      adducts: [
-        Adduct { peak: 1, adduct: "chloride_gain" },
-        Adduct { peak: 3, adduct: "proton_loss" },
-      ],
-    }
-
-    expect assign(ann, 1, alanine, id: 3).status() == 200
-    approve_as_before(3)
-
-    for (id, labels) in [(1, glucose_labels), (2, caffeine)] {
-      expect assign(ann, 1, labels, id).status() == 200
-      expect set_status(ann, 2, "approved", id).status() == 200
-    }
-
-    expect sheet_rows(ann) == [
-      glucose_row,
-      "2|caffeine|3|194.080376|195.087652|[M+H]+|M+1 196.091007; M+2 197.094362|"
-        + "[M+2H]2+ 98.047464; [M+Na]+ 217.069597; [M+K]+ 233.043534|",
-      "3|alanine|3|89.047579|90.054955|||[M-H]- 88.040403; [M+Cl]- 124.016980|",
-    ]
-  })
-}
-
-test "saving the same assignments again takes a feature off the sheet, and so does rejecting it" {
-  with_server(() => {
-    (_, ann) = set_up_reviewed()
-    expect assign(ann, 3, glucose_labels).status() == 200
-    expect sheet_rows(ann) == []
-    expect set_status(ann, 4, "approved").status() == 200
-    expect sheet_rows(ann) == [glucose_row.replace("glucose|3", "glucose|5")]
-    expect set_status(ann, 5, "rejected").status() == 200
-    expect sheet_rows(ann) == []
-  })
-}
-
-test "a sheet that's exported during an edit has the assignments that were approved, or no row" {
-  with_server(() => {
-    (admin, ann) = set_up()
-    _ = assign(ann, 1, glucose_labels)
-    _ = set_status(ann, 2, "approved")
-    (sheet, edited) = simulate(
-      only: [],
-      () => tasks.all(() => sheet_rows(admin), () => assign(ann, 3, Labels { monoisotopic: 2 })),
-    )
-
-    expect edited.status() == 200
-    expect sheet == [glucose_row] or sheet == []
-  })
-}
-
-test "the sheet is a download with a name and a length, which HEAD also gives" {
-  with_server(() => {
-    (_, ann) = set_up_reviewed()
-    sheet = ann.get("/batches/1/approved.csv")
-    expect sheet.body.starts_with("\u{feff}feature_id,")
-    for reply in [copy sheet, ann.call("HEAD", "/batches/1/approved.csv", "")] {
-      expect reply.status() == 200 and reply.header("content-length") == "{sheet.body.size}"
-      expect reply.header("content-disposition")
-        .starts_with(`attachment; filename="batch-1-approved.csv"`)
-    }
-  })
-}
-
-test "an export that finds the disk full is refused, and the next is whole" {
-  with_server(() => {
-    (_, ann) = set_up_reviewed()
-    set_disk_fault(:full)
-    expect ann.get("/batches/1/approved.csv").status() == 507
-    set_disk_fault(:ok)
-    expect sheet_rows(ann) == [glucose_row]
-  })
-}
-
-test "whatever fails, an export is whole or doesn't look it, and the next is whole" {
-  set_time_limit(5m)
-  with_server(() => {
-    (_, ann) = set_up_reviewed()
-    whole = ann.get("/batches/1/approved.csv").body
-    first = simulate(() => ann.get("/batches/1/approved.csv"))
-    expect first.end is not :status(200) or first.body == whole
-    expect sheet_rows(ann) == [glucose_row]
-  })
-}
-
-test "a feature's name can't run as a formula in the sheet" {
-  with_server(() => {
-    (admin, ann) = set_up()
-    _ = import_feature(admin, `=SUM(1,"2")`, [195_087_652])
-    _ = assign(ann, 1, protonated, id: 2)
-    _ = set_status(ann, 2, "approved", id: 2)
-    expect sheet_rows(ann) == [`2|'=SUM(1,"2")|3|194.080376|195.087652|[M+H]+|||`]
-  })
-}
-
-// Imports and approves a feature with this name, and returns the name's cell in the sheet.
-fn name_in_sheet(admin: TestClient, name: Str) -> Text {
-  id = import_feature(admin, name, [195_087_652]).int_at("id")
-  _ = assign(admin, 1, protonated, id)
-  _ = set_status(admin, 2, "approved", id)
-  expect admin.get("/features/{id}").text_at("name") == name
-
-  rows = csv.rows(admin.get("/batches/1/approved.csv").body, ',')
-  row = rows.last() else panic("the sheet has a heading")
-  expect row.size == 9 and row[0] == "{id}"
-  row[1]
-}
-
-test "the sheet marks a name that a spreadsheet would change or run, and no other" {
-  with_server(() => {
-    (admin, _) = set_up()
-    for name in ["181.0706/35.2", "0012", "3-4", "1E5", "true", "-H2O", "+Na", "@x", "'0012"] {
-      expect name_in_sheet(admin, name) == "'{name}"
-    }
-
-    expect name_in_sheet(admin, "a;=b") == "a;'=b"
-    for name in ["12", "M181T35", "(+)-catechin", "2,3-butanediol", "5'-AMP", "α-KG", "a\n\"b\""] {
-      expect name_in_sheet(admin, name) == name
-    }
-
-    // These only resemble a date or a time.
-    for name in ["May", "MARCKS1", "Octanoate 2", "AM251", "PAM", "3a", "181T35", "vitamin A"] {
-      expect name_in_sheet(admin, name) == name
-    }
-  })
-}
-
-test "a name such as SEPT2 doesn't become a date in a spreadsheet" {
-  with_server(() => {
-    (admin, _) = set_up()
-    for name in ["SEPT2", "MAR12", "1-Mar", "Jan 7, 2027", "12:30 PM", "1 p", "'SEPT2"] {
-      cell = name_in_sheet(admin, name)
-      expect cell == "'{name}" and csv.unescape_formula(cell) == name
-    }
-  })
-}
-
-test "any name can be read back from the sheet" (name: batches.Name) {
-  with_server(() => {
-    admin = signed_in("root")
-    _ = add_batch(admin, "plasma")
-    expect csv.unescape_formula(name_in_sheet(admin, name)) == name
-  })
-}
 
 // ## Whole clusters
 
@@ -1473,54 +1089,4 @@ test "any draft can be saved over any other, and the feature beside it is left a
     (:second, :save_and_approve(earlier)),
     (:second, :save_and_approve(later)),
   ])
-}
-
-// ## Incomplete requests
-
-// Returns each field's path, with what's left of `whole` without that field.
-fn without_each_field(whole: json.Tree) -> List<(Text, json.Tree)> {
-  var found = List<(Text, json.Tree)>()
-  for json.Member { name, .. } in whole.root().entries() {
-    var rest = copy whole
-    _ = rest.remove(name)
-    found.push((name, rest))
-
-    entries = whole.list_at(name) else continue
-    for at, entry in entries {
-      for (inner, shorter) in without_each_field(entry) {
-        var changed = copy whole
-        _ = changed.put(name, :list(entries[..at] + [shorter] + entries[at + 1..]))
-        found.push(("{name}[{at}].{inner}", changed))
-      }
-    }
-  }
-
-  found
-}
-
-test "a body that lacks any one field is refused by naming it, and changes nothing" {
-  (method, path, body): (Str, Str, Text) = each(
-    ("PUT", "/features/1/assignments", edit_body(3, glucose_labels)),
-    ("PUT", "/features/1/assignments", edit_body(3, no_labels)),
-    ("PUT", "/features/1/status", `{"revision":3,"status":"rejected"}`),
-    ("POST", "/batches", `{"name":"serum","tolerance_ppm":5}`),
-    ("PUT", "/batches/1/tolerance", `{"tolerance_ppm":8}`),
-    ("POST", "/batches/1/features", `{"name":"urea","peaks":[{"mz":61039639,"intensity":7}]}`),
-    ("POST", "/curators", credentials("bo", "the password of bo")),
-    ("PUT", "/password", `{"old_password":"the password of root","new_password":"a newer one"}`),
-  )
-
-  with_server(() => {
-    (admin, _) = set_up_reviewed()
-    reads: List<Str> = ["/features/1", "/batches", "/batches/1/features", "/curators"]
-    before = reads.map(read => admin.get(read).body)
-    for (field, rest) in without_each_field(json.decode<json.Tree>(body)) {
-      refused = admin.call(method, path, rest.json())
-      expect refused.status() == 400
-      expect refused.text_at("error") == "bad_request" and refused.text_at("field") == field
-      expect reads.map(read => admin.get(read).body) == before
-    }
-
-    expect admin.call(method, path, body).status() is 200 | 201
-  })
 }

@@ -132,6 +132,18 @@ pub fn found_ids(client: TestClient, query: Str) -> List<Int> {
   ids_in(client.get("/batches/1/features?{query}"))
 }
 
+// Follows `next` until there's none, and returns each page's ids.
+pub fn pages(client: TestClient, path: Str) -> List<List<Int>> {
+  var page = client.get(path)
+  var found: List<List<Int>> = [ids_in(page)]
+  while json.parse(page.body).at("next").opt_text() is some(next) {
+    page = client.get("{path}&after={next}")
+    found.push(ids_in(page))
+  }
+
+  found
+}
+
 // Returns the rows below the heading, each with its cells joined by |.
 pub fn sheet_rows(client: TestClient) -> List<Text> {
   sheet = client.get("/batches/1/approved.csv")
