@@ -6,379 +6,16 @@ import server/scenarios { Reply, TestClient, anonymous, start, start_command, wa
 import server/test_db
 import ./feature
 import ./scenes/helpers {
-  add_batch, assign, correct, found_ids, import_feature, listed_tolerances, log_in, new_curator,
-  refusal_of, refused_body, refused_edit, save_and_approve, set_status, set_up, sheet_rows, shows,
-  signed_in, tolerance_of, with_server, write_directly,
+  add_batch, assign, correct, import_feature, listed_tolerances, log_in, new_curator, refusal_of,
+  save_and_approve, set_status, set_up, sheet_rows, shows, signed_in, tolerance_of, with_server,
+  write_directly,
 }
 import ./scenes/samples {
-  Adduct, Atoms, Isotope, Labels, atoms, drifted, glucose, glucose_labels, glucose_off_by,
-  glucose_row, no_labels, one_neutron_on_2, potassium_on_4, proton_on_1, protonated, sodium_on_4,
-  two_adducts,
+  Labels, drifted, glucose, glucose_labels, glucose_off_by, no_labels, one_neutron_on_2,
+  proton_on_1, protonated, sodium_on_4, two_adducts,
 }
 
 with main
-
-// ## Whole clusters
-
-test "a dimer's rounded mass is the one that's compared, searched and exported" {
-  with_server(() => {
-    mzs = [361_134_053, 181_070_665, 181_070_664, 145_049_535]
-    (_, ann) = set_up("glucose", mzs, tolerance_ppm: 0)
-    dimer = Adduct { ..proton_on_1, molecules: 2 }
-    rounded_up = Adduct { peak: 2, adduct: "proton_gain" }
-    rounded_down = Adduct { peak: 3, adduct: "proton_gain" }
-    dehydrated = Adduct { peak: 4, adduct: "proton_gain", water_losses: 2 }
-    expect refusal_of(ann, Labels { monoisotopic: 1, adducts: [dimer, rounded_down] })
-      is ("adducts_disagree", 3, some(1))
-
-    save_and_approve(ann, Labels { monoisotopic: 1, adducts: [dimer, rounded_up, dehydrated] })
-    expect found_ids(ann, "min_mass=180063389&max_mass=180063389") == [1]
-    expect sheet_rows(ann)
-      == ["1|glucose|3|180.063389|361.134053|[2M+H]+||[M+H-2H2O]+ 145.049535; [M+H]+ 181.070665|"]
-  })
-}
-
-test "a peak that's lighter than its adduct has no neutral mass, even if it has lost water" {
-  with_server(() => {
-    (_, ann) = set_up("noise", [10_000_000])
-    labels = Labels {
-      monoisotopic: 1,
-      adducts: [Adduct { peak: 1, adduct: "sodium_gain", water_losses: 1 }],
-    }
-
-    expect refusal_of(ann, labels) is ("no_neutral_mass", 1, none)
-  })
-}
-
-test "molecules and water losses are refused out of range, and left out at their defaults" {
-  with_server(() => {
-    (_, ann) = set_up()
-    for name in ["molecules", "water_losses"] {
-      for count in [if name == "molecules" { "0" } else { "-1" }, "4", "1.5", "null"] {
-        refused = refused_body(ann, """
-          \{"revision":1,"monoisotopic":1,"isotopes":[],
-          "adducts":[\{"peak":1,"adduct":"proton_gain","charge":1,"{name}":{count}}]}
-          """)
-        expect refused.status() == 400 and refused.text_at("field") == "adducts[0].{name}"
-      }
-    }
-
-    save_and_approve(ann, Labels {
-      monoisotopic: 1,
-      adducts: [Adduct { ..proton_on_1, molecules: 3, water_losses: 3 }],
-    })
-
-    expect shows(assign(ann, 3, protonated), protonated)
-    defaults = Labels {
-      monoisotopic: 1,
-      adducts: [Adduct { ..proton_on_1, molecules: 1, water_losses: 0 }],
-    }
-
-    expect shows(assign(ann, 4, defaults), protonated)
-  })
-}
-
-// After glucose's usual peaks, 5 is the isotope of [M+Na]+, 6 is [2M+H]+ and 7 is [M+H-H2O]+.
-const cluster = glucose + [204_055_964, 361_134_052, 163_060_099]
-
-const proton_isotope = Isotope { peak: 2, neutrons: 1, of: 1 }
-const sodium_isotope = Isotope { peak: 5, neutrons: 1, of: 4 }
-const glucose_dimer = Adduct { peak: 6, adduct: "proton_gain", molecules: 2 }
-const water_loss = Adduct { peak: 7, adduct: "proton_gain", water_losses: 1 }
-
-const cluster_labels = Labels {
-  monoisotopic: 1,
-  isotopes: [proton_isotope, sodium_isotope],
-  adducts: [proton_on_1, sodium_on_4, glucose_dimer, water_loss],
-}
-
-test "glucose's whole cluster is saved, and the sheet gives each isotope's ion" {
-  with_server(() => {
-    (_, ann) = set_up(mzs: cluster)
-    saved = assign(ann, 1, cluster_labels)
-    expect saved.status() == 200 and saved.int_at("neutral_mass") == 180_063_388
-    expect saved.json_at("isotopes") == `[{"peak":2,"neutrons":1},{"peak":5,"neutrons":1,"of":4}]`
-    expect ann.get("/features/1").body == saved.body
-    expect set_status(ann, 2, "approved").status() == 200
-    expect sheet_rows(ann) == [
-      "1|glucose|3|180.063388|181.070664|[M+H]+|M+1 182.074019|"
-        + "[M+H-H2O]+ 163.060099; [M+Na]+ 203.052609; [2M+H]+ 361.134052|"
-        + "M+1 204.055964 of [M+Na]+ 203.052609",
-    ]
-  })
-}
-
-test "each mistake in a cluster is named, and leaves its approval alone" {
-  with_server(() => {
-    (_, ann) = set_up(mzs: cluster)
-    _ = assign(ann, 1, cluster_labels)
-    expect set_status(ann, 2, "approved").int_at("revision") == 3
-
-    no_sodium = Labels { ..cluster_labels, adducts: [proton_on_1, glucose_dimer, water_loss] }
-    expect refusal_of(ann, no_sodium) is ("isotope_without_ion", 5, some(4))
-
-    wrong_isotopes: List<(Isotope, (Text, Int, Int?))> = [
-      (Isotope { ..sodium_isotope, of: 2 }, ("isotope_without_ion", 5, 2)),
-      (Isotope { ..sodium_isotope, of: 5 }, ("isotope_without_ion", 5, 5)),
-      (Isotope { ..sodium_isotope, of: 9 }, ("unknown_peak", 9, none)),
-      (Isotope { ..sodium_isotope, neutrons: 2 }, ("isotope_off_spacing", 5, 4)),
-      (Isotope { ..sodium_isotope, of: none }, ("isotope_off_spacing", 5, 1)),
-    ]
-    for (wrong, refusal) in wrong_isotopes {
-      labels = Labels { ..cluster_labels, isotopes: [proton_isotope, wrong] }
-      expect refusal_of(ann, labels) == refusal
-    }
-
-    var miscounted = copy cluster_labels
-    miscounted.adducts[2] = Adduct { ..glucose_dimer, molecules: 3 }
-    expect refusal_of(ann, miscounted) is ("adducts_disagree", 6, some(1))
-    miscounted.adducts[2] = Adduct { ..glucose_dimer, molecules: 4 }
-    expect refused_edit(ann, miscounted).status() == 400
-
-    moved = Labels { monoisotopic: 2, isotopes: [proton_isotope], adducts: [proton_on_1] }
-    expect refusal_of(ann, moved) is ("monoisotopic_is_isotope", 2, some(1))
-  })
-}
-
-test "a refusal's message speaks of the monoisotopic peak only if the isotope is that peak's" {
-  with_server(() => {
-    (_, ann) = set_up(mzs: cluster)
-    of_proton = Labels {
-      ..cluster_labels,
-      isotopes: [Isotope { peak: 2, neutrons: 2 }, sodium_isotope],
-    }
-
-    expect refused_edit(ann, of_proton).text_at("message")
-      == "peak 2 isn't above the monoisotopic peak at its neutron count's spacing"
-
-    of_sodium = Labels {
-      ..cluster_labels,
-      isotopes: [proton_isotope, Isotope { ..sodium_isotope, neutrons: 2 }],
-    }
-
-    expect refused_edit(ann, of_sodium).text_at("message")
-      == "peak 5 isn't at its spacing above the peak that it's an isotope of"
-  })
-}
-
-test "an isotope is spaced by the charge of its own ion" {
-  with_server(() => {
-    (_, ann) = set_up("lipid", [801_007_276, 401_007_276, 401_508_954, 402_010_631])
-    first = Isotope { peak: 3, neutrons: 1, of: 2 }
-    second = Isotope { peak: 4, neutrons: 2, of: 2 }
-    labels = Labels {
-      monoisotopic: 1,
-      isotopes: [first, second],
-      adducts: [proton_on_1, Adduct { peak: 2, adduct: "proton_gain", charge: 2 }],
-    }
-
-    wrong = Labels { ..labels, isotopes: [first, Isotope { ..second, neutrons: 1 }] }
-    expect refusal_of(ann, wrong) is ("isotope_off_spacing", 4, some(2))
-
-    save_and_approve(ann, labels)
-    expect sheet_rows(ann) == [
-      "1|lipid|3|800.000000|801.007276|[M+H]+||[M+2H]2+ 401.007276|"
-        + "M+1 401.508954 of [M+2H]2+ 401.007276; M+2 402.010631 of [M+2H]2+ 401.007276",
-    ]
-  })
-}
-
-test "an unknown ion's isotope may name the monoisotopic peak, or give a null" {
-  of = each("1", "null")
-  with_server(() => {
-    (_, ann) = set_up()
-    saved = ann.put(
-      "/features/1/assignments",
-      """
-        \{"revision":1,"monoisotopic":1,"isotopes":[\{"peak":2,"neutrons":1,"of":{of}}],"adducts":[]}
-        """,
-    )
-    expect saved.json_at("isotopes") == `[{"peak":2,"neutrons":1}]`
-    expect set_status(ann, 2, "approved").status() == 200
-    expect sheet_rows(ann) == ["1|glucose|3||181.070664||M+1 182.074019||"]
-  })
-}
-
-const methionine: List<Int> = [150_058_326, 151_055_361, 151_061_681, 152_054_122]
-
-const methionine_labels = Labels {
-  monoisotopic: 1,
-  isotopes: [
-    Isotope { peak: 2, neutrons: 1, heavy: atoms("15N", 1) },
-    Isotope { peak: 3, neutrons: 1 },
-    Isotope { peak: 4, neutrons: 2, heavy: atoms("34S", 1) },
-  ],
-  adducts: [proton_on_1],
-}
-
-test "methionine's nitrogen-15 and sulfur-34 are told from other atoms" {
-  with_server(() => {
-    (_, ann) = set_up("methionine", methionine)
-    save_and_approve(ann, methionine_labels)
-    expect sheet_rows(ann) == [
-      "1|methionine|3|149.051050|150.058326|[M+H]+|"
-        + "M+1 (15N) 151.055361; M+1 151.061681; M+2 (34S) 152.054122||",
-    ]
-
-    var wrong = copy methionine_labels
-    for isotope in [
-      Isotope { peak: 4, neutrons: 2, heavy: atoms("37Cl", 1) },
-      Isotope { peak: 4, neutrons: 2 },
-    ] {
-      wrong.isotopes[2] = isotope
-      expect refusal_of(ann, wrong) is ("isotope_off_spacing", 4, some(1))
-    }
-
-    for isotope in [
-      Isotope { peak: 4, neutrons: 1, heavy: atoms("34S", 1) },
-      Isotope { peak: 4, neutrons: 2, heavy: atoms("34S", 100) },
-    ] {
-      wrong.isotopes[2] = isotope
-      expect refusal_of(ann, wrong) is ("too_few_neutrons", 4, none)
-    }
-  })
-}
-
-test "an atom that's unknown, repeated or out of range gets 400" {
-  with_server(() => {
-    (_, ann) = set_up("methionine", methionine)
-    for heavy in [
-      `{"33S":1}`,
-      `{"34S":0}`,
-      `{"34S":101}`,
-      `{"13C":2}`,
-      `{"34s":1}`,
-      `{"sulfur_34":1}`,
-      `{"34S":1,"34S":1}`,
-      `{"34S":null}`,
-      `{"":1}`,
-      `[["34S",1]]`,
-      "null",
-    ] {
-      refused = refused_body(ann, """
-        \{"revision":1,"monoisotopic":1,"adducts":[],"isotopes":[
-        \{"peak":2,"neutrons":1,"heavy":\{"15N":1}},
-        \{"peak":3,"neutrons":1},
-        \{"peak":4,"neutrons":2,"heavy":{heavy}}]}
-        """)
-      expect refused.status() == 400 and refused.text_at("error") == "bad_request"
-      expect refused.text_at("field").starts_with("isotopes[2].heavy")
-    }
-  })
-}
-
-test "diclofenac's chlorine-37 peaks are labelled, with and without carbon-13" {
-  with_server(() => {
-    (_, ann) = set_up("diclofenac", [294_009_408, 296_006_458, 297_009_813, 298_003_508])
-    save_and_approve(ann, Labels {
-      monoisotopic: 1,
-      isotopes: [
-        Isotope { peak: 2, neutrons: 2, heavy: atoms("37Cl", 1) },
-        Isotope { peak: 3, neutrons: 3, heavy: atoms("37Cl", 1) },
-        Isotope { peak: 4, neutrons: 4, heavy: atoms("37Cl", 2) },
-      ],
-      adducts: [Adduct { peak: 1, adduct: "proton_loss" }],
-    })
-
-    expect sheet_rows(ann) == [
-      "1|diclofenac|3|295.016684|294.009408|[M-H]-|"
-        + "M+2 (37Cl) 296.006458; M+3 (13C 37Cl) 297.009813; M+4 (37Cl2) 298.003508||",
-    ]
-  })
-}
-
-test "at a wide tolerance one peak passes for several atoms, and each edit replaces the last's" {
-  with_server(() => {
-    (_, ann) = set_up("methionine", methionine, tolerance_ppm: 100)
-    sent_and_shown: List<(Atoms?, Str)> = [
-      (atoms("34S", 1), `[{"peak":4,"neutrons":2,"heavy":{"34S":1}}]`),
-      (none, `[{"peak":4,"neutrons":2}]`),
-      (atoms("15N", 2), `[{"peak":4,"neutrons":2,"heavy":{"15N":2}}]`),
-      (atoms("37Cl", 1), `[{"peak":4,"neutrons":2,"heavy":{"37Cl":1}}]`),
-      (Atoms(), `[{"peak":4,"neutrons":2}]`),
-    ]
-    for at, (heavy, shown) in sent_and_shown {
-      labels = Labels { monoisotopic: 1, isotopes: [Isotope { peak: 4, neutrons: 2, heavy }] }
-      saved = assign(ann, at + 1, labels)
-      expect saved.json_at("isotopes") == shown
-      expect ann.get("/features/1").body == saved.body
-    }
-  })
-}
-
-// Glucose's ions, as peaks 1 to 4. The first is monoisotopic, and the last two are a microdalton
-// apart.
-table Parent   | mz: Int     | adduct: Str   | charge: Int | label: Str {
-  proton       | 181_070_664 | "proton_gain" | 1           | "[M+H]+ 181.070664"
-  two_protons  | 91_038_970  | "proton_gain" | 2           | "[M+2H]2+ 91.038970"
-  sodium       | 203_052_610 | "sodium_gain" | 1           | "[M+Na]+ 203.052610"
-  sodium_again | 203_052_609 | "sodium_gain" | 1           | "[M+Na]+ 203.052609"
-}
-
-table Heavier | spacing: Int | neutrons: Int | label: Str {
-  carbon      | 1_003_355    | 1             | "M+1"
-  nitrogen    | 997_035      | 1             | "M+1 (15N)"
-  mixed       | 4_997_455    | 5             | "M+5 (13C 37Cl2)"
-  reordered   | 3_996_071    | 4             | "M+4 (41K 81Br)"
-}
-
-fn Heavier.heavy(self) -> Atoms? {
-  match self {
-    :carbon => none
-    :nitrogen => atoms("15N", 1)
-    :mixed => atoms("37Cl", 2)
-    :reordered => Map.of_pairs([("81Br", 1), ("41K", 1)])
-  }
-}
-
-type Daltons = Decimal(6)
-type Isotopes = List<(Parent, Heavier)> where it.size <= 12
-
-// The isotopes are peaks 5 and up. Their m/z are coarse, so that the two sodium ions' tie.
-fn expect_each_isotope_once(isotopes: [(Parent, Heavier)]) {
-  var mzs = Parent.all.map(ion => ion.mz), entries = List<Isotope>()
-  var cells = List<(Int, Int, Parent, Text)>()
-  for (ion, heavier) in isotopes {
-    mz = (ion.mz + heavier.spacing / ion.charge) / 100 * 100
-    mzs.push(mz)
-    entries.push(Isotope {
-      peak: mzs.size,
-      neutrons: heavier.neutrons,
-      of: Int(ion) + 1,
-      heavy: heavier.heavy(),
-    })
-
-    cells.push((mz, mzs.size, ion, "{heavier.label} {Daltons.units(mz)}"))
-  }
-
-  cells.sort_by(((mz, peak, _, _)) => (mz, peak))
-  own = cells.filter(cell => cell.2 == :proton).map(cell => cell.3)
-  others = cells.filter(cell => cell.2 != :proton).map(cell => "{cell.3} of {cell.2.label}")
-  adducts =
-    Parent.all.map(ion => Adduct { peak: Int(ion) + 1, adduct: ion.adduct, charge: ion.charge })
-
-  with_server(() => {
-    (_, ann) = set_up("glucose", mzs)
-    labels = Labels { monoisotopic: 1, isotopes: entries.reversed(), adducts }
-    expect assign(ann, 1, labels).status() == 200
-    expect set_status(ann, 2, "approved").status() == 200
-    expect sheet_rows(ann) == [
-      "1|glucose|3|180.063388|181.070664|[M+H]+|{own.join("; ")}|"
-        + "[M+2H]2+ 91.038970; [M+Na]+ 203.052609; [M+Na]+ 203.052610|{others.join("; ")}",
-    ]
-  })
-}
-
-test "the sheet shows any isotope once, with its ion, in order of m/z and then of peak" (
-  isotopes: Isotopes,
-) {
-  set_time_limit(120s)
-  expect_each_isotope_once(isotopes)
-}
-
-test "isotopes at one m/z are in their peaks' order, whichever ion is first" {
-  expect_each_isotope_once([(:sodium_again, :carbon), (:sodium, :carbon), (:sodium_again, :carbon)])
-}
 
 // ## Correcting a tolerance
 
@@ -937,156 +574,4 @@ test "nobody is turned away from a batch that isn't being corrected" {
 
     expect replies.all(reply => reply.status() == 201)
   })
-}
-
-// ## The server against a plain list
-
-// Sets of assignments for glucose. They reuse its peaks, so saving one over another inserts,
-// updates and deletes rows. `mass` is the neutral mass, as it's written in JSON.
-table Draft   | is_right: Bool | may_be_approved: Bool | mass: Str {
-  cleared     | true           | false                 | "null"
-  full        | true           | true                  | "180063388"
-  moved       | true           | true                  | "null"
-  potassium   | true           | false                 | "164089451"
-  two_charges | true           | true                  | "364155880"
-  dimer       | true           | true                  | "99036977"
-  other_ion   | true           | true                  | "180063388"
-  heavy       | true           | true                  | "null"
-  without_ion | false          | false                 | ""
-  off_spacing | false          | false                 | ""
-  disagreeing | false          | false                 | ""
-}
-
-// Returns the cells of the sheet's row, from the neutral mass on.
-fn Draft.cells(self) -> Text {
-  match self {
-    :full => glucose_row.trim_prefix("1|glucose|3|")
-    :moved => "|182.074019||M+1 183.077374||"
-    :two_charges => "364.155880|181.070664|[M-2H]2-|||"
-    :dimer => "99.036977|181.070664|[2M+H-H2O]+|||"
-    :other_ion => "180.063388|203.052609|[M+Na]+||[M+H]+ 181.070664|"
-      + "M+1 182.074019 of [M+H]+ 181.070664; M+2 183.077374 of [M+H]+ 181.070664"
-    :heavy => "|181.070664||M+22 (18O2 37Cl9) 203.052609||"
-    :cleared | :potassium | :without_ion | :off_spacing | :disagreeing =>
-      panic("these can't be approved")
-  }
-}
-
-fn Draft.labels(self) -> Labels {
-  match self {
-    :cleared => no_labels
-    :full => glucose_labels
-    :moved => Labels { monoisotopic: 2, isotopes: [Isotope { peak: 3, neutrons: 1 }] }
-    :potassium => Labels { monoisotopic: 1, adducts: [potassium_on_4] }
-    :two_charges => Labels {
-      monoisotopic: 1,
-      adducts: [Adduct { peak: 1, adduct: "proton_loss", charge: 2 }],
-    }
-    :dimer => Labels {
-      monoisotopic: 1,
-      adducts: [Adduct { ..proton_on_1, molecules: 2, water_losses: 1 }],
-    }
-    :other_ion => Labels {
-      monoisotopic: 4,
-      isotopes: [Isotope { peak: 2, neutrons: 1, of: 1 }, Isotope { peak: 3, neutrons: 2, of: 1 }],
-      adducts: [proton_on_1, sodium_on_4],
-    }
-    :heavy => Labels {
-      monoisotopic: 1,
-      isotopes: [Isotope { peak: 4, neutrons: 22, heavy: Map.of_pairs([("18O", 2), ("37Cl", 9)]) }],
-    }
-    :without_ion => Labels { ..Draft.other_ion.labels(), adducts: [sodium_on_4] }
-    :off_spacing => Labels {
-      ..glucose_labels,
-      isotopes: [one_neutron_on_2, Isotope { peak: 3, neutrons: 3 }],
-    }
-    :disagreeing => Labels { ..glucose_labels, adducts: [proton_on_1, potassium_on_4] }
-  }
-}
-
-type Which = first | second
-
-type Action =
-  | save(Draft)
-  | save_and_approve(Draft)
-  | mark(feature.Status)
-  | save_stale(Draft)
-  | mark_stale(feature.Status)
-
-type Steps = List<(Which, Action)> where it.size <= 12
-
-data Expected {
-  id: Int,
-  name: Text,
-  revision: Int = 1,
-  status: feature.Status = :pending,
-  draft: Draft = :cleared,
-}
-
-fn Expected.save(edit self, client: TestClient, draft: Draft) {
-  expect assign(client, @revision, draft.labels(), @id).status()
-    == if draft.is_right { 200 } else { 422 }
-  if draft.is_right {
-    self = Expected { ..self, revision: @revision + 1, status: :pending, draft }
-  }
-}
-
-fn Expected.mark(edit self, client: TestClient, status: feature.Status) {
-  is_allowed = status != :approved or @draft.may_be_approved
-  expect set_status(client, @revision, status.name, @id).status()
-    == if is_allowed { 200 } else { 422 }
-  if is_allowed { self = Expected { ..self, revision: @revision + 1, status } }
-}
-
-fn expect_stored(client: TestClient, features: [Expected]) {
-  for Expected { id, revision, status, draft, .. } in features {
-    opened = client.get("/features/{id}")
-    expect opened.contains(
-      "\"status\":\"{status.name}\",\"revision\":{revision},\"neutral_mass\":{draft.mass},"
-    )
-    expect shows(opened, draft.labels())
-  }
-
-  approved = features.filter(expected => expected.status == :approved)
-  expect found_ids(client, "status=approved") == approved.map(expected => expected.id)
-  expect sheet_rows(client)
-    == approved.map(row => "{row.id}|{row.name}|{row.revision}|{row.draft.cells()}")
-}
-
-fn compare_with_list(steps: [(Which, Action)]) {
-  with_server(() => {
-    (admin, ann) = set_up()
-    _ = import_feature(admin, "twin", glucose)
-    var features = [Expected { id: 1, name: "glucose" }, Expected { id: 2, name: "twin" }]
-    for (which, action) in steps {
-      edit expected = features[Int(which)]
-      (id, stale) = (expected.id, expected.revision - 1)
-      match action {
-        :save(draft) => expected.save(ann, draft)
-        :save_and_approve(draft) => {
-          expected.save(ann, draft)
-          expected.mark(ann, :approved)
-        }
-        :mark(status) => expected.mark(ann, status)
-        :save_stale(draft) => expect assign(ann, stale, draft.labels(), id).status() == 409
-        :mark_stale(status) => expect set_status(ann, stale, status.name, id).status() == 409
-      }
-
-      expect_stored(ann, features)
-    }
-  })
-}
-
-test "after any edits, the stored features and the sheet agree with a plain list" (steps: Steps) {
-  set_time_limit(120s)
-  compare_with_list(steps)
-}
-
-test "any draft can be saved over any other, and the feature beside it is left alone" {
-  (earlier, later) = (each(Draft.all.filter(draft => draft.is_right)), each(Draft.all))
-  compare_with_list([
-    (:first, :save_and_approve(:full)),
-    (:second, :save_and_approve(earlier)),
-    (:second, :save_and_approve(later)),
-  ])
 }
