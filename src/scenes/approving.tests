@@ -17,6 +17,21 @@ test "a feature with no assignments can be rejected, but not approved" {
   })
 }
 
+test "a refused approval has just the fields that its error needs" {
+  with_server(() => {
+    (_, ann) = set_up()
+    stale = set_status(ann, 2, "approved")
+    expect stale.status() == 409
+    expect stale.body
+      == `{"error":"stale_revision","message":"the feature is at revision 1","revision":1}`
+
+    empty = set_status(ann, 1, "approved")
+    expect empty.status() == 422
+    expect empty.body == `{"error":"nothing_to_approve","message":"the feature has no assignments"}`
+    expect set_status(ann, 1, "approved", id: 2).status() == 404
+  })
+}
+
 test "an approval covers only the assignments that the curator saw" {
   with_server(() => {
     (admin, ann) = set_up()

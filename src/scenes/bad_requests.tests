@@ -40,6 +40,16 @@ test "a misspelt filter is refused, and isn't taken for no filter" {
   })
 }
 
+test "the refusal of an empty name still has its field" {
+  with_server(() => {
+    (_, ann) = set_up()
+    refused = ann.get("/batches/1/approved.csv?=x")
+    expect refused.status() == 400
+    expect refused.body
+      == `{"error":"unknown_name","message":"the sheet takes no filters","field":""}`
+  })
+}
+
 test "the sheet refuses a search's filters, after signing in and before looking for the batch" {
   with_server(() => {
     (_, ann) = set_up()

@@ -1,8 +1,8 @@
 // Labelling a whole cluster: dimers, water losses, heavy atoms and each ion's isotopes.
 import /src/main
 import ./helpers {
-  assign, found_ids, refusal_of, refused_body, refused_edit, save_and_approve, set_status, set_up,
-  sheet_rows, shows, with_server,
+  assign, correct, found_ids, refusal_of, refused_body, refused_edit, save_and_approve, set_status,
+  set_up, sheet_rows, shows, with_server,
 }
 import ./samples {
   Adduct, Atoms, Isotope, Labels, atoms, glucose, proton_on_1, protonated, sodium_on_4,
@@ -170,6 +170,33 @@ test "an isotope is spaced by the charge of its own ion" {
       "1|lipid|3|800.000000|801.007276|[M+H]+||[M+2H]2+ 401.007276|"
         + "M+1 401.508954 of [M+2H]2+ 401.007276; M+2 402.010631 of [M+2H]2+ 401.007276",
     ]
+  })
+}
+
+test "an ion with every field set is on the sheet beside its isotope, which a narrowing names" {
+  with_server(() => {
+    (admin, ann) = set_up(mzs: [181_070_664, 161_045_547, 162_047_670], tolerance_ppm: 1)
+    save_and_approve(ann, Labels {
+      monoisotopic: 1,
+      isotopes: [Isotope { peak: 3, neutrons: 2, of: 2, heavy: atoms("18O", 1) }],
+      adducts: [
+        proton_on_1,
+        Adduct { peak: 2, adduct: "proton_loss", charge: 2, molecules: 2, water_losses: 2 },
+      ],
+    })
+
+    expect sheet_rows(ann) == [
+      "1|glucose|3|180.063388|181.070664|[M+H]+||[2M-2H-2H2O]2- 161.045547|"
+        + "M+2 (18O) 162.047670 of [2M-2H-2H2O]2- 161.045547",
+    ]
+
+    refused = correct(admin, 0)
+    expect refused.status() == 409
+    expect refused.body
+      == `{"error":"feature_out_of_tolerance","message":"at that tolerance, peak 3 of feature 1 `
+        + `isn't at its spacing above the peak that it's an isotope of",`
+        + `"feature_id":1,"peak":3,"other_peak":2,`
+        + `"misfit_count":1,"misfits":[{"feature_id":1,"peak":3,"other_peak":2}]}`
   })
 }
 

@@ -272,6 +272,23 @@ test "a correction needs an admin, a batch, and a whole number from 0 to 1,000" 
   })
 }
 
+test "a refused correction leaves its key free, and one that's repeated isn't made again" {
+  with_server(() => {
+    (admin, ann) = set_up("drifted", drifted, tolerance_ppm: 50)
+    expect assign(ann, 1, two_adducts).status() == 200
+    retrying = admin.with_header("idempotency-key", "k")
+    expect correct(retrying, 5).status() == 409
+
+    first = correct(retrying, 8)
+    expect first.status() == 200 and first.int_at("tolerance_ppm") == 8
+    expect correct(admin, 20).status() == 200
+
+    repeated = correct(retrying, 8)
+    expect repeated.status() == 200 and repeated.body == first.body
+    expect tolerance_of(ann, 1) == 20
+  })
+}
+
 test "an import that meets a change of its batch's tolerance is saved, and ends with the new one" {
   with_server(() => {
     (admin, ann) = set_up()

@@ -2,8 +2,8 @@
 import tasks
 import /src/main
 import ./helpers {
-  add_batch, assign, import_feature, new_curator, refused_body, set_status, set_up, sheet_rows,
-  shows, with_server,
+  add_batch, assign, import_feature, new_curator, refusal_of, refused_body, set_status, set_up,
+  sheet_rows, shows, with_server,
 }
 import ./samples {
   Adduct, Isotope, Labels, glucose_labels, glucose_off_by, no_labels, one_neutron_on_2,
@@ -79,6 +79,24 @@ test "a rejected edit names the peak, and changes nothing" {
       expect refused.text_at("error") == code and refused.int_at("peak") == peak
       expect ann.get("/features/1").body == before
     }
+  })
+}
+
+test "an unknown peak is named first, then an adduct, and then the first isotope that was sent" {
+  with_server(() => {
+    (_, ann) = set_up()
+    (wrong_2, wrong_3) = (Isotope { peak: 2, neutrons: 2 }, Isotope { peak: 3, neutrons: 1 })
+    var labels = Labels { monoisotopic: 1, isotopes: [wrong_2, wrong_3] }
+    expect refusal_of(ann, labels) is ("isotope_off_spacing", 2, some(1))
+
+    labels.isotopes = [wrong_3, wrong_2]
+    expect refusal_of(ann, labels) is ("isotope_off_spacing", 3, some(1))
+
+    labels.adducts = [proton_on_1, potassium_on_4]
+    expect refusal_of(ann, labels) is ("adducts_disagree", 4, some(1))
+
+    labels.isotopes = [wrong_3, Isotope { ..wrong_2, of: 9 }]
+    expect refusal_of(ann, labels) is ("unknown_peak", 9, none)
   })
 }
 

@@ -71,6 +71,13 @@ test "a restart changes no account that exists, whatever its rank" {
   })
 }
 
+test "a rank that's set but empty is 1" {
+  with_server(() => {
+    restart_with_admin("second", rank: "")
+    expect ranks(signed_in("second")) == ["root 1", "second 1"]
+  })
+}
+
 test "a rank that isn't from 1 to 100 stops the service before it stores anything" {
   rank = each("0", "101", "two", "-1", "1.5")
   admin_settings: List<Str> = each([], ["ADMIN_NAME=root", "ADMIN_PASSWORD=the password of root"])

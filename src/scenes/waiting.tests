@@ -5,8 +5,8 @@ import server/scenarios { Reply, TestClient, start, start_command, wait, wait_fo
 import server/test_db
 import /src/main
 import ./helpers {
-  add_batch, assign, correct, import_feature, log_in, set_status, set_up, signed_in, tolerance_of,
-  with_server, write_directly,
+  add_batch, assign, correct, import_feature, log_in, set_status, set_up, sheet_rows, signed_in,
+  tolerance_of, with_server, write_directly,
 }
 import ./samples { glucose, glucose_labels, two_adducts }
 
@@ -205,6 +205,28 @@ test "an edit that waits for one correction goes ahead of the next" {
     expect edited.int_at("tolerance_ppm") == 2
       and next.status() == 200
       and tolerance_of(ann, 1) == 8
+  })
+}
+
+test "reads don't wait for a correction, but ending its session does" {
+  with_server(() => {
+    (admin, ann) = set_up(tolerance_ppm: 45)
+    began = Clock.monotonic()
+    (_, corrected, _) = tasks.all(
+      () => prolong_corrections(5s),
+      () => after(500ms, () => correct(admin, 5)),
+      () => after(1s, () => {
+        for path in ["/features/1", "/batches/1/features", "/batches/1/approved.csv"] {
+          expect_quick(() => ann.get(path))
+        }
+
+        expect tolerance_of(ann, 1) == 45 and sheet_rows(ann) == []
+        expect admin.post("/logout", "").status() == 204
+        expect Clock.monotonic() - began >= 5s and tolerance_of(ann, 1) == 5
+      }),
+    )
+
+    expect corrected.status() == 200 and correct(admin, 8).status() == 401
   })
 }
 
