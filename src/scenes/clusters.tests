@@ -1,8 +1,8 @@
 // Labelling a whole cluster: dimers, water losses, heavy atoms and each ion's isotopes.
 import /src/main
 import ./helpers {
-  assign, correct, found_ids, refusal_of, refused_body, refused_edit, save_and_approve, set_status,
-  set_up, sheet_rows, shows, with_server,
+  Refusal, assign, correct, found_ids, refusal_of, refused_body, refused_edit, save_and_approve,
+  set_status, set_up, sheet_rows, shows, with_server,
 }
 import ./samples {
   Adduct, Atoms, Isotope, Labels, atoms, glucose, proton_on_1, protonated, sodium_on_4,
@@ -107,7 +107,7 @@ test "each mistake in a cluster is named, and leaves its approval alone" {
     no_sodium = Labels { ..cluster_labels, adducts: [proton_on_1, glucose_dimer, water_loss] }
     expect refusal_of(ann, no_sodium) is ("isotope_without_ion", 5, some(4))
 
-    wrong_isotopes: List<(Isotope, (Text, Int, Int?))> = [
+    wrong_isotopes: List<(Isotope, Refusal)> = [
       (Isotope { ..sodium_isotope, of: 2 }, ("isotope_without_ion", 5, 2)),
       (Isotope { ..sodium_isotope, of: 5 }, ("isotope_without_ion", 5, 5)),
       (Isotope { ..sodium_isotope, of: 9 }, ("unknown_peak", 9, none)),

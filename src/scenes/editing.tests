@@ -2,8 +2,8 @@
 import tasks
 import /src/main
 import ./helpers {
-  add_batch, assign, import_feature, new_curator, refusal_of, refused_body, set_status, set_up,
-  sheet_rows, shows, with_server,
+  Refusal, add_batch, assign, import_feature, new_curator, refusal_of, refused_body, set_status,
+  set_up, sheet_rows, shows, with_server,
 }
 import ./samples {
   Adduct, Isotope, Labels, glucose_labels, glucose_off_by, no_labels, one_neutron_on_2,
@@ -34,51 +34,30 @@ test "an edit replaces all of a feature's assignments" {
 test "a rejected edit names the peak, and changes nothing" {
   with_server(() => {
     (_, ann) = set_up()
-    before = assign(ann, 1, glucose_labels).body
-    mistakes: List<(Str, Int, Labels)> = [
-      ("no_monoisotopic_peak", 1, Labels { ..glucose_labels, monoisotopic: none }),
-      (
-        "unknown_peak",
-        5,
-        Labels {
-          ..glucose_labels,
-          adducts: [proton_on_1, Adduct { peak: 5, adduct: "sodium_gain" }],
-        },
-      ),
-      (
-        "repeated_peak",
-        2,
-        Labels { ..glucose_labels, isotopes: [one_neutron_on_2, Isotope { peak: 2, neutrons: 2 }] },
-      ),
-      (
-        "repeated_peak",
-        1,
-        Labels {
-          ..glucose_labels,
-          adducts: [proton_on_1, Adduct { peak: 1, adduct: "sodium_gain" }],
-        },
-      ),
-      (
-        "isotope_has_adduct",
-        3,
-        Labels {
-          ..glucose_labels,
-          adducts: [proton_on_1, Adduct { peak: 3, adduct: "sodium_gain" }],
-        },
-      ),
-      (
-        "isotope_off_spacing",
-        3,
-        Labels { ..glucose_labels, isotopes: [one_neutron_on_2, Isotope { peak: 3, neutrons: 3 }] },
-      ),
-      ("adducts_disagree", 4, Labels { ..glucose_labels, adducts: [proton_on_1, potassium_on_4] }),
+    saved = assign(ann, 1, glucose_labels)
+    expect refusal_of(ann, Labels { ..glucose_labels, monoisotopic: none })
+      is ("no_monoisotopic_peak", 1, none)
+
+    wrong_isotopes: List<(Isotope, Refusal)> = [
+      (Isotope { peak: 2, neutrons: 2 }, ("repeated_peak", 2, none)),
+      (Isotope { peak: 3, neutrons: 3 }, ("isotope_off_spacing", 3, 1)),
     ]
-    for (code, peak, labels) in mistakes {
-      refused = assign(ann, 2, labels)
-      expect refused.status() == 422
-      expect refused.text_at("error") == code and refused.int_at("peak") == peak
-      expect ann.get("/features/1").body == before
+    for (wrong, refusal) in wrong_isotopes {
+      labels = Labels { ..glucose_labels, isotopes: [one_neutron_on_2, wrong] }
+      expect refusal_of(ann, labels) == refusal
     }
+
+    wrong_adducts: List<(Adduct, Refusal)> = [
+      (Adduct { peak: 5, adduct: "sodium_gain" }, ("unknown_peak", 5, none)),
+      (Adduct { peak: 1, adduct: "sodium_gain" }, ("repeated_peak", 1, none)),
+      (Adduct { peak: 3, adduct: "sodium_gain" }, ("isotope_has_adduct", 3, none)),
+      (potassium_on_4, ("adducts_disagree", 4, 1)),
+    ]
+    for (wrong, refusal) in wrong_adducts {
+      expect refusal_of(ann, Labels { ..glucose_labels, adducts: [proton_on_1, wrong] }) == refusal
+    }
+
+    expect ann.get("/features/1").body == saved.body
   })
 }
 

@@ -114,8 +114,10 @@ pub fn refused_edit(client: TestClient, labels: Labels) -> Reply {
   refused_body(client, edit_body(client.get("/features/1").int_at("revision"), labels))
 }
 
-// Returns the error, the peak and any other peak of an edit that gets 422.
-pub fn refusal_of(client: TestClient, labels: Labels) -> (Text, Int, Int?) {
+// The error, the peak and any other peak of an edit that gets 422.
+pub type Refusal = (Text, Int, Int?)
+
+pub fn refusal_of(client: TestClient, labels: Labels) -> Refusal {
   refused = refused_edit(client, labels)
   expect refused.status() == 422
   other_peak = json.parse(refused.body).at("other_peak").opt_int()
