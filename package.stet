@@ -9,6 +9,7 @@ limits src/main.stet
   // Features have no owner, and the key of a group that has none is an opt-out.
   only src/feature_store may use db.unchecked, server/db_group
   only src/batches, src/feature_store may use server/tables
+  only src/batch_locks may use src/batches.rows_to_lock
   only src/accounts may use http.Anyone.admit
 
   // These would change a rank, or disable an account without outranking it.

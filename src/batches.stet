@@ -23,6 +23,9 @@ pub Batches is row_ids.Table {
   fn column() -> row_ids.Column { Batches.whole().ids_in("id") }
 }
 
+// Only writable rows can be locked, so package.stet keeps these to batch_locks.stet.
+pub fn rows_to_lock() -> sql.Writable<Batches, sql.Everyone> { Batches.rows() }
+
 // Postgres can't store a NUL.
 pub type Name = Text where 1 <= it.char_count() <= 200 and not it.contains("\u{0}")
 
@@ -31,45 +34,6 @@ pub data Batch is Json, Row { id: Id<Batches>, name: Text, tolerance_ppm: Ppm }
 // Fails with 404 if there's no such batch.
 pub fn find(edit tx: Tx, id: Id<Batches>) -> Batch {
   error.found(tx.find<Batch>(Batches.rows(), id))
-}
-
-pub data BeingCorrected { batch_id: Int }
-
-// Holds off any correction of the batch until the commit. Fails at once if one is running, or is
-// waiting to begin. Those who call this don't wait for each other.
-pub fn hold_off_correction(edit tx: Tx, batch_id: Int) {
-  is_free =
-    tx.one<Bool>("select pg_try_advisory_xact_lock_shared({lock_key("tolerance", batch_id)})")
-  if is_free != true { fail BeingCorrected { batch_id } }
-}
-
-// Waits for the imports and changes that have begun, and shuts out others until the commit. Fails
-// at once if another correction has got this far.
-fn begin_correction(edit tx: Tx, batch_id: Int) {
-  is_first = tx.one<Bool>("select pg_try_advisory_xact_lock({lock_key("corrector", batch_id)})")
-  if is_first != true { fail BeingCorrected { batch_id } }
-  _ = tx.one<Text>("select pg_advisory_xact_lock({lock_key("tolerance", batch_id)})::text")
-}
-
-type LockKey {}
-
-// Advisory locks belong to the whole database, which other schemas may share.
-fn lock_key(purpose: Str, batch_id: Int) -> sql.Fragment<LockKey> {
-  "hashtextextended(current_schema() || ' ' || {purpose}, {batch_id})"
-}
-
-// Like `find`, but the batch's tolerance can't change until the commit. The row's own lock is for
-// an older build's correction, which takes no other.
-pub fn find_for_share(edit tx: Tx, id: Id<Batches>) -> Batch {
-  hold_off_correction(edit tx, id.value)
-  error.found(tx.one<Batch>("select * from {Batches.rows()} where id = {id} for share"))
-}
-
-// Like `find`, but until the commit nobody else can change the batch or add a feature to it.
-// `Tx.find_for_update` takes a weaker lock, which would let an older build's import through.
-pub fn find_for_update(edit tx: Tx, id: Id<Batches>) -> Batch {
-  begin_correction(edit tx, id.value)
-  error.found(tx.one<Batch>("select * from {Batches.rows()} where id = {id} for update"))
 }
 
 // A foreign key passes the tolerance on to the batch's features, so their assignments have to fit

@@ -8,6 +8,7 @@ import server/db_group
 import server/row_ids { Id }
 import server/tables
 import ./assignments { Assignments, Disagreement, Isotope, Monoisotopic, Peak }
+import ./batch_locks
 import ./batches { Batch }
 import ./chemistry { Adduct, Charge, Heavy, Ion, Molecules, Ppm, WaterLosses }
 import ./feature { Change, Feature, Header }
@@ -70,11 +71,11 @@ pub fn update(edit tx: Tx, id: Id<Features>, revision: Int, change: Change) -> F
   // The only write is the one below, so the claims in its closure cover all that's saved.
   claim never uses Db.write except [db_group.update]
   claim db_group.update.calls.size <= 1
-  claim (db_group.update called) == (batches.hold_off_correction returned _)
+  claim (db_group.update called) == (batch_locks.lock_for_change returned _)
 
   // Unrelated features can share the group's lock, so it's never held while waiting for a
   // correction.
-  claim before db_group.update { batches.hold_off_correction returned _ }
+  claim before db_group.update { batch_locks.lock_for_change returned _ }
 
   // Once a change is refused, it writes nothing, and the caller is told.
   claim after Feature.apply failed _ {
@@ -84,7 +85,7 @@ pub fn update(edit tx: Tx, id: Id<Features>, revision: Int, change: Change) -> F
   claim if succeeds { Feature.apply returned _ and Feature.apply never failed }
 
   batch_id = error.found(tx.one<Int>("select batch_id from {Features.rows()} where id = {id}"))
-  batches.hold_off_correction(edit tx, batch_id)
+  batch_locks.lock_for_change(edit tx, batch_id)
 
   key = db_group.key(["{id.value}"])
   (_, saved) = db_group.update(edit tx, key, Feature {}, bind_tables, Feature.is_valid, stored => {
@@ -194,11 +195,7 @@ spec fn failed_checks() -> Int {
 }
 
 // Returns the batch's features whose assignments don't fit this tolerance, or none if all do. The
-// caller has to have locked the batch, so that none is added.
-//
-// An older build's change doesn't hold off a correction, but it does write the feature's own row,
-// which is locked here before the rest is read. So it's either seen here, or waits for the commit,
-// and `db_group.update` then runs it again if the tolerance has changed.
+// caller has to have locked the batch, and batch_locks.stet says why this locks their rows too.
 pub fn find_misfits(edit tx: Tx, batch: Batch, tolerance: Ppm) -> Misfits? {
   claim before Feature.check_tolerance(_, asked) { asked == tolerance }
   claim if succeeds { (result is none) == (Feature.check_tolerance never failed) }

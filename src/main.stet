@@ -71,8 +71,7 @@ fn main() {
   session.bearer_only()
   account.reserve_hash_memory()
 
-  // Every change to a feature holds that feature's lock. It also shares its batch's, as an import
-  // does. A correction holds that alone, and locks the rows of the features that it checks.
+  // At this level, only the locks that batch_locks.stet describes keep writes apart.
   var opened = db.open_from_settings(db.all_read_committed())
   opened.migrate<database.Migrations>()
   with Db = opened { accounts.add_admin(admin_rank) }

@@ -5,6 +5,7 @@ import server/http { Created, SignedIn, Staff }
 import server/row_ids { Id }
 import server/verbs { Verbs }
 import ./assignments { Assignments, Disagreement, Intensity, Isotope, Monoisotopic, Peak }
+import ./batch_locks
 import ./batches { Batches, Name }
 import ./chemistry { Adduct, Charge, Heavy, Ion, Molecules, Neutrons, WaterLosses }
 import ./feature { Change, Feature, Refusal, Status }
@@ -36,7 +37,7 @@ fn import_feature(
   new: NewFeature,
 ) -> Created<FeatureView> {
   peaks = new.peaks.map(peak => Peak { mz: peak.mz, intensity: peak.intensity })
-  id = feature_store.add(edit tx, batches.find_for_share(edit tx, batch_id), new.name, peaks)
+  id = feature_store.add(edit tx, batch_locks.lock_for_import(edit tx, batch_id), new.name, peaks)
   Created(view(id, feature_store.load(edit tx, id)))
 }
 

@@ -5,6 +5,7 @@ import server/db { Db, Tx }
 import server/http { Staff }
 import server/row_ids { Id }
 import ./assignments { Disagreement }
+import ./batch_locks
 import ./batches { Batch, Batches }
 import ./chemistry { Ppm }
 import ./feature_store { Misfit, Misfits }
@@ -29,7 +30,7 @@ fn correct_tolerance(
   claim never uses Db.write except [batches.set_tolerance]
   claim before batches.set_tolerance(_, target, tolerance) {
     tolerance == sent.tolerance_ppm
-      and batches.find_for_update(_, batch_id) returned target
+      and batch_locks.lock_for_correction(_, batch_id) returned target
       and (tolerance >= target.tolerance_ppm
         or feature_store.find_misfits(_, target, tolerance) returned none)
   }
@@ -43,7 +44,7 @@ fn correct_tolerance(
     }
   }
 
-  batch = batches.find_for_update(edit tx, batch_id)
+  batch = batch_locks.lock_for_correction(edit tx, batch_id)
   if sent.tolerance_ppm < batch.tolerance_ppm
       and feature_store.find_misfits(edit tx, batch, sent.tolerance_ppm) is some(misfits) {
     return :refused(misfits)

@@ -13,7 +13,8 @@ import server/repeats
 import server/row_ids { Id, Searchable }
 import server/slots
 import server/verbs { Caller, Outcome }
-import ./batches { Batches, BeingCorrected }
+import ./batch_locks { BeingCorrected }
+import ./batches { Batches }
 
 // A call that waits still counts among the requests that the server runs at once.
 const waiting_changes = slots.Limit { name: "waiting changes", max_per_key: 4 }

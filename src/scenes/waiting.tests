@@ -1,4 +1,5 @@
 // Who waits while a batch is being corrected, and who doesn't.
+import sql
 import tasks
 import server/db
 import server/scenarios { Reply, TestClient, start, start_command, wait, wait_for }
@@ -12,19 +13,24 @@ import ./samples { glucose, glucose_labels, two_adducts }
 
 with main
 
+// Runs a statement that takes a lock, and keeps its transaction open for this long.
+fn hold_lock(statement: sql.Statement<Text>, time: Duration) {
+  var unused = 0
+  with db.Pool = db.new_pool(), db.Db = test_db.of_scene() {
+    db.long_snapshot(edit unused, (tx, _) => {
+      _ = tx.one<Text>(statement)
+      _ = tasks.sleep(time)
+    })
+  }
+}
+
 // A statement takes none of a scene's time. So to make corrections last this long, this has the
 // write of a batch's row wait for a lock, and holds that lock.
 fn prolong_corrections(time: Duration) {
   write_directly(
     "alter table batch add check (pg_advisory_xact_lock_shared(1) is not null) not valid"
   )
-  var unused = 0
-  with db.Pool = db.new_pool(), db.Db = test_db.of_scene() {
-    db.long_snapshot(edit unused, (tx, _) => {
-      _ = tx.one<Text>("select pg_advisory_xact_lock(1)::text")
-      _ = tasks.sleep(time)
-    })
-  }
+  hold_lock("select pg_advisory_xact_lock(1)::text", time)
 }
 
 fn after<R>(delay: Duration, step: fn() -> R) -> R {
@@ -32,11 +38,14 @@ fn after<R>(delay: Duration, step: fn() -> R) -> R {
   step()
 }
 
-fn expect_quick(call: fn() -> Reply) {
+// The call has to succeed.
+fn time_taken(call: fn() -> Reply) -> Duration {
   began = Clock.monotonic()
   expect call().status() is 200 | 201
-  expect Clock.monotonic() - began < 500ms
+  Clock.monotonic() - began
 }
+
+fn expect_quick(call: fn() -> Reply) { expect time_taken(call) < 500ms }
 
 // Urine is batch 1, and its only feature is feature 1.
 fn expect_urine_is_quick(admin: TestClient) {
@@ -227,6 +236,20 @@ test "reads don't wait for a correction, but ending its session does" {
     )
 
     expect corrected.status() == 200 and correct(admin, 8).status() == 401
+  })
+}
+
+test "a batch's locks have the keys that earlier releases take" {
+  (key, edit_waits) = each(("public tolerance", true), ("public corrector", false))
+  with_server(() => {
+    (admin, ann) = set_up()
+    _ = tasks.all(
+      () => hold_lock("select pg_advisory_xact_lock(hashtextextended({key}, 1))::text", 3s),
+      () => after(500ms, () => {
+        expect (time_taken(() => assign(ann, 1, two_adducts)) > 1s) == edit_waits
+      }),
+      () => after(1s, () => { expect time_taken(() => correct(admin, 8)) > 1s }),
+    )
   })
 }
 
