@@ -65,27 +65,40 @@ pub fn add(edit tx: Tx, batch: Batch, name: Str, peaks: [Peak]) -> Id<Features> 
   id
 }
 
-// Locks the feature, applies the change, and returns the feature as it's now stored. Nothing is
-// saved if the change is refused. Fails with 404 if there's no such feature.
+// Applies the change, and returns the feature as it's now stored. Nothing is saved if the change is
+// refused. Fails with 404 if there's no such feature.
 pub fn update(edit tx: Tx, id: Id<Features>, revision: Int, change: Change) -> Feature {
-  // The only write is the one below, so the claims in its closure cover all that's saved.
-  claim never uses Db.write except [db_group.update]
-  claim db_group.update.calls.size <= 1
-  claim (db_group.update called) == (batch_locks.lock_for_change returned _)
+  claim never uses Db except [lock_batch_of, update_group]
+  claim before update_group(_, target, at_revision, asked) {
+    target == id and at_revision == revision and identical(asked, change)
+  }
 
-  // Unrelated features can share the group's lock, so it's never held while waiting for a
-  // correction.
+  // The batch's lock comes first. Unrelated features can share the group's lock, so that's never
+  // held while waiting for a correction.
   claim before db_group.update { batch_locks.lock_for_change returned _ }
+  claim db_group.update.calls.size == if batch_locks.lock_for_change returned _ { 1 } else { 0 }
 
-  // Once a change is refused, it writes nothing, and the caller is told.
-  claim after Feature.apply failed _ {
-    Db.tx_queue never called and Db.tx_execute never called
-  } except [Db.tx_read]
-
+  // Once a change is refused, it goes no further, and the caller is told.
+  claim after Feature.apply failed _ { lock_batch_of never called and update_group never called }
   claim if succeeds { Feature.apply returned _ and Feature.apply never failed }
 
+  lock_batch_of(edit tx, id)
+  update_group(edit tx, id, revision, change)
+}
+
+fn lock_batch_of(edit tx: Tx, id: Id<Features>) {
   batch_id = error.found(tx.one<Int>("select batch_id from {Features.rows()} where id = {id}"))
   batch_locks.lock_for_change(edit tx, batch_id)
+}
+
+// Locks the feature with its peaks and assignments, loads them, and saves what the change alters.
+fn update_group(edit tx: Tx, id: Id<Features>, revision: Int, change: Change) -> Feature {
+  // The only write is the one below, so the claims in its closure cover all that's saved.
+  claim never uses Db.write except [db_group.update]
+  claim db_group.update.calls.size == 1
+
+  // No statement follows a refusal. This covers reads too, since `tx_execute` runs those.
+  claim after Feature.apply failed _ { Db.tx_queue never called and Db.tx_execute never called }
 
   key = db_group.key(["{id.value}"])
   (_, saved) = db_group.update(edit tx, key, Feature {}, bind_tables, Feature.is_valid, stored => {
