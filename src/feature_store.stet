@@ -7,10 +7,10 @@ import server/db { Db, Tx }
 import server/db_group
 import server/row_ids { Id }
 import server/tables
-import ./assignments { Assignments, Disagreement, Isotope, Monoisotopic, Peak }
+import ./assignments { Isotope, Monoisotopic, Peak }
 import ./batch_locks
 import ./batches { Batch }
-import ./chemistry { Adduct, Charge, Heavy, Ion, Molecules, Ppm, WaterLosses }
+import ./chemistry { Adduct, Charge, Heavy, Ion, Molecules, WaterLosses }
 import ./feature { Change, Feature, Header }
 import ./rules
 
@@ -156,6 +156,16 @@ pub fn load(edit tx: Tx, id: Id<Features>) -> Feature {
   load_rest(edit tx, [row])[row.id]
 }
 
+// Returns up to `limit` of the batch's features by rising id, starting after `last_id`. Their rows
+// stay locked until the commit, and batch_locks.stet says why.
+pub fn lock_next(edit tx: Tx, batch: Batch, last_id: Int, limit: Int) -> Map<Int, Feature> {
+  headers = tx.all<HeaderRow>("""
+    select * from {Features.rows()} where batch_id = {batch.id} and id > {last_id}
+    order by id limit {limit} for no key update
+    """)
+  if headers.is_empty() { Map() } else { load_rest(edit tx, headers) }
+}
+
 // Adds their peaks and assignments to these headers, and returns the features by id, in the same
 // order.
 fn load_rest(edit tx: Tx, headers: [HeaderRow]) -> Map<Int, Feature> {
@@ -188,60 +198,6 @@ fn load_rest(edit tx: Tx, headers: [HeaderRow]) -> Map<Int, Feature> {
   }
 
   features
-}
-
-// ## Checking a whole batch
-
-pub data Misfit { feature_id: Int, disagreement: Disagreement }
-
-// `listed` has the first of them, in order of id.
-pub data Misfits { count: Int = 0, listed: List<Misfit> = [] }
-
-const max_listed_misfits = 1_000
-
-// Checking this many of the largest features takes about 30 ms, and a request may compute for 250
-// ms between reads.
-const features_per_read = 100
-
-spec fn failed_checks() -> Int {
-  Feature.check_tolerance.calls.count(call => call.result is none)
-}
-
-// Returns the batch's features whose assignments don't fit this tolerance, or none if all do. The
-// caller has to have locked the batch, and batch_locks.stet says why this locks their rows too.
-pub fn find_misfits(edit tx: Tx, batch: Batch, tolerance: Ppm) -> Misfits? {
-  claim before Feature.check_tolerance(_, asked) { asked == tolerance }
-  claim if succeeds { (result is none) == (Feature.check_tolerance never failed) }
-  claim if succeeds and result is some(found) {
-    found.count == failed_checks() and found.listed.size == min(found.count, 1_000)
-  }
-
-  var last_id = 0, misfits = Misfits {}
-  loop {
-    invariant (misfits.count == 0) == (Feature.check_tolerance never failed)
-    invariant misfits.count == failed_checks() and misfits.listed.size == min(misfits.count, 1_000)
-
-    headers = tx.all<HeaderRow>("""
-      select * from {Features.rows()} where batch_id = {batch.id} and id > {last_id}
-      order by id limit {features_per_read} for no key update
-      """)
-    last_id = headers.last()?.id else break
-
-    for feature_id, stored in load_rest(edit tx, headers) {
-      invariant (misfits.count == 0) == (Feature.check_tolerance never failed)
-      invariant misfits.count == failed_checks()
-        and misfits.listed.size == min(misfits.count, 1_000)
-
-      stored.check_tolerance(tolerance) catch disagreement {
-        misfits.count += 1
-        if misfits.listed.size < max_listed_misfits {
-          misfits.listed.push(Misfit { feature_id, disagreement })
-        }
-      }
-    }
-  }
-
-  if misfits.count == 0 { none } else { misfits }
 }
 
 // ## Approved features

@@ -8,7 +8,7 @@ import ./assignments { Disagreement }
 import ./batch_locks
 import ./batches { Batch, Batches }
 import ./chemistry { Ppm }
-import ./feature_store { Misfit, Misfits }
+import ./narrowing { Misfit, Misfits }
 import ./waiting
 
 pub fn add_routes(edit router: http.Router<Text>) {
@@ -32,7 +32,7 @@ fn correct_tolerance(
     tolerance == sent.tolerance_ppm
       and batch_locks.lock_for_correction(_, batch_id) returned target
       and (tolerance >= target.tolerance_ppm
-        or feature_store.find_misfits(_, target, tolerance) returned none)
+        or narrowing.find_misfits(_, target, tolerance) returned none)
   }
 
   // It's refused only for a feature that doesn't fit, and then nothing is written.
@@ -40,13 +40,13 @@ fn correct_tolerance(
     match result {
       :corrected(stored) => batches.set_tolerance returned stored
       :refused(named) =>
-        feature_store.find_misfits returned some(named) and batches.set_tolerance never called
+        narrowing.find_misfits returned some(named) and batches.set_tolerance never called
     }
   }
 
   batch = batch_locks.lock_for_correction(edit tx, batch_id)
   if sent.tolerance_ppm < batch.tolerance_ppm
-      and feature_store.find_misfits(edit tx, batch, sent.tolerance_ppm) is some(misfits) {
+      and narrowing.find_misfits(edit tx, batch, sent.tolerance_ppm) is some(misfits) {
     return :refused(misfits)
   }
 
