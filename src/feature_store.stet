@@ -1,7 +1,6 @@
 // The tables that hold features. Only this module can write to them, except that a foreign key
 // gives each feature its batch's tolerance when that's corrected.
 import error
-import json { Json }
 import sql { Row }
 import server/db { Db, Tx }
 import server/db_group
@@ -10,7 +9,7 @@ import server/tables
 import ./assignments { Isotope, Monoisotopic, Peak }
 import ./batch_locks
 import ./batches { Batch }
-import ./chemistry { Adduct, Charge, Heavy, Ion, Molecules, WaterLosses }
+import ./chemistry { Ion }
 import ./feature { Change, Feature, Header }
 import ./rules
 
@@ -25,17 +24,20 @@ pub Features is row_ids.Table {
 pub type PeakTable {}
 PeakTable is tables.Shared { name = "peak" }
 
-type MonoisotopicTable {}
+pub type MonoisotopicTable {}
 MonoisotopicTable is tables.Shared { name = "monoisotopic" }
 
-type IsotopeTable {}
+pub type IsotopeTable {}
 IsotopeTable is tables.Shared { name = "isotope" }
 
-type AdductTable {}
+pub type AdductTable {}
 AdductTable is tables.Shared { name = "adduct" }
 
 pub fn feature_rows() -> sql.Rows<Features> { Features.rows().read_only() }
 pub fn peak_rows() -> sql.Rows<PeakTable> { PeakTable.rows().read_only() }
+pub fn monoisotopic_rows() -> sql.Rows<MonoisotopicTable> { MonoisotopicTable.rows().read_only() }
+pub fn isotope_rows() -> sql.Rows<IsotopeTable> { IsotopeTable.rows().read_only() }
+pub fn adduct_rows() -> sql.Rows<AdductTable> { AdductTable.rows().read_only() }
 
 data HeaderRow is Row { id: Int, header: Header }
 data PeakRow is Row { feature_id: Int, number: Int, peak: Peak }
@@ -198,53 +200,4 @@ fn load_rest(edit tx: Tx, headers: [HeaderRow]) -> Map<Int, Feature> {
   }
 
   features
-}
-
-// ## Approved features
-
-pub data IsotopePeak is Json { mz: Int, neutrons: Int, of: Int? = none, heavy: Heavy = Map() }
-
-pub data AdductPeak is Json {
-  number: Int,
-  mz: Int,
-  adduct: Adduct,
-  charge: Charge,
-  molecules: Molecules = 1,
-  water_losses: WaterLosses = 0,
-  is_monoisotopic: Bool,
-}
-
-// Both lists are in order of m/z, and then of the peaks' numbers.
-pub data Approved is Row {
-  id: Int,
-  name: Text,
-  revision: Int,
-  neutral_mass: Int?,
-  monoisotopic_mz: Int,
-  isotopes: json.AsText<List<IsotopePeak>>,
-  adducts: json.AsText<List<AdductPeak>>,
-}
-
-// This is one statement, so a feature's status and its assignments are from the same moment.
-pub fn select_approved(batch: Batch) -> sql.Statement<Approved> {
-  """
-    select feature.id, feature.name, feature.revision, feature.neutral_mass,
-      base.mz as monoisotopic_mz,
-      (select coalesce(json_agg(labelled order by mz, number), '[]') from (
-        select peak.number, peak.mz, isotope.neutrons, isotope.of_peak as "of", isotope.heavy
-        from {IsotopeTable.rows()} isotope join {PeakTable.rows()} peak
-          on peak.feature_id = isotope.feature_id and peak.number = isotope.peak
-        where isotope.feature_id = feature.id) labelled) as isotopes,
-      (select coalesce(json_agg(labelled order by mz, number), '[]') from (
-        select peak.number, peak.mz, adduct.adduct, adduct.charge, adduct.molecules,
-          adduct.water_losses, peak.number = base.number as is_monoisotopic
-        from {AdductTable.rows()} adduct join {PeakTable.rows()} peak
-          on peak.feature_id = adduct.feature_id and peak.number = adduct.peak
-        where adduct.feature_id = feature.id) labelled) as adducts
-    from {Features.rows()} feature
-    join {MonoisotopicTable.rows()} monoisotopic on monoisotopic.feature_id = feature.id
-    join {PeakTable.rows()} base on base.feature_id = feature.id and base.number = monoisotopic.peak
-    where feature.batch_id = {batch.id} and feature.status = 'approved'
-    order by feature.id
-    """
 }

@@ -11,8 +11,8 @@ import server/sheets
 import server/verbs { Verbs }
 import ./batches { Batches }
 import ./chemistry { Ion }
-import ./feature_store { AdductPeak, Approved, IsotopePeak }
 import ./query_names
+import ./sheet_query { AdductPeak, Approved, IsotopePeak }
 
 pub fn add_routes(edit router: http.Router<Text>) {
   router.with(http.Options { time_limit: 1h, priority: :low }, group => {
@@ -60,7 +60,7 @@ fn write_sheet(batch_id: Id<Batches>) -> io.File {
   var sheet = csv.Writer.for_people(',')
   sheet.write_row(headings)
   file.add("\u{feff}{sheet.take_text()}")  // Excel needs this mark to read it as UTF-8.
-  db.each_batch(feature_store.select_approved(batch), features => {
+  db.each_batch(sheet_query.select_approved(batch), features => {
     for approved in features { write_feature(edit sheet, approved) }
     file.add(sheet.take_text())
   })
