@@ -46,7 +46,7 @@ pub data Ion {
   water_losses: WaterLosses = 0,
 }
 
-pub Ion is Row
+pub Ion is Json, Row
 
 // Returns the mass of the molecule that would be seen at `mz` as this ion, or none if the peak is
 // too light for that. It's rounded to the nearest microdalton, and a half goes up.

@@ -10,7 +10,7 @@ import server/row_ids { Id }
 import server/sheets
 import server/verbs { Verbs }
 import ./batches { Batches }
-import ./chemistry { Ion }
+import ./chemistry
 import ./query_names
 import ./sheet_query { AdductPeak, Approved, IsotopePeak }
 
@@ -76,20 +76,22 @@ fn write_feature(edit sheet: csv.Writer, approved: Approved) {
 // Returns a cell for each of the headings.
 fn cells_for(approved: Approved) -> List<Text> {
   (isotopes, adducts) = (approved.isotopes.value, approved.adducts.value)
+  own_adduct = adducts.first_where(peak => peak.number == approved.monoisotopic_peak)
+  other_adducts = adducts.filter(peak => peak.number != approved.monoisotopic_peak)
   [
     "{approved.id}",
     approved.name,
     "{approved.revision}",
     approved.neutral_mass.map(mass => "{Daltons.units(mass)}") else "",
     "{Daltons.units(approved.monoisotopic_mz)}",
-    adducts.first_where(peak => peak.is_monoisotopic).map(peak => notation(peak)) else "",
+    own_adduct.map(peak => peak.ion.notation()) else "",
     isotopes.filter(peak => peak.of is none).map(peak => describe_isotope(peak)).join("; "),
-    adducts.filter(peak => not peak.is_monoisotopic).map(peak => describe_adduct(peak)).join("; "),
+    other_adducts.map(peak => describe_adduct(peak)).join("; "),
     isotopes.filter_map(peak => describe_other_isotope(peak, adducts)).join("; "),
   ]
 }
 
-fn describe_adduct(peak: AdductPeak) -> Text { "{notation(peak)} {Daltons.units(peak.mz)}" }
+fn describe_adduct(peak: AdductPeak) -> Text { "{peak.ion.notation()} {Daltons.units(peak.mz)}" }
 
 fn describe_isotope(peak: IsotopePeak) -> Text {
   "{chemistry.isotope_notation(peak.neutrons, peak.heavy)} {Daltons.units(peak.mz)}"
@@ -101,11 +103,6 @@ fn describe_other_isotope(peak: IsotopePeak, adducts: [AdductPeak]) -> Text? {
   ion = adducts.first_where(adduct => adduct.number == parent)
     else panic("a foreign key gives that peak an adduct")
   "{describe_isotope(peak)} of {describe_adduct(ion)}"
-}
-
-fn notation(peak: AdductPeak) -> Text {
-  AdductPeak { adduct, charge, molecules, water_losses, .. } = peak
-  Ion { adduct, charge, molecules, water_losses }.notation()
 }
 
 // As :words, a name is marked only if it's a formula or is written like a number. As :codes, it's

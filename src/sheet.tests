@@ -8,6 +8,7 @@ fn name_cell(name: Text) -> Text {
     name,
     revision: 3,
     neutral_mass: none,
+    monoisotopic_peak: 1,
     monoisotopic_mz: 195_087_652,
     isotopes: json.AsText([]),
     adducts: json.AsText([]),
