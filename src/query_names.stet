@@ -3,13 +3,14 @@
 import json { Json }
 import url
 import server/http { Request, Response }
+import ./refusals
 
-// This has the fields of the library's errors, which would leave out a `field` that's empty.
-data UnknownName is Json { error: Text, message: Text, field: Text }
+// An `error.Error` would leave out a `field` that's empty.
+data UnknownName is Json { field: Text }
 
 // Returns a 400 with this message, unless each of the query's names is known.
 pub fn refusal(request: Request, known: [Text], message: Str) -> Response? {
   query = try request.target().cut('?').1
   field = try url.parse_query(query).first_where(param => not known.has(param.name))?.name
-  http.json(400, json.encode(UnknownName { error: "unknown_name", message, field }))
+  refusals.reply(400, "unknown_name", message, UnknownName { field })
 }

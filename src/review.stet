@@ -10,6 +10,7 @@ import ./batches { Batches, Name }
 import ./chemistry { Adduct, Charge, Heavy, Ion, Molecules, Neutrons, WaterLosses }
 import ./feature { Change, Feature, Refusal, Status }
 import ./feature_store { Features }
+import ./refusals
 import ./waiting
 
 pub fn add_routes(edit router: http.Router<Text>) {
@@ -242,32 +243,23 @@ Outcome is http.Reply {
   }
 }
 
-// This has the fields of the library's errors, and says which peak or revision is meant.
-data RefusalView is Json {
-  error: Text,
-  message: Text,
-  peak: Int? = none,
-  other_peak: Int? = none,
-  revision: Int? = none,
-}
+data RefusalDetails is Json { peak: Int? = none, other_peak: Int? = none, revision: Int? = none }
 
 fn refuse(refusal: Refusal) -> http.Response {
   match refusal {
     :stale(revision) => {
       message = "the feature is at revision {revision}"
-      http.json(409, json.encode(RefusalView { error: "stale_revision", message, revision }))
+      refusals.reply(409, "stale_revision", message, RefusalDetails { revision })
     }
     :disagrees(Disagreement { reason, peak, other_peak }) => {
       message = "peak {peak} {reason.complaint}"
-      http.json(422, json.encode(RefusalView { error: reason.code(), message, peak, other_peak }))
+      refusals.reply(422, reason.code(), message, RefusalDetails { peak, other_peak })
     }
-    :nothing_to_approve => {
-      message = "the feature has no assignments"
-      http.json(422, json.encode(RefusalView { error: "nothing_to_approve", message }))
-    }
+    :nothing_to_approve =>
+      refusals.reply(422, "nothing_to_approve", "the feature has no assignments", RefusalDetails {})
     :monoisotopic_needs_adduct(peak) => {
       message = "peak {peak} is monoisotopic, so it needs an adduct if any other peak has one"
-      http.json(422, json.encode(RefusalView { error: "monoisotopic_needs_adduct", message, peak }))
+      refusals.reply(422, "monoisotopic_needs_adduct", message, RefusalDetails { peak })
     }
   }
 }

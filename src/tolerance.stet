@@ -9,6 +9,7 @@ import ./batch_locks
 import ./batches { Batch, Batches }
 import ./chemistry { Ppm }
 import ./narrowing { Misfit, Misfits }
+import ./refusals
 import ./waiting
 
 pub fn add_routes(edit router: http.Router<Text>) {
@@ -66,10 +67,7 @@ Outcome is http.Reply {
 
 data MisfitView is Json { feature_id: Int, peak: Int, other_peak: Int? }
 
-// This has the fields of the library's errors, and then those of the first misfit.
-data RefusalView is Json {
-  error: Text,
-  message: Text,
+data MisfitsView is Json {
   first: format.Flat<MisfitView>,
   misfit_count: Int,
   misfits: List<MisfitView>,
@@ -78,15 +76,14 @@ data RefusalView is Json {
 fn refuse(misfits: Misfits) -> http.Response {
   first = misfits.listed.first() else panic("a correction is refused only for a misfit")
   Disagreement { reason, peak, .. } = first.disagreement
-  refusal = RefusalView {
-    error: "feature_out_of_tolerance",
-    message: "at that tolerance, peak {peak} of feature {first.feature_id} {reason.complaint}",
+  message = "at that tolerance, peak {peak} of feature {first.feature_id} {reason.complaint}"
+  details = MisfitsView {
     first: format.Flat(view(first)),
     misfit_count: misfits.count,
     misfits: misfits.listed.map(misfit => view(misfit)),
   }
 
-  http.json(409, json.encode(refusal))
+  refusals.reply(409, "feature_out_of_tolerance", message, details)
 }
 
 fn view(misfit: Misfit) -> MisfitView {
