@@ -14,6 +14,7 @@ import ./accounts
 import ./batches
 import ./database
 import ./feature_store
+import ./importing
 import ./review
 import ./search
 import ./sheet
@@ -47,6 +48,7 @@ fn add_routes(edit router: http.Router<Text>) {
   accounts.add_routes(edit router)
   batches.add_routes(edit router)
   tolerance.add_routes(edit router)
+  importing.add_routes(edit router)
   review.add_routes(edit router)
   search.add_routes(edit router)
   sheet.add_routes(edit router)
