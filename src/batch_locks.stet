@@ -9,7 +9,7 @@
 //     correction | `corrector`, then `tolerance` | for update      | the rows that it checks
 //
 // A correction waits for the imports and changes that have begun. None of these calls waits here
-// for a correction. It fails with `BeingCorrected` instead, and is run again later.
+// for a correction. It fails with `BeingCorrected` instead, and waiting.stet runs it again.
 //
 // The locks on rows are for an upgrade, when the database may be shared with one of these releases,
 // which know nothing of the two advisory locks:

@@ -8,10 +8,10 @@ import ./batch_locks
 import ./batches { Batches, Name }
 import ./feature_replies { FeatureView }
 import ./feature_store
-import ./waiting
+import ./waiting_routes
 
 pub fn add_routes(edit router: http.Router<Text>) {
-  waiting.add_change(edit router, "POST /batches/:batch_id/features", import_feature)
+  waiting_routes.add_feature_route(edit router, "POST /batches/:batch_id/features", import_feature)
 }
 
 // Each edit loads all of a feature's peaks, and compares each pair of its adducts.

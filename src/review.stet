@@ -8,12 +8,16 @@ import ./assignments_edit { AssignmentsEdit }
 import ./feature { Change, Refusal, Status }
 import ./feature_replies { FeatureView, Outcome }
 import ./feature_store { Features }
-import ./waiting
+import ./waiting_routes
 
 pub fn add_routes(edit router: http.Router<Text>) {
   router.query("GET /features/:id", show_feature)
-  waiting.add_change(edit router, "PUT /features/:id/assignments", replace_assignments)
-  waiting.add_change(edit router, "PUT /features/:id/status", set_status)
+  waiting_routes.add_feature_route(
+    edit router,
+    "PUT /features/:id/assignments",
+    replace_assignments,
+  )
+  waiting_routes.add_feature_route(edit router, "PUT /features/:id/status", set_status)
 }
 
 fn show_feature(_: SignedIn<Text>, edit tx: Tx, id: Id<Features>) -> FeatureView {

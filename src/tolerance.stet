@@ -10,11 +10,15 @@ import ./batches { Batch, Batches }
 import ./chemistry { Ppm }
 import ./narrowing { Misfit, Misfits }
 import ./refusals
-import ./waiting
+import ./waiting_routes
 
 pub fn add_routes(edit router: http.Router<Text>) {
   router.with(http.Options { time_limit: 2m }, group => {
-    waiting.add_correction(edit group, "PUT /batches/:batch_id/tolerance", correct_tolerance)
+    waiting_routes.add_correction_route(
+      edit group,
+      "PUT /batches/:batch_id/tolerance",
+      correct_tolerance,
+    )
   })
 }
 
