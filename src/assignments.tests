@@ -58,7 +58,7 @@ test "an isotope that's out of place is named" {
   expect verdict(assigned(1, [(1, 1)], [])) is some((:isotope_off_spacing, 1, some(1)))
 }
 
-test "isotopes are spaced by the monoisotopic peak's charge" {
+test "the monoisotopic peak's isotopes are spaced by its charge" {
   expect verdict(assigned(6, [(7, 1)], [(6, :proton_gain, 2)])) is none
   expect verdict(assigned(6, [(7, 1)], [])) is some((:isotope_off_spacing, 7, some(6)))
 }

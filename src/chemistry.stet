@@ -19,7 +19,7 @@ pub type WaterLosses = Int where 0 <= it <= 3
 pub type ImpliedMass = Int where 1 <= it <= 3_000_000_000_000
 
 // Carbon-13 less carbon-12.
-pub const neutron_spacing = 1_003_355
+pub const carbon_13_spacing = 1_003_355
 
 pub const water_mass = 18_010_565
 
@@ -107,7 +107,7 @@ pub type AtomCount = Int where 1 <= it <= 100
 pub type Heavy = Map<Atom, AtomCount>
 
 // How much more an isotope's ion weighs than the one that it's an isotope of.
-pub type Spacing = Int where 1 <= it <= 100 * neutron_spacing
+pub type Spacing = Int where 1 <= it <= 100 * carbon_13_spacing
 
 // Returns none if the heavy atoms have more neutrons than the total.
 pub fn isotope_spacing(neutrons: Neutrons, heavy: Heavy) -> Spacing? {
@@ -120,7 +120,7 @@ pub fn isotope_spacing(neutrons: Neutrons, heavy: Heavy) -> Spacing? {
   carbons = neutrons - neutrons_in(heavy)
   if carbons < 0 { return none }
 
-  carbons * neutron_spacing + Atom.all.sum(atom => count_of(atom, heavy) * atom.adds)
+  carbons * carbon_13_spacing + Atom.all.sum(atom => count_of(atom, heavy) * atom.adds)
 }
 
 // Returns a label such as M+1 or M+5 (13C 37Cl2).

@@ -25,7 +25,7 @@ test "each constant is the nearest microdalton to what its atoms weigh" {
   }
 
   expect F64(adduct.shift) == (daltons * 1e6).round()
-  expect F64(neutron_spacing) == ((carbon_13 - carbon) * 1e6).round()
+  expect F64(carbon_13_spacing) == ((carbon_13 - carbon) * 1e6).round()
   expect F64(water_mass) == ((2.0 * hydrogen + oxygen) * 1e6).round()
 }
 
@@ -93,12 +93,12 @@ test "masses may differ by exactly the tolerance of the smaller" {
 
 test "an isotope may be off by exactly the tolerance, either way" {
   // The isotope is expected at m/z 200.
-  (monoisotopic, side) = (197_993_290, each(-1, 1))
-  expect is_at_isotope_spacing(200_000_000 + side * 1_000, monoisotopic, 2 * neutron_spacing, 1, 5)
+  (parent_mz, side) = (197_993_290, each(-1, 1))
+  expect is_at_isotope_spacing(200_000_000 + side * 1_000, parent_mz, 2 * carbon_13_spacing, 1, 5)
   expect not is_at_isotope_spacing(
     200_000_000 + side * 1_001,
-    monoisotopic,
-    2 * neutron_spacing,
+    parent_mz,
+    2 * carbon_13_spacing,
     1,
     5,
   )
@@ -120,13 +120,13 @@ test "an isotope lists carbon-13 first, and its other atoms in the table's order
 }
 
 test "a second charge halves the spacing" {
-  expect is_at_isotope_spacing(91_540_647, 91_038_970, neutron_spacing, 2, 1)
-  expect not is_at_isotope_spacing(91_540_647, 91_038_970, neutron_spacing, 1, 1)
+  expect is_at_isotope_spacing(91_540_647, 91_038_970, carbon_13_spacing, 2, 1)
+  expect not is_at_isotope_spacing(91_540_647, 91_038_970, carbon_13_spacing, 1, 1)
 }
 
-test "an isotope is above the monoisotopic peak, however wide the tolerance" {
-  expect is_at_isotope_spacing(5_000_000_001, 5_000_000_000, neutron_spacing, 1, 1_000)
-  expect not is_at_isotope_spacing(5_000_000_000, 5_000_000_000, neutron_spacing, 1, 1_000)
+test "an isotope is above its parent peak, however wide the tolerance" {
+  expect is_at_isotope_spacing(5_000_000_001, 5_000_000_000, carbon_13_spacing, 1, 1_000)
+  expect not is_at_isotope_spacing(5_000_000_000, 5_000_000_000, carbon_13_spacing, 1, 1_000)
 }
 
 test "an ion is written as chemists write it" {

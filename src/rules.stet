@@ -66,9 +66,9 @@ pub fn heavy_neutrons(heavy: Heavy) -> Int {
 
 // This takes every neutron for carbon-13's, and then corrects for the atoms that aren't.
 pub fn spacing_of(neutrons: Neutrons, heavy: Heavy) -> Int {
-  neutrons * chemistry.neutron_spacing + Atom.all.sum(atom => {
+  neutrons * chemistry.carbon_13_spacing + Atom.all.sum(atom => {
     count = heavy.get(atom) else return 0
-    count * (atom.adds - atom.neutrons * chemistry.neutron_spacing)
+    count * (atom.adds - atom.neutrons * chemistry.carbon_13_spacing)
   })
 }
 
