@@ -41,19 +41,27 @@ pub table Reason          | complaint: Str {
   isotope_without_ion     | "is an isotope of a peak that isn't monoisotopic and has no adduct"
   monoisotopic_is_isotope | "is monoisotopic, so it can't be an isotope of another peak"
   too_few_neutrons        | "has fewer neutrons than its heavy atoms account for"
-  isotope_off_spacing     | "isn't above the monoisotopic peak at its neutron count's spacing"
-  isotope_off_ion_spacing | "isn't at its spacing above the peak that it's an isotope of"
+  isotope_off_spacing     | "isn't at its spacing above the peak that it's an isotope of"
   no_neutral_mass         | "is too light for its adduct"
   adducts_disagree        | "implies a neutral mass that's out of tolerance with another peak's"
 }
 
-// To a client, the two reasons about spacing differ only in their messages.
-pub fn Reason.code(self) -> Str {
-  if self == :isotope_off_ion_spacing { Reason.isotope_off_spacing.name } else { @name }
+// `other_peak` is the one that `peak` was compared with.
+pub data Disagreement {
+  reason: Reason,
+  peak: Int,
+  other_peak: Int? = none,
+  is_other_monoisotopic: Bool = false,  // only set for `isotope_off_spacing`
 }
 
-// `other_peak` is the one that `peak` was compared with.
-pub data Disagreement { reason: Reason, peak: Int, other_peak: Int? = none }
+// Returns what's wrong with the peak, in words that follow its number.
+pub fn Disagreement.complaint(self) -> Str {
+  if @reason == :isotope_off_spacing and @is_other_monoisotopic {
+    "isn't above the monoisotopic peak at its neutron count's spacing"
+  } else {
+    @reason.complaint
+  }
+}
 
 // Fails with a peak that disagrees, unless these assignments may be saved.
 pub fn Assignments.check(self, peaks: Peaks, tolerance: Ppm) fails Disagreement {
@@ -124,13 +132,12 @@ fn Assignments.check_isotopes(self, peaks: Peaks, monoisotopic: Int, tolerance: 
     (mz, parent_mz) = (mz_of(peaks, peak), mz_of(peaks, parent))
     charge: Charge = @adducts.get(parent)?.charge else 1
     if not chemistry.is_at_isotope_spacing(mz, parent_mz, spacing, charge, tolerance) {
-      reason: Reason = if parent == monoisotopic {
-        :isotope_off_spacing
-      } else {
-        :isotope_off_ion_spacing
+      fail Disagreement {
+        reason: :isotope_off_spacing,
+        peak,
+        other_peak: parent,
+        is_other_monoisotopic: parent == monoisotopic,
       }
-
-      fail Disagreement { reason, peak, other_peak: parent }
     }
   }
 }

@@ -24,7 +24,15 @@ fn assigned(
 }
 
 fn verdict(assignments: Assignments, peaks: Peaks = glucose()) -> (Reason, Int, Int?)? {
-  assignments.check(peaks, 5) catch e { return (e.reason, e.peak, e.other_peak) }
+  assignments.check(peaks, 5) catch e {
+    if e.reason == :isotope_off_spacing {
+      expect e.complaint().contains("monoisotopic")
+        == (e.other_peak == assignments.monoisotopic?.peak)
+    }
+
+    return (e.reason, e.peak, e.other_peak)
+  }
+
   none
 }
 
@@ -74,7 +82,7 @@ test "another ion's isotope isn't spaced by the monoisotopic peak's charge" {
   expect verdict(assigned(1, [(7, 1)], adducts).with_parent(7, 6)) is none
   expect verdict(assigned(6, [(2, 1)], adducts).with_parent(2, 1)) is none
   expect verdict(assigned(6, [(2, 2)], adducts).with_parent(2, 1))
-    is some((:isotope_off_ion_spacing, 2, some(1)))
+    is some((:isotope_off_spacing, 2, some(1)))
 }
 
 test "an isotope of an isotope is refused, even at the right spacing" {

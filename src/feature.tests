@@ -45,5 +45,6 @@ test "a feature can take any tolerance that its assignments fit" {
     reason: :isotope_off_spacing,
     peak: 2,
     other_peak: some(1),
+    is_other_monoisotopic: true,
   }
 }

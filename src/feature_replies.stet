@@ -76,9 +76,10 @@ fn refuse(refusal: Refusal) -> http.Response {
       message = "the feature is at revision {revision}"
       refusals.reply(409, "stale_revision", message, RefusalDetails { revision })
     }
-    :disagrees(Disagreement { reason, peak, other_peak }) => {
-      message = "peak {peak} {reason.complaint}"
-      refusals.reply(422, reason.code(), message, RefusalDetails { peak, other_peak })
+    :disagrees(disagreement) => {
+      Disagreement { reason, peak, other_peak, .. } = disagreement
+      message = "peak {peak} {disagreement.complaint()}"
+      refusals.reply(422, reason.name, message, RefusalDetails { peak, other_peak })
     }
     :nothing_to_approve =>
       refusals.reply(422, "nothing_to_approve", "the feature has no assignments", RefusalDetails {})

@@ -147,10 +147,9 @@ pub spec fn is_justified(
       and refusal.other_peak != peak
     :too_few_neutrons => assigned.isotopes.get(peak) is some(isotope)
       and heavy_neutrons(isotope.heavy.value) > isotope.neutrons
-    :isotope_off_spacing | :isotope_off_ion_spacing => assigned.isotopes.get(peak) is some(isotope)
+    :isotope_off_spacing => assigned.isotopes.get(peak) is some(isotope)
       and refusal.other_peak == parent_of(assigned, isotope)
-      and (refusal.reason == :isotope_off_spacing)
-        == (refusal.other_peak == assigned.monoisotopic?.peak)
+      and refusal.is_other_monoisotopic == (refusal.other_peak == assigned.monoisotopic?.peak)
       and not is_in_place(assigned, peaks, peak, isotope, tolerance)
     :no_neutral_mass =>
       peaks.has(peak) and assigned.adducts.has(peak) and implied_mass(assigned, peaks, peak) is none

@@ -79,8 +79,8 @@ data MisfitsView is Json {
 
 fn refuse(misfits: Misfits) -> http.Response {
   first = misfits.listed.first() else panic("a correction is refused only for a misfit")
-  Disagreement { reason, peak, .. } = first.disagreement
-  message = "at that tolerance, peak {peak} of feature {first.feature_id} {reason.complaint}"
+  (peak, complaint) = (first.disagreement.peak, first.disagreement.complaint())
+  message = "at that tolerance, peak {peak} of feature {first.feature_id} {complaint}"
   details = MisfitsView {
     first: format.Flat(view(first)),
     misfit_count: misfits.count,
