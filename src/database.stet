@@ -82,7 +82,8 @@ pub Migrations is db.Schema {
         create index peak_by_mz on peak (mz)
         """,
     ),
-    // An older build would put a dimer on the sheet as one molecule, so it must not start.
+    // A release from before this step would put a dimer on the sheet as one molecule, so it must
+    // not start.
     db.step(
       "add_molecules_and_water_losses",
       """
