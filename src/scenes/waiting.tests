@@ -239,6 +239,22 @@ test "reads don't wait for a correction, but ending its session does" {
   })
 }
 
+test "a correction whose session ends while it waits its turn isn't saved" {
+  with_server(() => {
+    (admin, ann) = set_up()
+    leaving = signed_in("root")
+    (_, first, second, logged_out) = tasks.all(
+      () => prolong_corrections(3s),
+      () => after(500ms, () => correct(admin, 2)),
+      () => after(1s, () => correct(leaving, 8)),
+      () => after(1500ms, () => leaving.post("/logout", "")),
+    )
+
+    expect (first.status(), logged_out.status(), second.status()) is (200, 204, 401)
+    expect tolerance_of(ann, 1) == 2
+  })
+}
+
 test "a batch's locks have the keys that earlier releases take" {
   (key, edit_waits) = each(("public tolerance", true), ("public corrector", false))
   with_server(() => {
