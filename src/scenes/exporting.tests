@@ -170,6 +170,11 @@ test "the sheet marks a name that a spreadsheet would change or run, and no othe
     for name in ["May", "MARCKS1", "Octanoate 2", "AM251", "PAM", "3a", "181T35", "vitamin A"] {
       expect name_in_sheet(admin, name) == name
     }
+
+    // The marks are a best guess, and README.md says that these get none.
+    for name in ["£5", "€5", "#N/A", "Monday, January 7, 2027"] {
+      expect name_in_sheet(admin, name) == name
+    }
   })
 }
 
